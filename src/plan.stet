@@ -1,0 +1,80 @@
+// The intersection's movements, their timings, and the table of which may run together.
+import json { Json }
+
+// These two keep a list of all the lights within one datagram.
+pub const max_movements = 64
+pub const max_name_size = 32
+
+const name_bytes = ascii_set_where(c => c is 'a'..='z' | 'A'..='Z' | '0'..='9' | '_' | '-')
+
+pub type Name = Text
+  where 1 <= it.size <= max_name_size and it.bytes.all(c => name_bytes.has(c)),
+    "must be 1 to 32 letters, digits, _ or -"
+
+pub type Ticks = Int where 1 <= it <= 1_000_000_000
+
+// A plan as its file has it. Any two movements that share a group in `together` may run together.
+pub data PlanFile is Json { vehicles: List<Movement>, together: List<List<Name>> }
+
+pub data Movement {
+  name: Name,
+  min_green: Ticks,
+  extension: Ticks,
+  max_green: Ticks,
+  yellow: Ticks,
+  clearance: Ticks,
+} where min_green <= max_green, "min_green can't be more than max_green"
+
+pub type PlanError = no_movements | too_many_movements | repeated_name(Name) | unknown_name(Name)
+
+pub PlanError is Shown {
+  fn text(self) -> LogLine {
+    match self {
+      :no_movements => "the plan has no movements"
+      :too_many_movements => "the plan has more than {max_movements} movements"
+      :repeated_name(name) => "two movements are named {name}"
+      :unknown_name(name) => "`together` names {name}, which isn't a movement"
+    }
+  }
+}
+
+// The rest of the program knows a movement by its position in `movements`.
+pub type Plan { pub readonly movements: List<Movement>, together: List<List<Bool>> }
+
+pub fn Plan.new(file: PlanFile) -> Plan fails PlanError {
+  movements = file.vehicles
+  check_names(movements, file.together)
+  together = movements.map(a => movements.map(b => share_group(file.together, a.name, b.name)))
+  Plan { movements, together }
+}
+
+fn check_names(movements: [Movement], groups: [List<Name>]) fails PlanError {
+  if movements.is_empty() { fail :no_movements }
+  if movements.size > max_movements { fail :too_many_movements }
+
+  var names = Set<Name>()
+  for movement in movements {
+    if not names.add(movement.name) { fail :repeated_name(movement.name) }
+  }
+
+  for group in groups {
+    for name in group {
+      if not names.has(name) { fail :unknown_name(name) }
+    }
+  }
+}
+
+fn share_group(groups: [List<Name>], a: Name, b: Name) -> Bool {
+  groups.any(group => group.has(a) and group.has(b))
+}
+
+pub fn Plan.size(self) -> Size { @movements.size }
+
+pub fn Plan.find(self, name: Str) -> Size? {
+  @movements.find_where(movement => movement.name == name)
+}
+
+// Rivals are movements that conflict.
+pub fn Plan.are_rivals(self, a: Size, b: Size) -> Bool {
+  a != b and not @together[min(a, b)][max(a, b)]
+}

@@ -1,0 +1,35 @@
+import ./samples { crossroads, crossroads_json, east, north, read_plan, south, west }
+
+fn read_changed(from: Str, to: Str) -> Plan { read_plan(crossroads_json.replace(from, to)) }
+
+test "movements are rivals unless they share a group" {
+  plan = crossroads()
+  expect not plan.are_rivals(north, south) and not plan.are_rivals(west, east)
+  expect plan.are_rivals(north, east) and plan.are_rivals(east, north)
+  expect not plan.are_rivals(north, north)
+}
+
+test "sharing a partner doesn't let two movements run together" {
+  plan = read_changed(`["east", "west"]`, `["south", "west"]`)
+  expect not plan.are_rivals(south, west) and plan.are_rivals(north, west)
+}
+
+test "a plan's names have to make sense" {
+  expect read_changed(`"name":"south"`, `"name":"north"`) fails PlanError.repeated_name("north")
+  expect read_changed(`"west"]`, `"wets"]`) fails PlanError.unknown_name("wets")
+  expect read_changed("west", each("far west", "", "w".repeat(33))) fails json.Error { .. }
+  expect read_plan(`{"vehicles": [], "together": []}`) fails PlanError.no_movements
+}
+
+test "a plan's timings have to make sense" {
+  expect read_changed(`"yellow":2`, `"yellow":0`) fails json.Error { .. }
+  expect read_changed(`"clearance":1`, `"clearance":0`) fails json.Error { .. }
+  expect read_changed(`"max_green":6`, `"max_green":2`) fails json.Error { .. }
+}
+
+test "a plan has at most 64 movements" {
+  sample = crossroads().movements[north]
+  vehicles = List.filled_by(65, i => Movement { ..sample, name: "m{i}" })
+  expect Plan(PlanFile { vehicles: vehicles[..64], together: [] }).size() == 64
+  expect Plan(PlanFile { vehicles, together: [] }) fails PlanError.too_many_movements
+}

@@ -1,0 +1,26 @@
+// A small intersection with short timings, which the other tests share.
+import json
+import ./plan { Plan, PlanFile }
+
+pub const north = 0
+pub const south = 1
+pub const east = 2
+pub const west = 3
+
+pub const crossroads_json = """
+  \{
+    "vehicles": [
+      \{"name":"north", "min_green":4, "extension":2, "max_green":10, "yellow":3, "clearance":2},
+      \{"name":"south", "min_green":4, "extension":2, "max_green":10, "yellow":3, "clearance":2},
+      \{"name":"east", "min_green":3, "extension":2, "max_green":6, "yellow":2, "clearance":1},
+      \{"name":"west", "min_green":3, "extension":2, "max_green":6, "yellow":2, "clearance":1}
+    ],
+    "together": [["north", "south"], ["east", "west"]]
+  }
+  """
+
+pub fn read_plan(text: Str) -> Plan { Plan(json.decode_strict<PlanFile>(text)) }
+
+pub fn crossroads() -> Plan {
+  read_plan(crossroads_json) catch e { panic("{e}") }
+}
