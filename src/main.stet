@@ -8,6 +8,7 @@ import net
 import serving
 import settings
 import tasks
+import ./controller { Controller }
 import ./plan { Plan, PlanFile }
 import ./protocol
 
@@ -16,16 +17,36 @@ data Options is cli.Cli {
   plan: cli.File,       // the movements, and which may run together
 }
 
-// Returns true if it was canceled, and false if the socket failed.
+const tick_length = 100ms
+
+// One task does everything, so a request never sees half of a tick. Returns true if it was
+// canceled, and false if the socket failed.
 fn serve(socket: net.Socket, plan: Plan) -> Bool {
+  var controller = Controller(plan)
+
+  // Each tick is timed from the one before. Hurrying to make up for a stall would shorten a yellow.
+  while answer_until(Clock.monotonic() + tick_length, socket, edit controller) { controller.tick() }
+
+  tasks.is_canceled()
+}
+
+// Returns false if it had to stop before the deadline.
+fn answer_until(deadline: MonotonicTime, socket: net.Socket, edit controller: Controller) -> Bool {
   loop {
+    time_left = deadline - Clock.monotonic()
+    if time_left <= 0s { return true }
+
     var datagram = List<u8>()
-    match Udp.receive(socket, edit datagram, protocol.max_request_size) {
-      :ok(_, sender) => if protocol.answer(plan, datagram) is some(reply) {
-        _ = Udp.reply(socket, sender, reply)  // A caller that gets no reply asks again.
+    match tasks.limit_waits(
+      time_left,
+      () => Udp.receive(socket, edit datagram, protocol.max_request_size),
+    ) {
+      :ok(_, sender) => if protocol.answer(edit controller, datagram) is some(reply) {
+        // If the reply can't be sent in time, the caller will ask again.
+        _ = tasks.limit_waits(tick_length, () => Udp.reply(socket, sender, reply))
       }
-      :refused | :timed_out => {}
-      :closed | :canceled | :malformed => return tasks.is_canceled()
+      :refused | :timed_out | :canceled => if tasks.is_canceled() { return false }
+      :closed | :malformed => return false
     }
   }
 }

@@ -1,5 +1,6 @@
 // These tests run the real main on a simulated network and clock.
-import server/scenarios { checkpoint, run_command, send_sigterm, udp_connect_to, write_bytes }
+import tasks
+import server/scenarios { checkpoint, run_command, send_sigterm, udp_connect_to, wait, write_bytes }
 import ./samples { crossroads_json }
 
 with scenarios
@@ -21,9 +22,29 @@ fn ask(request: [u8], caller: Str = "caller") -> Text {
   write_bytes(caller, request, 1s).bytes().utf8_lossy()
 }
 
-test "a caller polls the lights" {
+fn shows(line: Str) -> Bool { ask("1 lights").lines().has(line) }
+
+test "a pulse brings a green, which a caller sees by polling" {
   with_server(() => {
-    expect ask("7 lights\n") == "ok 7\nnorth red\nsouth red\neast red\nwest red\n"
+    expect ask("7 pulse east") == "ok 7\n"
+    wait(1s)
+    [status, tick, ..] = ask("8 lights\n").lines() else panic("the reply is too short")
+    expect status == "ok 8" and tick.starts_with("tick 1")
+    expect shows("east green") and shows("north red")
+    expect ask("9 pulse nowhere") == "error 9 unknown_movement\n"
+  })
+}
+
+test "callers that pulse at the same time are all answered, and all served" {
+  with_server(() => {
+    names = ["north", "south", "east", "west"]
+    for name in names { udp_connect_to(name, 8090) }
+    replies =
+      simulate(only: [], () => tasks.map_index(4, i => ask("{i} pulse {names[i]}", names[i])))
+    expect replies == ["ok 0\n", "ok 1\n", "ok 2\n", "ok 3\n"]
+    expect ask("1 lights").contains("waiting")
+    wait(5s)
+    expect not ask("1 lights").contains("waiting")
   })
 }
 

@@ -1,0 +1,101 @@
+import ./samples { crossroads, east, north, south, west }
+
+fn Controller.run(edit self, ticks: Int) {
+  for _ in 0..ticks { @tick() }
+}
+
+// Runs some ticks, with a call from each `busy` movement before each one. Returns a row for each
+// `watched` movement, with a letter for each tick: Green, yellow, clearance, or a dot for red.
+fn Controller.chart(edit self, ticks: Int, watched: [Size], busy: [Size] = []) -> List<Text> {
+  var rows = List<Text>.filled(watched.size, "")
+  for _ in 0..ticks {
+    for at in busy { @call(at) }
+    @tick()
+    for row, at in watched {
+      rows[row].add(match @lanes[at].signal.light {
+        :green => "G"
+        :yellow => "y"
+        :clearance => "c"
+        :red => "."
+      })
+    }
+  }
+
+  rows
+}
+
+fn Controller.last_reason(self, at: Size) -> EndReason? { @lanes[at].last_end?.reason }
+
+// Returns a controller in which that movement has had one tick of green.
+fn serving(at: Size) -> Controller {
+  var controller = Controller(crossroads())
+  controller.call(at)
+  controller.tick()
+  controller
+}
+
+test "empty movements are skipped, and a green rests while no rival waits" {
+  var controller = Controller(crossroads())
+  expect controller.chart(3, [north, east]) == ["...", "..."]
+  controller.call(east)
+  expect controller.chart(12, [north, east, west]) == [
+    "............",
+    "GGGGGGGGGGGG",
+    "............",
+  ]
+}
+
+test "a lone car gets the minimum green, and its rival waits for the yellow and the clearance" {
+  var controller = serving(north)
+  controller.call(east)
+  expect controller.chart(10, [north, east]) == [
+    "GGGyyycc..",
+    "........GG",
+  ]
+  expect controller.last_reason(north) == :gap_out
+  expect controller.lanes[north].waiting_since is none
+}
+
+test "a green is extended while cars keep coming, and ends at the first gap" {
+  var controller = serving(north)
+  controller.call(east)
+  expect controller.chart(6, [north], busy: [north]) == ["GGGGGG"]
+  expect controller.chart(3, [north]) == ["Gyy"]
+  expect controller.last_reason(north) == :gap_out
+}
+
+test "a busy green ends at its maximum, and the car that it cut off is served later" {
+  var controller = serving(north)
+  controller.call(east)
+  expect controller.chart(10, [north], busy: [north]) == ["GGGGGGGGGy"]
+  expect controller.last_reason(north) == :max_out
+  expect controller.chart(12, [north, east]) == [
+    "yycc......GG",
+    "....GGGyyc..",
+  ]
+}
+
+test "the maximum is timed from the rival's call" {
+  var controller = serving(north)
+  _ = controller.chart(50, [], busy: [north])
+  controller.call(east)
+  expect controller.chart(10, [north], busy: [north]) == ["GGGGGGGGGy"]
+}
+
+test "movements that may run together do" {
+  var controller = serving(north)
+  controller.call(south)
+  expect controller.chart(3, [north, south]) == ["GGG", "GGG"]
+}
+
+test "the rival that has waited longer goes first" {
+  var controller = serving(north)
+  controller.call(east)
+  controller.run(5)
+  controller.call(south)
+  expect controller.chart(11, [north, east, south]) == [
+    "ycc........",
+    "...GGGyyc..",
+    ".........GG",
+  ]
+}
