@@ -93,7 +93,22 @@ fn Controller.next_to_start(self) -> Size? {
 
 fn Controller.may_start(self, at: Size) -> Bool {
   since = @lanes[at].waiting_since else return false
-  @is_road_clear(at) and not @has_rival_waiting(at, since: since - 1)
+  @is_road_clear(at) and not @owes_turn(at) and not @would_cut_in(at, since)
+}
+
+// Whether a rival has waited through some of this movement's last green, and is still waiting.
+fn Controller.owes_turn(self, at: Size) -> Bool {
+  @lanes[at].last_end is some(end) and @has_rival_waiting(at, since: end.tick - 1)
+}
+
+// A movement may pass a rival that called earlier, but only while some green holds that rival up
+// anyway. That's how southbound joins northbound's green while the side street waits.
+fn Controller.would_cut_in(self, at: Size, since: Int) -> Bool {
+  @any_rival(at, rival => @lanes[rival].has_waited(since - 1) and not @faces_green(rival))
+}
+
+fn Controller.faces_green(self, at: Size) -> Bool {
+  @any_rival(at, rival => @lanes[rival].signal.light is :green)
 }
 
 fn Controller.start_green(edit self, at: Size) {
@@ -107,10 +122,12 @@ fn Controller.is_road_clear(self, at: Size) -> Bool {
     and not @any_rival(at, rival => @lanes[rival].signal.light is not :red)
 }
 
-// Whether a rival has been waiting since that tick, or longer.
 fn Controller.has_rival_waiting(self, at: Size, since: Int) -> Bool {
-  @any_rival(at, rival => @lanes[rival].waiting_since is some(called) and called <= since)
+  @any_rival(at, rival => @lanes[rival].has_waited(since))
 }
+
+// Whether it has been waiting since that tick, or longer.
+fn Lane.has_waited(self, since: Int) -> Bool { @waiting_since is some(called) and called <= since }
 
 fn Controller.any_rival(self, at: Size, matches: fn(Size) -> Bool) -> Bool {
   for other in 0..@lanes.size {

@@ -99,3 +99,41 @@ test "the rival that has waited longer goes first" {
     ".........GG",
   ]
 }
+
+test "a movement joins its partner's green once, and then lets the waiting rival go" {
+  var controller = serving(north)
+  controller.call(east)
+  expect controller.chart(4, [south], busy: [north]) == ["...."]
+  expect controller.chart(21, [north, south, east], busy: [south]) == [
+    "Gyyycc...............",
+    "GGGGGGGGGGyyycc......",
+    "...............GGGyyc",
+  ]
+}
+
+test "a movement doesn't get a second green while its partner holds a rival up" {
+  var controller = serving(north)
+  controller.call(east)
+  controller.run(2)
+  _ = controller.chart(2, [], busy: [south])
+  expect controller.chart(20, [north, south, east], busy: [north, south]) == [
+    "yycc...............G",
+    "GGGGGGGGyyycc......G",
+    ".............GGGyyc.",
+  ]
+}
+
+test "in heavy traffic partners run side by side, whatever order they called in" {
+  var controller = Controller(crossroads())
+  for at in [north, east, south, west] {
+    controller.call(at)
+    controller.tick()
+  }
+
+  all: List<Size> = [north, south, east, west]
+  _ = controller.chart(44, [], busy: all)
+  rows = controller.chart(100, all, busy: all)
+  expect rows[north] == rows[south] and rows[east] == rows[west]
+  expect rows[north].contains(".GGGGGGGGGGy")
+  expect rows[east].contains(".GGGGGGy")
+}
