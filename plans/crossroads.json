@@ -6,9 +6,13 @@
     {"name": "east", "min_green": 40, "extension": 20, "max_green": 150, "yellow": 30, "clearance": 20},
     {"name": "west", "min_green": 40, "extension": 20, "max_green": 150, "yellow": 30, "clearance": 20}
   ],
+  "crossings": [
+    {"name": "cross_main", "walk": 70, "dont_walk": 120, "clearance": 20},
+    {"name": "cross_side", "walk": 70, "dont_walk": 80, "clearance": 20}
+  ],
   "together": [
-    ["north", "south"],
+    ["north", "south", "cross_side"],
     ["north", "north_left"],
-    ["east", "west"]
+    ["east", "west", "cross_main"]
   ]
 }

@@ -3,7 +3,7 @@
 import ./plan { Movement, Plan }
 import ./signal { Signal }
 
-pub type EndReason = gap_out | max_out
+pub type EndReason = gap_out | max_out | walk_done
 
 pub data GreenEnd { tick: Int, reason: EndReason }
 
@@ -25,11 +25,13 @@ pub fn Controller.new(plan: Plan) -> Controller {
   Controller { plan, lanes: List.filled(plan.size(), Lane {}) }
 }
 
-// A detector has pulsed.
+// A detector has pulsed, or a button has been pressed.
 pub fn Controller.call(edit self, at: Size) {
   edit lane = @lanes[at]
   if lane.signal.light is :green {
-    lane.needed_until = max(lane.needed_until, @now + @plan.movements[at].extension)
+    if @plan.movements[at].kind is :vehicle(extension, _) {
+      lane.needed_until = max(lane.needed_until, @now + extension)
+    }
   } else if lane.waiting_since is none {
     lane.waiting_since = @now
   }
@@ -61,17 +63,17 @@ fn Controller.lane_at_tick(self, at: Size, now: Int) -> Lane {
   lane
 }
 
-// A green rests until a rival wants the road. Its maximum is timed from that rival's call.
+// A vehicle's green rests until a rival wants the road. Its maximum is timed from that rival's
+// call.
 fn Controller.reason_to_end(self, at: Size, now: Int) -> EndReason? {
   lane = @lanes[at]
   movement = @plan.movements[at]
   age = now - lane.signal.since
-  if age < movement.min_green or not @has_rival_waiting(at, since: now) { return none }
+  if age < movement.min_green { return none }
+  :vehicle(_, max_green) = movement.kind else return :walk_done
+  if not @has_rival_waiting(at, since: now) { return none }
   if now > lane.needed_until { return :gap_out }
-  if age >= movement.max_green and @has_rival_waiting(at, since: now - movement.max_green) {
-    return :max_out
-  }
-
+  if age >= max_green and @has_rival_waiting(at, since: now - max_green) { return :max_out }
   none
 }
 

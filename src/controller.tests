@@ -1,4 +1,4 @@
-import ./samples { crossroads, east, north, south, west }
+import ./samples { crossroads, east, north, south, walk, west }
 
 fn Controller.run(edit self, ticks: Int) {
   for _ in 0..ticks { @tick() }
@@ -136,4 +136,27 @@ test "in heavy traffic partners run side by side, whatever order they called in"
   expect rows[north] == rows[south] and rows[east] == rows[west]
   expect rows[north].contains(".GGGGGGGGGGy")
   expect rows[east].contains(".GGGGGGy")
+}
+
+test "a walk has a fixed length, however often its button is pressed" {
+  var controller = serving(walk)
+  expect controller.chart(4, [walk], busy: [walk]) == ["GGGy"]
+  expect controller.chart(6, [walk]) == ["yyc..."]
+  expect controller.last_reason(walk) == :walk_done
+}
+
+test "a press after the walk has ended brings another" {
+  var controller = serving(walk)
+  controller.run(4)
+  controller.call(walk)
+  expect controller.chart(5, [walk]) == ["yycGG"]
+}
+
+test "traffic waits until a crossing is clear" {
+  var controller = serving(walk)
+  controller.call(north)
+  expect controller.chart(8, [walk, north]) == [
+    "GGGyyyc.",
+    ".......G",
+  ]
 }

@@ -1,6 +1,8 @@
 // These tests run the real main on a simulated network and clock.
 import tasks
-import server/scenarios { checkpoint, run_command, send_sigterm, udp_connect_to, wait, write_bytes }
+import server/scenarios {
+  becomes_true, checkpoint, run_command, send_sigterm, udp_connect_to, wait, write_bytes,
+}
 import ./samples { crossroads_json }
 
 with scenarios
@@ -9,7 +11,7 @@ fn with_server(scenario: fn()) {
   scenarios.run(
     main,
     settings: ["--listen", "127.0.0.1:8090", "--plan", "plan.json"],
-    files: [("plan.json", crossroads_json), ("bad.json", crossroads_json.replace(`t"]`, `"]`))],
+    files: [("plan.json", crossroads_json), ("bad.json", crossroads_json.replace(`k"]`, `"]`))],
     () => {
       udp_connect_to("caller", 8090)
       scenario()
@@ -32,6 +34,15 @@ test "a pulse brings a green, which a caller sees by polling" {
     expect status == "ok 8" and tick.starts_with("tick 1")
     expect shows("east green") and shows("north red")
     expect ask("9 pulse nowhere") == "error 9 unknown_movement\n"
+  })
+}
+
+test "a button brings a walk, and only a crossing has one" {
+  with_server(() => {
+    expect ask("1 pulse walk") == "error 1 wrong_kind\n"
+    expect ask("2 press north") == "error 2 wrong_kind\n"
+    expect ask("3 press walk") == "ok 3\n"
+    expect becomes_true(300ms, () => shows("walk green"))
   })
 }
 

@@ -14,9 +14,13 @@ pub type Name = Text
 pub type Ticks = Int where 1 <= it <= 1_000_000_000
 
 // A plan as its file has it. Any two movements that share a group in `together` may run together.
-pub data PlanFile is Json { vehicles: List<Movement>, together: List<List<Name>> }
+pub data PlanFile is Json {
+  vehicles: List<Vehicle>,
+  crossings: List<Crossing> = [],
+  together: List<List<Name>>,
+}
 
-pub data Movement {
+pub data Vehicle {
   name: Name,
   min_green: Ticks,
   extension: Ticks,
@@ -24,6 +28,28 @@ pub data Movement {
   yellow: Ticks,
   clearance: Ticks,
 } where min_green <= max_green, "min_green can't be more than max_green"
+
+pub data Crossing { name: Name, walk: Ticks, dont_walk: Ticks, clearance: Ticks }
+
+// A crossing's walk is its green, and its flashing "don't walk" is its yellow.
+pub data Movement { name: Name, kind: Kind, min_green: Ticks, yellow: Ticks, clearance: Ticks }
+
+pub type Kind = vehicle(extension: Ticks, max_green: Ticks) | crossing
+
+fn Vehicle.movement(self) -> Movement {
+  kind = Kind.vehicle(@extension, @max_green)
+  Movement { name: @name, kind, min_green: @min_green, yellow: @yellow, clearance: @clearance }
+}
+
+fn Crossing.movement(self) -> Movement {
+  Movement {
+    name: @name,
+    kind: :crossing,
+    min_green: @walk,
+    yellow: @dont_walk,
+    clearance: @clearance,
+  }
+}
 
 pub type PlanError = no_movements | too_many_movements | repeated_name(Name) | unknown_name(Name)
 
@@ -42,7 +68,7 @@ pub PlanError is Shown {
 pub type Plan { pub readonly movements: List<Movement>, together: List<List<Bool>> }
 
 pub fn Plan.new(file: PlanFile) -> Plan fails PlanError {
-  movements = file.vehicles
+  movements = file.vehicles.map(Vehicle.movement) + file.crossings.map(Crossing.movement)
   check_names(movements, file.together)
   together = movements.map(a => movements.map(b => share_group(file.together, a.name, b.name)))
   Plan { movements, together }

@@ -10,13 +10,14 @@ test "movements are rivals unless they share a group" {
 }
 
 test "sharing a partner doesn't let two movements run together" {
-  plan = read_changed(`["east", "west"]`, `["south", "west"]`)
+  plan = read_changed(`["east", "west"`, `["south", "west"`)
   expect not plan.are_rivals(south, west) and plan.are_rivals(north, west)
 }
 
 test "a plan's names have to make sense" {
   expect read_changed(`"name":"south"`, `"name":"north"`) fails PlanError.repeated_name("north")
-  expect read_changed(`"west"]`, `"wets"]`) fails PlanError.unknown_name("wets")
+  expect read_changed(`"name":"walk"`, `"name":"east"`) fails PlanError.repeated_name("east")
+  expect read_changed(`"west", "walk"]`, `"wets", "walk"]`) fails PlanError.unknown_name("wets")
   expect read_changed("west", each("far west", "", "w".repeat(33))) fails json.Error { .. }
   expect read_plan(`{"vehicles": [], "together": []}`) fails PlanError.no_movements
 }
@@ -28,8 +29,8 @@ test "a plan's timings have to make sense" {
 }
 
 test "a plan has at most 64 movements" {
-  sample = crossroads().movements[north]
-  vehicles = List.filled_by(65, i => Movement { ..sample, name: "m{i}" })
-  expect Plan(PlanFile { vehicles: vehicles[..64], together: [] }).size() == 64
-  expect Plan(PlanFile { vehicles, together: [] }) fails PlanError.too_many_movements
+  crossings =
+    List.filled_by(65, i => Crossing { name: "m{i}", walk: 1, dont_walk: 1, clearance: 1 })
+  expect Plan(PlanFile { vehicles: [], crossings: crossings[..64], together: [] }).size() == 64
+  expect Plan(PlanFile { vehicles: [], crossings, together: [] }) fails PlanError.too_many_movements
 }

@@ -1,10 +1,11 @@
 // A request is one datagram, `ID COMMAND [ARGUMENT]`, and so is its reply, which begins with
 // `ok ID` or `error ID`.
 import ./controller { Controller }
+import ./plan { Plan }
 
 pub const max_request_size = 512
 
-type Refusal = bad_command | unknown_movement
+type Refusal = bad_command | unknown_movement | wrong_kind
 
 // Returns none for a datagram that doesn't begin with an id. A reply never does, so two servers
 // can't be tricked into answering each other forever.
@@ -22,11 +23,28 @@ pub fn answer(edit controller: Controller, datagram: [u8]) -> Text? {
 fn run_command(edit controller: Controller, words: [Str]) -> Text fails Refusal {
   match words {
     ["lights"] => return describe_lights(controller)
-    ["pulse", name] => controller.call(controller.plan.find(name) else fail :unknown_movement)
+    ["pulse", name] => controller.call(find_vehicle(controller.plan, name))
+    ["press", name] => controller.call(find_crossing(controller.plan, name))
     else => fail :bad_command
   }
 
   ""
+}
+
+fn find_movement(plan: Plan, name: Str) -> Size fails Refusal {
+  plan.find(name) else fail :unknown_movement
+}
+
+fn find_vehicle(plan: Plan, name: Str) -> Size fails Refusal {
+  at = find_movement(plan, name)
+  if plan.movements[at].kind is :crossing { fail :wrong_kind }
+  at
+}
+
+fn find_crossing(plan: Plan, name: Str) -> Size fails Refusal {
+  at = find_movement(plan, name)
+  if plan.movements[at].kind is not :crossing { fail :wrong_kind }
+  at
 }
 
 fn describe_lights(controller: Controller) -> Text {

@@ -6,6 +6,7 @@ pub const north = 0
 pub const south = 1
 pub const east = 2
 pub const west = 3
+pub const walk = 4
 
 pub const crossroads_json = """
   \{
@@ -15,7 +16,8 @@ pub const crossroads_json = """
       \{"name":"east", "min_green":3, "extension":2, "max_green":6, "yellow":2, "clearance":1},
       \{"name":"west", "min_green":3, "extension":2, "max_green":6, "yellow":2, "clearance":1}
     ],
-    "together": [["north", "south"], ["east", "west"]]
+    "crossings": [\{"name":"walk", "walk":4, "dont_walk":3, "clearance":1}],
+    "together": [["north", "south"], ["east", "west", "walk"]]
   }
   """
 
