@@ -3,9 +3,12 @@
 import ./plan { Movement, Plan }
 import ./signal { Signal }
 
-pub type EndReason = gap_out | max_out | walk_done
+pub type EndReason = gap_out | max_out | walk_done | emergency
 
 pub data GreenEnd { tick: Int, reason: EndReason }
+
+// A request keeps its place in line when it's renewed.
+pub data Emergency { place: Int, renewed: Int }
 
 // All that the controller knows about one movement. Every time here is a tick's number.
 pub data Lane {
@@ -13,12 +16,14 @@ pub data Lane {
   waiting_since: Int? = none,
   needed_until: Int = 0,  // the last tick for which its traffic needs the green that it has
   last_end: GreenEnd? = none,
+  emergency: Emergency? = none,
 }
 
 pub type Controller {
   pub readonly plan: Plan,
   pub readonly now: Int = 0,
   pub readonly lanes: List<Lane>,
+  emergency_count: Int = 0,
 }
 
 pub fn Controller.new(plan: Plan) -> Controller {
@@ -37,9 +42,28 @@ pub fn Controller.call(edit self, at: Size) {
   }
 }
 
+pub fn Controller.request_emergency(edit self, at: Size) {
+  @emergency_count += 1
+  place = @lanes[at].emergency?.place else @emergency_count
+  @lanes[at].emergency = Emergency { place, renewed: @now }
+}
+
+pub fn Controller.release_emergency(edit self, at: Size) { @lanes[at].emergency = none }
+
 pub fn Controller.tick(edit self) {
+  @expire_emergencies()
   @run_timers()
   while @next_to_start() is some(at) { @start_green(at) }
+}
+
+// A release can be lost on the way, so a request lapses once it has had its share of green.
+fn Controller.expire_emergencies(edit self) {
+  for edit lane in @lanes {
+    if lane.signal.light is :green and lane.emergency is some(request) {
+      ticks_held = @now + 1 - max(request.renewed, lane.signal.since)
+      if ticks_held >= @plan.emergency_hold { lane.emergency = none }
+    }
+  }
 }
 
 fn Controller.run_timers(edit self) {
@@ -69,7 +93,8 @@ fn Controller.reason_to_end(self, at: Size, now: Int) -> EndReason? {
   lane = @lanes[at]
   movement = @plan.movements[at]
   age = now - lane.signal.since
-  if age < movement.min_green { return none }
+  if @must_yield(at) { return :emergency }
+  if lane.emergency is not none or age < movement.min_green { return none }
   :vehicle(_, max_green) = movement.kind else return :walk_done
   if not @has_rival_waiting(at, since: now) { return none }
   if now > lane.needed_until { return :gap_out }
@@ -81,7 +106,7 @@ fn Lane.end_green(edit self, reason: EndReason, now: Int) {
   @signal = Signal { light: :yellow, since: now }
   @last_end = GreenEnd { tick: now, reason }
 
-  // A car that's caught by the yellow has already passed the detector, and won't call again.
+  // Traffic that's caught by the yellow has already called, and won't call again.
   if now <= @needed_until { @waiting_since = now }
 }
 
@@ -94,8 +119,21 @@ fn Controller.next_to_start(self) -> Size? {
 }
 
 fn Controller.may_start(self, at: Size) -> Bool {
+  if not @is_road_clear(at) or @must_yield(at) { return false }
+  if @lanes[at].emergency is not none { return true }
   since = @lanes[at].waiting_since else return false
-  @is_road_clear(at) and not @owes_turn(at) and not @would_cut_in(at, since)
+  not @owes_turn(at) and not @would_cut_in(at, since)
+}
+
+// Whether a rival has asked for emergency passage, and this movement didn't ask first.
+fn Controller.must_yield(self, at: Size) -> Bool {
+  @any_rival(at, rival => @lanes[rival].outranks(@lanes[at]))
+}
+
+fn Lane.outranks(self, other: Lane) -> Bool {
+  request = @emergency else return false
+  other_request = other.emergency else return true
+  request.place < other_request.place
 }
 
 // Whether a rival has waited through some of this movement's last green, and is still waiting.
@@ -116,6 +154,7 @@ fn Controller.faces_green(self, at: Size) -> Bool {
 fn Controller.start_green(edit self, at: Size) {
   edit lane = @lanes[at]
   lane.signal = Signal { light: :green, since: @now }
+  if lane.waiting_since is not none { lane.needed_until = @now + @plan.movements[at].min_green - 1 }
   lane.waiting_since = none
 }
 

@@ -160,3 +160,66 @@ test "traffic waits until a crossing is clear" {
     ".......G",
   ]
 }
+
+test "an emergency cuts a rival's green at once, but waits out its yellow and clearance" {
+  var controller = serving(north)
+  controller.request_emergency(east)
+  expect controller.chart(7, [north, east]) == [
+    "yyycc..",
+    ".....GG",
+  ]
+  expect controller.last_reason(north) == :emergency
+}
+
+test "an emergency for a movement that has just turned yellow waits for its own clearance" {
+  var controller = serving(north)
+  controller.call(east)
+  controller.run(4)
+  controller.request_emergency(north)
+  expect controller.chart(6, [north, east]) == [
+    "yyccGG",
+    "......",
+  ]
+}
+
+test "an emergency holds its green until it lapses, and then the traffic that it cut off goes" {
+  var controller = serving(walk)
+  controller.request_emergency(north)
+  expect controller.chart(23, [walk, north]) == [
+    "yyyc.................GG",
+    "....GGGGGGGGGGGGyyycc..",
+  ]
+}
+
+test "an emergency lasts while it's renewed, and ends when it's released" {
+  var controller = serving(east)
+  controller.call(north)
+  for _ in 0..5 {
+    controller.request_emergency(east)
+    expect controller.chart(11, [east]) == ["G".repeat(11)]
+  }
+
+  controller.release_emergency(east)
+  expect controller.chart(4, [east, north]) == ["yyc.", "...G"]
+}
+
+test "rival emergencies go in the order that they were asked for, and partners go together" {
+  var controller = Controller(crossroads())
+  for at in [west, east, north, west] { controller.request_emergency(at) }
+  expect controller.chart(17, [west, east, north]) == [
+    "GGGGGGGGGGGGyyc..",
+    "GGGGGGGGGGGGyyc..",
+    "...............GG",
+  ]
+}
+
+test "a green that was only for an emergency leaves no call behind" {
+  var controller = Controller(crossroads())
+  controller.request_emergency(north)
+  controller.tick()
+  controller.release_emergency(north)
+  controller.request_emergency(east)
+  controller.tick()
+  expect controller.lanes[north].signal.light is :yellow
+  expect controller.lanes[north].waiting_since is none
+}

@@ -46,6 +46,19 @@ test "a button brings a walk, and only a crossing has one" {
   })
 }
 
+test "a caller asks for emergency passage, and releases it" {
+  with_server(() => {
+    expect ask("1 emergency walk") == "error 1 wrong_kind\n"
+    expect ask("2 emergency east") == "ok 2\n"
+    expect ask("3 pulse north") == "ok 3\n"
+    wait(150ms)  // Lights change only at a tick.
+    expect shows("east green emergency") and shows("north red waiting")
+    expect ask("4 release east") == "ok 4\n"
+    wait(700ms)
+    expect shows("north green") and shows("east red")
+  })
+}
+
 test "callers that pulse at the same time are all answered, and all served" {
   with_server(() => {
     names = ["north", "south", "east", "west"]

@@ -18,6 +18,7 @@ pub data PlanFile is Json {
   vehicles: List<Vehicle>,
   crossings: List<Crossing> = [],
   together: List<List<Name>>,
+  emergency_hold: Ticks = 300,
 }
 
 pub data Vehicle {
@@ -65,13 +66,17 @@ pub PlanError is Shown {
 }
 
 // The rest of the program knows a movement by its position in `movements`.
-pub type Plan { pub readonly movements: List<Movement>, together: List<List<Bool>> }
+pub type Plan {
+  pub readonly movements: List<Movement>,
+  pub readonly emergency_hold: Ticks,  // how much green one emergency request is good for
+  together: List<List<Bool>>,
+}
 
 pub fn Plan.new(file: PlanFile) -> Plan fails PlanError {
   movements = file.vehicles.map(Vehicle.movement) + file.crossings.map(Crossing.movement)
   check_names(movements, file.together)
   together = movements.map(a => movements.map(b => share_group(file.together, a.name, b.name)))
-  Plan { movements, together }
+  Plan { movements, emergency_hold: file.emergency_hold, together }
 }
 
 fn check_names(movements: [Movement], groups: [List<Name>]) fails PlanError {

@@ -25,6 +25,8 @@ fn run_command(edit controller: Controller, words: [Str]) -> Text fails Refusal 
     ["lights"] => return describe_lights(controller)
     ["pulse", name] => controller.call(find_vehicle(controller.plan, name))
     ["press", name] => controller.call(find_crossing(controller.plan, name))
+    ["emergency", name] => controller.request_emergency(find_vehicle(controller.plan, name))
+    ["release", name] => controller.release_emergency(find_vehicle(controller.plan, name))
     else => fail :bad_command
   }
 
@@ -52,6 +54,7 @@ fn describe_lights(controller: Controller) -> Text {
   for at, lane in controller.lanes {
     text.add("{controller.plan.movements[at].name} {lane.signal.light.name}")
     if lane.waiting_since is not none { text.add(" waiting") }
+    if lane.emergency is not none { text.add(" emergency") }
     text.add("\n")
   }
 

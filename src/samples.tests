@@ -17,7 +17,8 @@ pub const crossroads_json = """
       \{"name":"west", "min_green":3, "extension":2, "max_green":6, "yellow":2, "clearance":1}
     ],
     "crossings": [\{"name":"walk", "walk":4, "dont_walk":3, "clearance":1}],
-    "together": [["north", "south"], ["east", "west", "walk"]]
+    "together": [["north", "south"], ["east", "west", "walk"]],
+    "emergency_hold": 12
   }
   """
 
