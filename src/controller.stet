@@ -81,7 +81,7 @@ fn Controller.lane_at_tick(self, at: Size, now: Int) -> Lane {
     :green => if @reason_to_end(at, now) is some(reason) { lane.end_green(reason, now) }
     :yellow => if age >= movement.yellow { lane.signal = Signal { light: :clearance, since: now } }
     :clearance => if age >= movement.clearance { lane.signal = Signal { light: :red, since: now } }
-    :red => {}
+    :red | :flashing_red => {}
   }
 
   lane

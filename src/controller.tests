@@ -1,24 +1,17 @@
-import ./samples { crossroads, east, north, south, walk, west }
+import ./samples { crossroads, east, letter, north, south, walk, west }
 
 fn Controller.run(edit self, ticks: Int) {
   for _ in 0..ticks { @tick() }
 }
 
 // Runs some ticks, with a call from each `busy` movement before each one. Returns a row for each
-// `watched` movement, with a letter for each tick: Green, yellow, clearance, or a dot for red.
+// `watched` movement.
 fn Controller.chart(edit self, ticks: Int, watched: [Size], busy: [Size] = []) -> List<Text> {
   var rows = List<Text>.filled(watched.size, "")
   for _ in 0..ticks {
     for at in busy { @call(at) }
     @tick()
-    for row, at in watched {
-      rows[row].add(match @lanes[at].signal.light {
-        :green => "G"
-        :yellow => "y"
-        :clearance => "c"
-        :red => "."
-      })
-    }
+    for row, at in watched { rows[row].push(letter(@lanes[at].signal.light)) }
   }
 
   rows

@@ -1,6 +1,7 @@
 // A small intersection with short timings, which the other tests share.
 import json
 import ./plan { Plan, PlanFile }
+import ./signal { Light }
 
 pub const north = 0
 pub const south = 1
@@ -26,4 +27,13 @@ pub fn read_plan(text: Str) -> Plan { Plan(json.decode_strict<PlanFile>(text)) }
 
 pub fn crossroads() -> Plan {
   read_plan(crossroads_json) catch e { panic("{e}") }
+}
+
+// The tests draw a movement's lights as a row, with one of these for each tick.
+pub table letter(light: Light) -> u8 {
+  :green        => 'G'
+  :yellow       => 'y'
+  :clearance    => 'c'
+  :red          => '.'
+  :flashing_red => '*'
 }

@@ -1,0 +1,108 @@
+// Stands between the controller and the signal heads, and trusts nothing that it's asked to show.
+// It keeps its own time and its own record of the lights, and uses none of the controller's code.
+import ./plan { Movement, Plan }
+import ./signal { Light, Signal }
+
+pub type Trip = ordered | conflict(Size, Size) | bad_sequence(Size)
+
+// The controller's lights are shown only while it's `running`.
+pub type Mode = starting | running | stopping(Trip) | flashing(Trip)
+
+pub type Monitor {
+  pub readonly plan: Plan,
+  pub readonly now: Int = 0,
+  pub readonly mode: Mode = :starting,
+  pub readonly shown: List<Signal>,
+}
+
+// Anything may have been showing before a restart, so every movement begins with a clearance.
+pub fn Monitor.new(plan: Plan) -> Monitor {
+  Monitor { plan, shown: List.filled(plan.size(), Signal { light: :clearance, since: 0 }) }
+}
+
+pub fn Mode.trip(self) -> Trip? {
+  match self {
+    :stopping(trip) | :flashing(trip) => trip
+    :starting | :running => none
+  }
+}
+
+// An earlier trip keeps its cause.
+pub fn Monitor.order_flash(edit self) {
+  if @mode.trip() is none { @mode = :stopping(:ordered) }
+}
+
+// Returns false, and changes nothing, unless the lights are flashing.
+pub fn Monitor.reset(edit self) -> Bool {
+  if @mode is not :flashing(_) { return false }
+  @mode = :starting
+  true
+}
+
+// `wanted` has the light that the controller asks for on each movement.
+pub fn Monitor.tick(edit self, wanted: [Light]) {
+  require wanted.size == @shown.size
+
+  now = @now + 1
+  if @mode is :running and @find_fault(wanted, now) is some(trip) { @mode = :stopping(trip) }
+  if @mode is :stopping(trip) and @shown.all(signal => signal.light is :red | :flashing_red) {
+    @mode = :flashing(trip)
+  }
+
+  @shown = List.filled_by(@shown.size, at => {
+    light = match @mode {
+      :running => wanted[at]
+      :starting | :stopping(_) => toward_red(@shown[at], @plan.movements[at], now)
+      :flashing(_) => Light.flashing_red
+    }
+
+    if light == @shown[at].light { @shown[at] } else { Signal { light, since: now } }
+  })
+
+  @now = now
+
+  // The controller gets the lights back once it agrees that they're all red.
+  if @mode is :starting
+      and @shown.all(signal => signal.light is :red)
+      and wanted.all(light => light is :red) {
+    @mode = :running
+  }
+}
+
+fn Monitor.find_fault(self, wanted: [Light], now: Int) -> Trip? {
+  for at, light in wanted {
+    if light is not :green | :yellow { continue }
+    for other, other_light in wanted {
+      if @plan.are_rivals(at, other) and other_light is not :red { return :conflict(at, other) }
+    }
+  }
+
+  for at, light in wanted {
+    if not may_show(@shown[at], light, @plan.movements[at], now) { return :bad_sequence(at) }
+  }
+
+  none
+}
+
+fn may_show(signal: Signal, next: Light, movement: Movement, now: Int) -> Bool {
+  age = now - signal.since
+  match (signal.light, next) {
+    (:green, :green | :yellow) | (:yellow, :yellow) | (:clearance, :clearance) => true
+    (:yellow, :clearance) => age >= movement.yellow
+    (:clearance, :red | :green) => age >= movement.clearance
+    (:red, :red | :green) => true
+    else => false
+  }
+}
+
+// The quickest way to a steady red that skips nothing.
+fn toward_red(signal: Signal, movement: Movement, now: Int) -> Light {
+  age = now - signal.since
+  match signal.light {
+    :green => :yellow
+    :yellow => if age >= movement.yellow { :clearance } else { :yellow }
+    :clearance => if age >= movement.clearance { :red } else { :clearance }
+    :red => :red
+    :flashing_red => :clearance  // Drivers may still be crossing, as at a stop sign.
+  }
+}
