@@ -3,7 +3,7 @@
 import ./plan { Movement, Plan }
 import ./signal { Signal }
 
-pub type EndReason = gap_out | max_out | walk_done | emergency
+pub type EndReason = gap_out | max_out | walk_done | emergency | flash
 
 pub data GreenEnd { tick: Int, reason: EndReason }
 
@@ -50,9 +50,11 @@ pub fn Controller.request_emergency(edit self, at: Size) {
 
 pub fn Controller.release_emergency(edit self, at: Size) { @lanes[at].emergency = none }
 
-pub fn Controller.tick(edit self) {
+// While it's halted, it ends every green and starts none, but still remembers calls.
+pub fn Controller.tick(edit self, is_halted: Bool = false) {
   @expire_emergencies()
-  @run_timers()
+  @run_timers(is_halted)
+  if is_halted { return }
   while @next_to_start() is some(at) { @start_green(at) }
 }
 
@@ -66,18 +68,19 @@ fn Controller.expire_emergencies(edit self) {
   }
 }
 
-fn Controller.run_timers(edit self) {
+fn Controller.run_timers(edit self, is_halted: Bool) {
   now = @now + 1
-  @lanes = List.filled_by(@lanes.size, at => @lane_at_tick(at, now))
+  @lanes = List.filled_by(@lanes.size, at => @lane_at_tick(at, now, is_halted))
   @now = now
 }
 
 // Returns a lane as it will be at the tick `now`, before any green starts.
-fn Controller.lane_at_tick(self, at: Size, now: Int) -> Lane {
+fn Controller.lane_at_tick(self, at: Size, now: Int, is_halted: Bool) -> Lane {
   var lane = @lanes[at]
   movement = @plan.movements[at]
   age = now - lane.signal.since
   match lane.signal.light {
+    :green if is_halted => lane.end_green(:flash, now)
     :green => if @reason_to_end(at, now) is some(reason) { lane.end_green(reason, now) }
     :yellow => if age >= movement.yellow { lane.signal = Signal { light: :clearance, since: now } }
     :clearance => if age >= movement.clearance { lane.signal = Signal { light: :red, since: now } }

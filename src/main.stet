@@ -8,7 +8,7 @@ import net
 import serving
 import settings
 import tasks
-import ./controller { Controller }
+import ./cabinet { Cabinet }
 import ./plan { Plan, PlanFile }
 import ./protocol
 
@@ -22,16 +22,16 @@ const tick_length = 100ms
 // One task does everything, so a request never sees half of a tick. Returns true if it was
 // canceled, and false if the socket failed.
 fn serve(socket: net.Socket, plan: Plan) -> Bool {
-  var controller = Controller(plan)
+  var cabinet = Cabinet(plan)
 
   // Each tick is timed from the one before. Hurrying to make up for a stall would shorten a yellow.
-  while answer_until(Clock.monotonic() + tick_length, socket, edit controller) { controller.tick() }
+  while answer_until(Clock.monotonic() + tick_length, socket, edit cabinet) { cabinet.tick() }
 
   tasks.is_canceled()
 }
 
 // Returns false if it had to stop before the deadline.
-fn answer_until(deadline: MonotonicTime, socket: net.Socket, edit controller: Controller) -> Bool {
+fn answer_until(deadline: MonotonicTime, socket: net.Socket, edit cabinet: Cabinet) -> Bool {
   loop {
     time_left = deadline - Clock.monotonic()
     if time_left <= 0s { return true }
@@ -41,7 +41,7 @@ fn answer_until(deadline: MonotonicTime, socket: net.Socket, edit controller: Co
       time_left,
       () => Udp.receive(socket, edit datagram, protocol.max_request_size),
     ) {
-      :ok(_, sender) => if protocol.answer(edit controller, datagram) is some(reply) {
+      :ok(_, sender) => if protocol.answer(edit cabinet, datagram) is some(reply) {
         // If the reply can't be sent in time, the caller will ask again.
         _ = tasks.limit_waits(tick_length, () => Udp.reply(socket, sender, reply))
       }

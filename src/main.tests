@@ -14,6 +14,7 @@ fn with_server(scenario: fn()) {
     files: [("plan.json", crossroads_json), ("bad.json", crossroads_json.replace(`k"]`, `"]`))],
     () => {
       udp_connect_to("caller", 8090)
+      wait(250ms)  // The lights begin with a clearance.
       scenario()
     },
   )
@@ -56,6 +57,21 @@ test "a caller asks for emergency passage, and releases it" {
     expect ask("4 release east") == "ok 4\n"
     wait(700ms)
     expect shows("north green") and shows("east red")
+  })
+}
+
+test "a caller orders a flash, and resets it" {
+  with_server(() => {
+    expect ask("1 reset") == "error 1 not_flashing\n"
+    expect ask("2 flash") == "ok 2\n"
+    expect ask("3 lights").contains(" stopping ordered\n")
+    wait(150ms)
+    expect ask("4 lights").contains(" flashing ordered\n") and shows("walk flashing_red")
+    expect ask("5 emergency east") == "error 5 tripped\n"
+    expect ask("6 reset") == "ok 6\n"
+    expect ask("7 lights").contains(" starting\n")
+    wait(400ms)
+    expect ask("8 lights").contains(" running\n") and shows("walk red")
   })
 }
 

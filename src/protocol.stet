@@ -1,62 +1,93 @@
 // A request is one datagram, `ID COMMAND [ARGUMENT]`, and so is its reply, which begins with
 // `ok ID` or `error ID`.
-import ./controller { Controller }
+import ./cabinet { Cabinet, Order, Refusal }
+import ./monitor { Mode, Trip }
 import ./plan { Plan }
 
 pub const max_request_size = 512
 
-type Refusal = bad_command | unknown_movement | wrong_kind
+type BadRequest = bad_command | unknown_movement | wrong_kind
 
 // Returns none for a datagram that doesn't begin with an id. A reply never does, so two servers
 // can't be tricked into answering each other forever.
-pub fn answer(edit controller: Controller, datagram: [u8]) -> Text? {
+pub fn answer(edit cabinet: Cabinet, datagram: [u8]) -> Text? {
   words = (try datagram.utf8()).words().list()
   id = try (try words.first()).to_u64()
-  details = run_command(edit controller, words[1..]) catch refusal {
-    return "error {id} {refusal.name}\n"
+  details = run_command(edit cabinet, words[1..]) catch e {
+    return match e {
+      BadRequest(reason) => "error {id} {reason.name}\n"
+      Refusal(reason) => "error {id} {reason.name}\n"
+    }
   }
 
   "ok {id}\n{details}"
 }
 
 // Returns the lines of the reply that follow the first.
-fn run_command(edit controller: Controller, words: [Str]) -> Text fails Refusal {
+fn run_command(edit cabinet: Cabinet, words: [Str]) -> Text {
   match words {
-    ["lights"] => return describe_lights(controller)
-    ["pulse", name] => controller.call(find_vehicle(controller.plan, name))
-    ["press", name] => controller.call(find_crossing(controller.plan, name))
-    ["emergency", name] => controller.request_emergency(find_vehicle(controller.plan, name))
-    ["release", name] => controller.release_emergency(find_vehicle(controller.plan, name))
-    else => fail :bad_command
+    ["lights"] => describe_lights(cabinet)
+    else => {
+      cabinet.obey(parse_order(cabinet.plan(), words))
+      ""
+    }
   }
-
-  ""
 }
 
-fn find_movement(plan: Plan, name: Str) -> Size fails Refusal {
+fn parse_order(plan: Plan, words: [Str]) -> Order fails BadRequest {
+  match words {
+    ["pulse", name] => :call(find_vehicle(plan, name))
+    ["press", name] => :call(find_crossing(plan, name))
+    ["emergency", name] => :emergency(find_vehicle(plan, name))
+    ["release", name] => :release(find_vehicle(plan, name))
+    ["flash"] => :flash
+    ["reset"] => :reset
+    else => fail :bad_command
+  }
+}
+
+fn find_movement(plan: Plan, name: Str) -> Size fails BadRequest {
   plan.find(name) else fail :unknown_movement
 }
 
-fn find_vehicle(plan: Plan, name: Str) -> Size fails Refusal {
+fn find_vehicle(plan: Plan, name: Str) -> Size fails BadRequest {
   at = find_movement(plan, name)
   if plan.movements[at].kind is :crossing { fail :wrong_kind }
   at
 }
 
-fn find_crossing(plan: Plan, name: Str) -> Size fails Refusal {
+fn find_crossing(plan: Plan, name: Str) -> Size fails BadRequest {
   at = find_movement(plan, name)
   if plan.movements[at].kind is not :crossing { fail :wrong_kind }
   at
 }
 
-fn describe_lights(controller: Controller) -> Text {
-  var text = "tick {controller.now}\n"
-  for at, lane in controller.lanes {
-    text.add("{controller.plan.movements[at].name} {lane.signal.light.name}")
+fn describe_lights(cabinet: Cabinet) -> Text {
+  plan = cabinet.plan()
+  var text = "tick {cabinet.monitor.now} {describe_mode(plan, cabinet.monitor.mode)}\n"
+  for at, lane in cabinet.controller.lanes {
+    text.add("{plan.movements[at].name} {cabinet.monitor.shown[at].light.name}")
     if lane.waiting_since is not none { text.add(" waiting") }
     if lane.emergency is not none { text.add(" emergency") }
     text.add("\n")
   }
 
   text
+}
+
+fn describe_mode(plan: Plan, mode: Mode) -> Text {
+  match mode {
+    :starting => "starting"
+    :running => "running"
+    :stopping(trip) => "stopping {describe_trip(plan, trip)}"
+    :flashing(trip) => "flashing {describe_trip(plan, trip)}"
+  }
+}
+
+fn describe_trip(plan: Plan, trip: Trip) -> Text {
+  match trip {
+    :ordered => "ordered"
+    :conflict(a, b) => "conflict {plan.movements[a].name} {plan.movements[b].name}"
+    :bad_sequence(at) => "bad_sequence {plan.movements[at].name}"
+  }
 }

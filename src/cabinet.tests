@@ -1,0 +1,50 @@
+import ./samples { crossroads, east, letter, north }
+
+// Runs some ticks, and returns a row of what north showed and a row of what east did.
+fn Cabinet.chart(edit self, ticks: Int) -> List<Text> {
+  var rows: List<Text> = ["", ""]
+  for _ in 0..ticks {
+    @tick()
+    rows[0].push(letter(@monitor.shown[north].light))
+    rows[1].push(letter(@monitor.shown[east].light))
+  }
+
+  rows
+}
+
+// Returns a cabinet in which north has had one tick of green.
+fn serving_north() -> Cabinet {
+  var cabinet = Cabinet(crossroads())
+  cabinet.obey(:call(north))
+  expect cabinet.chart(3) == ["c.G", "..."]
+  cabinet
+}
+
+test "a flash that's ordered during a yellow doesn't shorten it" {
+  var cabinet = serving_north()
+  cabinet.obey(:call(east))
+  expect cabinet.chart(4) == ["GGGy", "...."]
+  cabinet.obey(:flash)
+  expect cabinet.obey(:reset) fails :not_flashing
+  expect cabinet.chart(7) == ["yycc.**", ".....**"]
+}
+
+test "calls outlast a flash, including the one that it cut off" {
+  var cabinet = serving_north()
+  cabinet.obey(:flash)
+  expect cabinet.chart(8) == ["yyycc.**", "......**"]
+  cabinet.obey(:call(east))
+  cabinet.obey(:reset)
+  expect cabinet.chart(13) == [
+    "cc.GGGGyyycc.",
+    "c...........G",
+  ]
+}
+
+test "an emergency can't override a flash" {
+  var cabinet = serving_north()
+  cabinet.obey(:emergency(north))
+  cabinet.obey(:flash)
+  expect cabinet.obey(:emergency(east)) fails :tripped
+  expect cabinet.chart(8) == ["yyycc.**", "......**"]
+}
