@@ -1,9 +1,14 @@
 // Wires the controller to the monitor. The road sees only what the monitor shows.
-import ./controller { Controller }
+import ./controller { Controller, EndReason }
+import ./end_log { EndLog, Entry }
 import ./monitor { Monitor }
 import ./plan { Plan }
 
-pub type Cabinet { pub readonly controller: Controller, pub readonly monitor: Monitor }
+pub type Cabinet {
+  pub readonly controller: Controller,
+  pub readonly monitor: Monitor,
+  pub readonly ends: EndLog = EndLog(),
+}
 
 pub fn Cabinet.new(plan: Plan) -> Cabinet {
   Cabinet { controller: Controller(plan), monitor: Monitor(plan) }
@@ -31,6 +36,20 @@ pub fn Cabinet.obey(edit self, order: Order) fails Refusal {
 }
 
 pub fn Cabinet.tick(edit self) {
+  before = @monitor.shown
   @controller.tick(is_halted: @monitor.mode is not :running)
   @monitor.tick(@controller.lanes.map(lane => lane.signal.light))
+
+  // The log is of what the road saw, which after a fault isn't what the controller meant.
+  tick = @monitor.now
+  for at, signal in before {
+    if signal.light is :green and @monitor.shown[at].light is not :green {
+      @ends.add(Entry { movement: at, tick, length: tick - signal.since, reason: @why_ended(at) })
+    }
+  }
+}
+
+fn Cabinet.why_ended(self, at: Size) -> EndReason {
+  if @monitor.mode is not :running { return :flash }
+  @controller.lanes[at].last_end?.reason else panic("the controller ended this green")
 }

@@ -1,4 +1,4 @@
-import ./samples { crossroads, east, letter, north }
+import ./samples { crossroads, east, letter, north, walk }
 
 // Runs some ticks, and returns a row of what north showed and a row of what east did.
 fn Cabinet.chart(edit self, ticks: Int) -> List<Text> {
@@ -47,4 +47,29 @@ test "an emergency can't override a flash" {
   cabinet.obey(:flash)
   expect cabinet.obey(:emergency(east)) fails :tripped
   expect cabinet.chart(8) == ["yyycc.**", "......**"]
+}
+
+test "each green that ends is logged with its length and its reason" {
+  var cabinet = serving_north()
+  cabinet.obey(:call(walk))
+  _ = cabinet.chart(20)
+  cabinet.obey(:call(east))
+  _ = cabinet.chart(1)
+  cabinet.obey(:call(north))
+  for _ in 0..10 {
+    cabinet.obey(:call(east))
+    cabinet.tick()
+  }
+
+  cabinet.obey(:emergency(east))
+  _ = cabinet.chart(7)
+  cabinet.obey(:flash)
+  _ = cabinet.chart(10)
+  expect cabinet.ends.entries.map(entry => entry) == [
+    Entry { movement: north, tick: 7, length: 4, reason: :gap_out },
+    Entry { movement: walk, tick: 16, length: 4, reason: :walk_done },
+    Entry { movement: east, tick: 30, length: 6, reason: :max_out },
+    Entry { movement: north, tick: 35, length: 2, reason: :emergency },
+    Entry { movement: east, tick: 42, length: 2, reason: :flash },
+  ]
 }

@@ -27,6 +27,11 @@ fn ask(request: [u8], caller: Str = "caller") -> Text {
 
 fn shows(line: Str) -> Bool { ask("1 lights").lines().has(line) }
 
+fn current_tick() -> Int {
+  ["ok", _, "tick", tick, ..] = ask("1 lights").words().list() else panic("the reply has no tick")
+  tick.to_int() else panic("the tick isn't a number")
+}
+
 test "a pulse brings a green, which a caller sees by polling" {
   with_server(() => {
     expect ask("7 pulse east") == "ok 7\n"
@@ -72,6 +77,22 @@ test "a caller orders a flash, and resets it" {
     expect ask("7 lights").contains(" starting\n")
     wait(400ms)
     expect ask("8 lights").contains(" running\n") and shows("walk red")
+  })
+}
+
+test "a caller learns why each green ended" {
+  with_server(() => {
+    expect ask("1 ends") == "ok 1\nlatest 0\n"
+    start = current_tick()
+    expect ask("2 pulse north") == "ok 2\n" and ask("3 press walk") == "ok 3\n"
+    wait(2s)
+    first = "1 north gap_out tick {start + 5} length 4\n"
+    second = "2 walk walk_done tick {start + 14} length 4\n"
+    expect ask("4 ends") == "ok 4\nlatest 2\n{first}{second}"
+    expect ask("5 ends 1") == "ok 5\nlatest 2\n{second}"
+    for bad in ["-1", "x", "9".repeat(18), "9".repeat(30)] {
+      expect ask("6 ends {bad}") == "error 6 bad_command\n"
+    }
   })
 }
 

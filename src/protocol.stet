@@ -5,6 +5,7 @@ import ./monitor { Mode, Trip }
 import ./plan { Plan }
 
 pub const max_request_size = 512
+const max_ends_per_reply = 16
 
 type BadRequest = bad_command | unknown_movement | wrong_kind
 
@@ -27,12 +28,16 @@ pub fn answer(edit cabinet: Cabinet, datagram: [u8]) -> Text? {
 fn run_command(edit cabinet: Cabinet, words: [Str]) -> Text {
   match words {
     ["lights"] => describe_lights(cabinet)
+    ["ends"] => describe_ends(cabinet, after: 0)
+    ["ends", after] => describe_ends(cabinet, parse_size(after) else fail BadRequest.bad_command)
     else => {
       cabinet.obey(parse_order(cabinet.plan(), words))
       ""
     }
   }
 }
+
+fn parse_size(word: Str) -> Size? { Size.of(try word.parse_digits(10)) }
 
 fn parse_order(plan: Plan, words: [Str]) -> Order fails BadRequest {
   match words {
@@ -90,4 +95,14 @@ fn describe_trip(plan: Plan, trip: Trip) -> Text {
     :conflict(a, b) => "conflict {plan.movements[a].name} {plan.movements[b].name}"
     :bad_sequence(at) => "bad_sequence {plan.movements[at].name}"
   }
+}
+
+fn describe_ends(cabinet: Cabinet, after: Size) -> Text {
+  var text = "latest {cabinet.ends.latest}\n"
+  for (number, entry) in cabinet.ends.page(after, max_ends_per_reply) {
+    name = cabinet.plan().movements[entry.movement].name
+    text.add("{number} {name} {entry.reason.name} tick {entry.tick} length {entry.length}\n")
+  }
+
+  text
 }
