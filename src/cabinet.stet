@@ -3,11 +3,13 @@ import ./controller { Controller, EndReason }
 import ./end_log { EndLog, Entry }
 import ./monitor { Monitor }
 import ./plan { Plan }
+import ./signal { Light }
 
 pub type Cabinet {
   pub readonly controller: Controller,
   pub readonly monitor: Monitor,
   pub readonly ends: EndLog = EndLog(),
+  jammed: Set<Size> = Set(),  // the controller's outputs that are stuck on green
 }
 
 pub fn Cabinet.new(plan: Plan) -> Cabinet {
@@ -17,9 +19,9 @@ pub fn Cabinet.new(plan: Plan) -> Cabinet {
 pub fn Cabinet.plan(self) -> read Plan { @controller.plan }
 
 // All that a caller can do to the cabinet. Each number is a movement's position in the plan.
-pub type Order = call(Size) | emergency(Size) | release(Size) | flash | reset
+pub type Order = call(Size) | emergency(Size) | release(Size) | jam(Size) | flash | reset
 
-pub type Refusal = not_flashing | tripped
+pub type Refusal = not_flashing | not_running | tripped
 
 pub fn Cabinet.obey(edit self, order: Order) fails Refusal {
   match order {
@@ -30,15 +32,22 @@ pub fn Cabinet.obey(edit self, order: Order) fails Refusal {
       @controller.request_emergency(at)
     }
     :release(at) => @controller.release_emergency(at)
+    :jam(at) => {
+      if @monitor.mode is not :running { fail :not_running }
+      @jammed.add(at)
+    }
     :flash => @monitor.order_flash()
-    :reset => if not @monitor.reset() { fail :not_flashing }
+    :reset => {
+      if not @monitor.reset() { fail :not_flashing }
+      @jammed = Set()
+    }
   }
 }
 
 pub fn Cabinet.tick(edit self) {
   before = @monitor.shown
   @controller.tick(is_halted: @monitor.mode is not :running)
-  @monitor.tick(@controller.lanes.map(lane => lane.signal.light))
+  @monitor.tick(List.filled_by(before.size, at => @output(at)))
 
   // The log is of what the road saw, which after a fault isn't what the controller meant.
   tick = @monitor.now
@@ -47,6 +56,10 @@ pub fn Cabinet.tick(edit self) {
       @ends.add(Entry { movement: at, tick, length: tick - signal.since, reason: @why_ended(at) })
     }
   }
+}
+
+fn Cabinet.output(self, at: Size) -> Light {
+  if @jammed.has(at) { :green } else { @controller.lanes[at].signal.light }
 }
 
 fn Cabinet.why_ended(self, at: Size) -> EndReason {

@@ -1,4 +1,4 @@
-import ./samples { crossroads, east, letter, north, walk }
+import ./samples { crossroads, crossroads_json, east, letter, north, read_plan, walk }
 
 // Runs some ticks, and returns a row of what north showed and a row of what east did.
 fn Cabinet.chart(edit self, ticks: Int) -> List<Text> {
@@ -72,4 +72,30 @@ test "each green that ends is logged with its length and its reason" {
     Entry { movement: north, tick: 35, length: 2, reason: :emergency },
     Entry { movement: east, tick: 42, length: 2, reason: :flash },
   ]
+}
+
+test "a jammed output trips the monitor when it would conflict, and a reset frees it" {
+  var cabinet = serving_north()
+  cabinet.obey(:jam(north))
+  cabinet.obey(:call(east))
+  expect cabinet.chart(16) == [
+    "GGGGGGGGyyycc.**",
+    "..............**",
+  ]
+  expect cabinet.monitor.mode == :flashing(:conflict(north, east))
+  expect cabinet.ends.entries.map(entry => entry.reason) == [:flash]
+  expect cabinet.obey(:jam(east)) fails :not_running
+
+  cabinet.obey(:reset)
+  expect cabinet.chart(4) == ["cc..", "c..G"]
+}
+
+test "a call isn't lost when the monitor refuses its green, however short that would be" {
+  var cabinet = Cabinet(read_plan(crossroads_json.replace(`"min_green":3`, `"min_green":1`)))
+  _ = cabinet.chart(2)
+  cabinet.obey(:jam(north))
+  cabinet.obey(:call(east))
+  expect cabinet.chart(6) == ["******", "******"]
+  cabinet.obey(:reset)
+  expect cabinet.chart(4) == ["cc..", "c..G"]
 }

@@ -110,7 +110,9 @@ fn Lane.end_green(edit self, reason: EndReason, now: Int) {
   @last_end = GreenEnd { tick: now, reason }
 
   // Traffic that's caught by the yellow has already called, and won't call again.
-  if now <= @needed_until { @waiting_since = now }
+  // Before a flash, the monitor may have refused to show the green's last tick too.
+  first_lost_tick = if reason is :flash { now - 1 } else { now }
+  if first_lost_tick <= @needed_until { @waiting_since = now }
 }
 
 fn Controller.next_to_start(self) -> Size? {

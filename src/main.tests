@@ -80,6 +80,18 @@ test "a caller orders a flash, and resets it" {
   })
 }
 
+test "a caller jams an output, and sees the monitor catch it" {
+  with_server(() => {
+    expect ask("1 emergency east") == "ok 1\n"
+    wait(150ms)
+    expect ask("2 jam north") == "ok 2\n"
+    wait(100ms)
+    expect ask("3 lights").contains(" stopping conflict north east\nnorth red\n")
+    wait(1s)
+    expect ask("4 lights").contains(" flashing conflict north east\nnorth flashing_red\n")
+  })
+}
+
 test "a caller learns why each green ended" {
   with_server(() => {
     expect ask("1 ends") == "ok 1\nlatest 0\n"

@@ -45,6 +45,7 @@ fn parse_order(plan: Plan, words: [Str]) -> Order fails BadRequest {
     ["press", name] => :call(find_crossing(plan, name))
     ["emergency", name] => :emergency(find_vehicle(plan, name))
     ["release", name] => :release(find_vehicle(plan, name))
+    ["jam", name] => :jam(find_movement(plan, name))
     ["flash"] => :flash
     ["reset"] => :reset
     else => fail :bad_command
