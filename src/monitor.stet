@@ -1,6 +1,7 @@
 // Stands between the controller and the signal heads, and trusts nothing that it's asked to show.
 // It keeps its own time and its own record of the lights, and uses none of the controller's code.
 import ./plan { Movement, Plan }
+import ./safety { are_separated, keeps_time }
 import ./signal { Light, Signal }
 
 pub type Trip = ordered | conflict(Size, Size) | bad_sequence(Size)
@@ -14,6 +15,32 @@ pub type Monitor {
   pub readonly mode: Mode = :starting,
   pub readonly shown: List<Signal>,
 }
+  // Rivals are never shown green together, whatever the controller asks for.
+  claim are_separated(@plan, @shown)
+
+  // Lights change only as one tick passes, and then no yellow or clearance is cut short.
+  claim every method {
+    identical(@plan, old @plan)
+      and if @now == old @now {
+        @shown == old @shown
+      } else {
+        @now == old @now + 1 and every at, signal in @shown {
+          keeps_time(@plan.movements[at], (old @shown)[at], signal, @now)
+        }
+      }
+  }
+
+  // Only a reset undoes a trip.
+  claim every method except [reset] {
+    if (old @mode).trip() is some(trip) { @mode.trip() == trip }
+  }
+
+  claim if @mode is :flashing(_) {
+    every signal in @shown { signal.light is :flashing_red }
+  }
+  claim if @mode is :running {
+    every signal in @shown { signal.light is not :flashing_red }
+  }
 
 // Anything may have been showing before a restart, so every movement begins with a clearance.
 pub fn Monitor.new(plan: Plan) -> Monitor {
@@ -43,6 +70,15 @@ pub fn Monitor.reset(edit self) -> Bool {
 pub fn Monitor.tick(edit self, wanted: [Light]) {
   require wanted.size == @shown.size
 
+  claim @now == old @now + 1
+  claim if @mode is :running {
+    every at, signal in @shown { signal.light == wanted[at] }
+  }
+
+  claim if @mode is not :running {
+    every signal in @shown { signal.light is not :green }
+  }
+
   now = @now + 1
   if @mode is :running and @find_fault(wanted, now) is some(trip) { @mode = :stopping(trip) }
   if @mode is :stopping(trip) and @shown.all(signal => signal.light is :red | :flashing_red) {
@@ -70,15 +106,38 @@ pub fn Monitor.tick(edit self, wanted: [Light]) {
 }
 
 fn Monitor.find_fault(self, wanted: [Light], now: Int) -> Trip? {
-  for at, light in wanted {
-    if light is not :green | :yellow { continue }
-    for other, other_light in wanted {
-      if @plan.are_rivals(at, other) and other_light is not :red { return :conflict(at, other) }
-    }
+  require wanted.size == @shown.size
+
+  // It finds a fault whenever there is one, and never otherwise.
+  claim (result is none) == every at, light in wanted {
+    find_conflict(@plan, wanted, at) is none
+      and may_show(@shown[at], light, @plan.movements[at], now)
+  }
+
+  for at in 0..wanted.size {
+    invariant every done in 0..at { find_conflict(@plan, wanted, done) is none }
+
+    if find_conflict(@plan, wanted, at) is some(rival) { return :conflict(at, rival) }
   }
 
   for at, light in wanted {
     if not may_show(@shown[at], light, @plan.movements[at], now) { return :bad_sequence(at) }
+  }
+
+  none
+}
+
+// Returns a rival that hasn't stopped and cleared for this movement's green or yellow.
+fn find_conflict(plan: Plan, wanted: [Light], at: Size) -> Size? {
+  require at < wanted.size and wanted.size == plan.size()
+
+  claim (result is none) == every other, light in wanted {
+    if wanted[at] is :green | :yellow and plan.are_rivals(at, other) { light is :red }
+  }
+
+  if wanted[at] is not :green | :yellow { return none }
+  for other, light in wanted {
+    if plan.are_rivals(at, other) and light is not :red { return other }
   }
 
   none

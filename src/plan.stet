@@ -71,8 +71,36 @@ pub type Plan {
   pub readonly emergency_hold: Ticks,  // how much green one emergency request is good for
   together: List<List<Bool>>,
 }
+  claim @together.size == @movements.size and every row in @together { row.size == @movements.size }
 
 pub fn Plan.new(file: PlanFile) -> Plan fails PlanError {
+  // Two movements are rivals exactly when no group in the file lists them both.
+  claim if succeeds {
+    every a, first in result.movements {
+      every b, second in result.movements {
+        result.are_rivals(a, b)
+          == (a != b
+            and not any group in file.together { group.has(first.name) and group.has(second.name) })
+      }
+    }
+  }
+
+  // Each movement keeps the yellow and the clearance that the file gives it.
+  claim if succeeds {
+    result.size() == file.vehicles.size + file.crossings.size
+      and every at, vehicle in file.vehicles {
+        result.movements[at].name == vehicle.name
+          and result.movements[at].yellow == vehicle.yellow
+          and result.movements[at].clearance == vehicle.clearance
+      }
+      and every at, crossing in file.crossings {
+        movement = result.movements[file.vehicles.size + at]
+        movement.name == crossing.name
+          and movement.yellow == crossing.dont_walk
+          and movement.clearance == crossing.clearance
+      }
+  }
+
   movements = file.vehicles.map(Vehicle.movement) + file.crossings.map(Crossing.movement)
   check_names(movements, file.together)
   together = movements.map(a => movements.map(b => share_group(file.together, a.name, b.name)))
