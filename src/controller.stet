@@ -1,6 +1,8 @@
 // Decides who gets a green and for how long. Calls arrive between ticks, and lights change only at
 // a tick.
+import ./fairness { is_fair_change, was_green_after }
 import ./plan { Movement, Plan }
+import ./safety { are_separated, keeps_time }
 import ./signal { Signal }
 
 pub type EndReason = gap_out | max_out | walk_done | emergency | flash
@@ -25,6 +27,23 @@ pub type Controller {
   pub readonly lanes: List<Lane>,
   emergency_count: Int = 0,
 }
+  claim @lanes.size == @plan.size()
+  claim every lane in @lanes { lane.is_consistent(@now) }
+
+  // It never asks for a conflict, so it doesn't lean on the monitor.
+  claim are_separated(@plan, @lanes.map(lane => lane.signal))
+
+  claim every method { is_fair_change(old self, self) }
+
+spec fn Lane.is_consistent(self, now: Int) -> Bool {
+  @signal.light is not :flashing_red
+    and (if @last_end is some(end) { end.tick <= now })
+    and if @waiting_since is some(called) {
+      @signal.light is not :green and called <= now and not was_green_after(self, called)
+    }
+}
+
+pub spec fn Lane.is_green(self) -> Bool { @signal.light is :green }
 
 pub fn Controller.new(plan: Plan) -> Controller {
   Controller { plan, lanes: List.filled(plan.size(), Lane {}) }
@@ -32,6 +51,8 @@ pub fn Controller.new(plan: Plan) -> Controller {
 
 // A detector has pulsed, or a button has been pressed.
 pub fn Controller.call(edit self, at: Size) {
+  claim @lanes[at].is_green() or @lanes[at].waiting_since is not none
+
   edit lane = @lanes[at]
   if lane.signal.light is :green {
     if @plan.movements[at].kind is :vehicle(extension, _) {
@@ -52,10 +73,30 @@ pub fn Controller.release_emergency(edit self, at: Size) { @lanes[at].emergency 
 
 // While it's halted, it ends every green and starts none, but still remembers calls.
 pub fn Controller.tick(edit self, is_halted: Bool = false) {
-  @expire_emergencies()
+  claim @now == old @now + 1
+  claim every at, lane in @lanes {
+    keeps_time(@plan.movements[at], (old @lanes)[at].signal, lane.signal, @now)
+  }
+
+  if not is_halted { @expire_emergencies() }
   @run_timers(is_halted)
   if is_halted { return }
-  while @next_to_start() is some(at) { @start_green(at) }
+  while @next_to_start() is some(at) {
+    invariant @now == old @now + 1 and is_fair_change(old self, self)
+    invariant every other, lane in @lanes {
+      keeps_time(@plan.movements[other], (old @lanes)[other].signal, lane.signal, @now)
+    }
+
+    // What `may_start` sees of a red lane was already true before this tick.
+    invariant every other, lane in @lanes {
+      was = (old @lanes)[other]
+      if lane.signal.light is :red {
+        identical(lane, Lane { ..was, signal: lane.signal }) and not was.is_green()
+      }
+    }
+
+    @lanes[at].start_green(@plan.movements[at], @now)
+  }
 }
 
 // A release can be lost on the way, so a request lapses once it has had its share of green.
@@ -103,6 +144,12 @@ fn Controller.reason_to_end(self, at: Size, now: Int) -> EndReason? {
   if now > lane.needed_until { return :gap_out }
   if age >= max_green and @has_rival_waiting(at, since: now - max_green) { return :max_out }
   none
+}
+
+fn Lane.start_green(edit self, movement: Movement, now: Int) {
+  @signal = Signal { light: :green, since: now }
+  if @waiting_since is not none { @needed_until = now + movement.min_green - 1 }
+  @waiting_since = none
 }
 
 fn Lane.end_green(edit self, reason: EndReason, now: Int) {
@@ -156,13 +203,6 @@ fn Controller.faces_green(self, at: Size) -> Bool {
   @any_rival(at, rival => @lanes[rival].signal.light is :green)
 }
 
-fn Controller.start_green(edit self, at: Size) {
-  edit lane = @lanes[at]
-  lane.signal = Signal { light: :green, since: @now }
-  if lane.waiting_since is not none { lane.needed_until = @now + @plan.movements[at].min_green - 1 }
-  lane.waiting_since = none
-}
-
 fn Controller.is_road_clear(self, at: Size) -> Bool {
   @lanes[at].signal.light is :red
     and not @any_rival(at, rival => @lanes[rival].signal.light is not :red)
@@ -176,6 +216,8 @@ fn Controller.has_rival_waiting(self, at: Size, since: Int) -> Bool {
 fn Lane.has_waited(self, since: Int) -> Bool { @waiting_since is some(called) and called <= since }
 
 fn Controller.any_rival(self, at: Size, matches: fn(Size) -> Bool) -> Bool {
+  claim result == any other in 0..@lanes.size { @plan.are_rivals(at, other) and matches(other) }
+
   for other in 0..@lanes.size {
     if @plan.are_rivals(at, other) and matches(other) { return true }
   }
