@@ -1,6 +1,7 @@
 // Wires the controller to the monitor. The road sees only what the monitor shows.
 import ./controller { Controller, EndReason }
 import ./end_log { EndLog, Entry }
+import ./fairness { is_fair_change }
 import ./monitor { Monitor }
 import ./plan { Plan }
 import ./signal { Light }
@@ -11,6 +12,17 @@ pub type Cabinet {
   pub readonly ends: EndLog = EndLog(),
   jammed: Set<Size> = Set(),  // the controller's outputs that are stuck on green
 }
+  claim identical(@monitor.plan, @controller.plan) and @monitor.now == @controller.now
+
+  // While the monitor is running, the road sees the controller's lights, unless they're jammed.
+  claim if @monitor.mode is :running {
+    every at, lane in @controller.lanes {
+      shown = @monitor.shown[at]
+      @jammed.has(at) or shown == lane.signal or (shown.light is :red and lane.signal.light is :red)
+    }
+  }
+
+  claim every method { is_fair_change(old @controller, @controller) }
 
 pub fn Cabinet.new(plan: Plan) -> Cabinet {
   Cabinet { controller: Controller(plan), monitor: Monitor(plan) }
@@ -45,9 +57,16 @@ pub fn Cabinet.obey(edit self, order: Order) fails Refusal {
 }
 
 pub fn Cabinet.tick(edit self) {
+  // The monitor raises no false alarms.
+  claim if (old @monitor.mode) is :running and @jammed.is_empty() { @monitor.mode is :running }
+
   before = @monitor.shown
   @controller.tick(is_halted: @monitor.mode is not :running)
-  @monitor.tick(List.filled_by(before.size, at => @output(at)))
+  outputs = List.filled_by(before.size, at => {
+    if @jammed.has(at) { Light.green } else { @controller.lanes[at].signal.light }
+  })
+
+  @monitor.tick(outputs)
 
   // The log is of what the road saw, which after a fault isn't what the controller meant.
   tick = @monitor.now
@@ -56,10 +75,6 @@ pub fn Cabinet.tick(edit self) {
       @ends.add(Entry { movement: at, tick, length: tick - signal.since, reason: @why_ended(at) })
     }
   }
-}
-
-fn Cabinet.output(self, at: Size) -> Light {
-  if @jammed.has(at) { :green } else { @controller.lanes[at].signal.light }
 }
 
 fn Cabinet.why_ended(self, at: Size) -> EndReason {
