@@ -78,6 +78,11 @@ pub fn Controller.tick(edit self, is_halted: Bool = false) {
     keeps_time(@plan.movements[at], (old @lanes)[at].signal, lane.signal, @now)
   }
 
+  // The intersection never locks up: it isn't all red while someone waits.
+  claim if not is_halted and every lane in @lanes { lane.signal.light is :red } {
+    every lane in @lanes { lane.waiting_since is none and lane.emergency is none }
+  }
+
   if not is_halted { @expire_emergencies() }
   @run_timers(is_halted)
   if is_halted { return }
@@ -97,6 +102,8 @@ pub fn Controller.tick(edit self, is_halted: Bool = false) {
 
     @lanes[at].start_green(@plan.movements[at], @now)
   }
+
+  proof if every lane in @lanes { lane.signal.light is :red } { nobody_is_stuck(self) }
 }
 
 // A release can be lost on the way, so a request lapses once it has had its share of green.
@@ -163,7 +170,13 @@ fn Lane.end_green(edit self, reason: EndReason, now: Int) {
 }
 
 fn Controller.next_to_start(self) -> Size? {
+  claim if result is none {
+    every at in 0..@lanes.size { @may_start(at) returns _ and not @may_start(at) }
+  }
+
   for at in 0..@lanes.size {
+    invariant every done in 0..at { @may_start(done) returns _ and not @may_start(done) }
+
     if @may_start(at) { return at }
   }
 
@@ -223,4 +236,43 @@ fn Controller.any_rival(self, at: Size, matches: fn(Size) -> Bool) -> Bool {
   }
 
   false
+}
+
+// On an empty road, the earliest emergency may start, or if there's none, the earliest call. So if
+// nobody may, nobody has asked.
+proof fn nobody_is_stuck(controller: Controller) {
+  require every lane in controller.lanes { lane.signal.light is :red }
+  require every at in 0..controller.lanes.size {
+    controller.may_start(at) returns _ and not controller.may_start(at)
+  }
+
+  claim every lane in controller.lanes { lane.waiting_since is none and lane.emergency is none }
+
+  lanes = controller.lanes
+  if find_least(lanes.map(lane => lane.emergency?.place)) is some(first) {
+    prove controller.may_start(first) returns _ and not controller.may_start(first)
+    prove lanes[first].emergency is none
+  }
+
+  prove every lane in lanes { lane.emergency is none }
+  if find_least(lanes.map(lane => lane.waiting_since)) is some(first) {
+    prove controller.may_start(first) returns _ and not controller.may_start(first)
+    prove lanes[first].waiting_since is none
+  }
+}
+
+spec fn find_least(numbers: [Int?]) -> Int? {
+  claim if result is some(at) {
+    0 <= at < numbers.size and numbers[at] is some(least) and every number in numbers {
+      if number is some(other) { least <= other }
+    }
+  } else {
+    every number in numbers { number is none }
+  }
+
+  if numbers.is_empty() { return none }
+  last = numbers.size - 1
+  earlier = find_least(numbers[..last])
+  number = numbers[last] else return earlier
+  if earlier is some(at) and numbers[at] is some(least) and least <= number { at } else { last }
 }
