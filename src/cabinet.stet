@@ -36,6 +36,8 @@ pub type Order = call(Size) | emergency(Size) | release(Size) | jam(Size) | flas
 pub type Refusal = not_flashing | not_running | tripped
 
 pub fn Cabinet.obey(edit self, order: Order) fails Refusal {
+  require if order is :call(at) | :emergency(at) | :release(at) | :jam(at) { at < @plan().size() }
+
   match order {
     :call(at) => @controller.call(at)
     :emergency(at) => {
@@ -57,6 +59,8 @@ pub fn Cabinet.obey(edit self, order: Order) fails Refusal {
 }
 
 pub fn Cabinet.tick(edit self) {
+  claim @monitor.now == old @monitor.now + 1
+
   // The monitor raises no false alarms.
   claim if (old @monitor.mode) is :running and @jammed.is_empty() { @monitor.mode is :running }
 
@@ -78,6 +82,8 @@ pub fn Cabinet.tick(edit self) {
 }
 
 fn Cabinet.why_ended(self, at: Size) -> EndReason {
+  require at < @controller.lanes.size
+
   if @monitor.mode is not :running { return :flash }
   @controller.lanes[at].last_end?.reason else panic("the controller ended this green")
 }

@@ -3,19 +3,19 @@
 import ./fairness { is_fair_change, was_green_after }
 import ./plan { Movement, Plan }
 import ./safety { are_separated, keeps_time }
-import ./signal { Signal }
+import ./signal { Signal, Tick, next_tick }
 
 pub type EndReason = gap_out | max_out | walk_done | emergency | flash
 
-pub data GreenEnd { tick: Int, reason: EndReason }
+pub data GreenEnd { tick: Tick, reason: EndReason }
 
 // A request keeps its place in line when it's renewed.
-pub data Emergency { place: Int, renewed: Int }
+pub data Emergency { place: Int, renewed: Tick }
 
-// All that the controller knows about one movement. Every time here is a tick's number.
+// All that the controller knows about one movement.
 pub data Lane {
   signal: Signal = Signal { light: :red, since: 0 },
-  waiting_since: Int? = none,
+  waiting_since: Tick? = none,
   needed_until: Int = 0,  // the last tick for which its traffic needs the green that it has
   last_end: GreenEnd? = none,
   emergency: Emergency? = none,
@@ -23,7 +23,7 @@ pub data Lane {
 
 pub type Controller {
   pub readonly plan: Plan,
-  pub readonly now: Int = 0,
+  pub readonly now: Tick = 0,
   pub readonly lanes: List<Lane>,
   emergency_count: Int = 0,
 }
@@ -35,7 +35,7 @@ pub type Controller {
 
   claim every method { is_fair_change(old self, self) }
 
-spec fn Lane.is_consistent(self, now: Int) -> Bool {
+spec fn Lane.is_consistent(self, now: Tick) -> Bool {
   @signal.light is not :flashing_red
     and (if @last_end is some(end) { end.tick <= now })
     and if @waiting_since is some(called) {
@@ -51,6 +51,8 @@ pub fn Controller.new(plan: Plan) -> Controller {
 
 // A detector has pulsed, or a button has been pressed.
 pub fn Controller.call(edit self, at: Size) {
+  require at < @lanes.size
+
   claim @lanes[at].is_green() or @lanes[at].waiting_since is not none
 
   edit lane = @lanes[at]
@@ -64,12 +66,18 @@ pub fn Controller.call(edit self, at: Size) {
 }
 
 pub fn Controller.request_emergency(edit self, at: Size) {
+  require at < @lanes.size
+
   @emergency_count += 1
   place = @lanes[at].emergency?.place else @emergency_count
   @lanes[at].emergency = Emergency { place, renewed: @now }
 }
 
-pub fn Controller.release_emergency(edit self, at: Size) { @lanes[at].emergency = none }
+pub fn Controller.release_emergency(edit self, at: Size) {
+  require at < @lanes.size
+
+  @lanes[at].emergency = none
+}
 
 // While it's halted, it ends every green and starts none, but still remembers calls.
 pub fn Controller.tick(edit self, is_halted: Bool = false) {
@@ -117,13 +125,15 @@ fn Controller.expire_emergencies(edit self) {
 }
 
 fn Controller.run_timers(edit self, is_halted: Bool) {
-  now = @now + 1
+  now = next_tick(@now)
   @lanes = List.filled_by(@lanes.size, at => @lane_at_tick(at, now, is_halted))
   @now = now
 }
 
 // Returns a lane as it will be at the tick `now`, before any green starts.
-fn Controller.lane_at_tick(self, at: Size, now: Int, is_halted: Bool) -> Lane {
+fn Controller.lane_at_tick(self, at: Size, now: Tick, is_halted: Bool) -> Lane {
+  require at < @lanes.size
+
   var lane = @lanes[at]
   movement = @plan.movements[at]
   age = now - lane.signal.since
@@ -140,7 +150,9 @@ fn Controller.lane_at_tick(self, at: Size, now: Int, is_halted: Bool) -> Lane {
 
 // A vehicle's green rests until a rival wants the road. Its maximum is timed from that rival's
 // call.
-fn Controller.reason_to_end(self, at: Size, now: Int) -> EndReason? {
+fn Controller.reason_to_end(self, at: Size, now: Tick) -> EndReason? {
+  require at < @lanes.size
+
   lane = @lanes[at]
   movement = @plan.movements[at]
   age = now - lane.signal.since
@@ -153,13 +165,13 @@ fn Controller.reason_to_end(self, at: Size, now: Int) -> EndReason? {
   none
 }
 
-fn Lane.start_green(edit self, movement: Movement, now: Int) {
+fn Lane.start_green(edit self, movement: Movement, now: Tick) {
   @signal = Signal { light: :green, since: now }
   if @waiting_since is not none { @needed_until = now + movement.min_green - 1 }
   @waiting_since = none
 }
 
-fn Lane.end_green(edit self, reason: EndReason, now: Int) {
+fn Lane.end_green(edit self, reason: EndReason, now: Tick) {
   @signal = Signal { light: :yellow, since: now }
   @last_end = GreenEnd { tick: now, reason }
 
@@ -170,6 +182,8 @@ fn Lane.end_green(edit self, reason: EndReason, now: Int) {
 }
 
 fn Controller.next_to_start(self) -> Size? {
+  claim if result is some(at) { at < @lanes.size }
+
   claim if result is none {
     every at in 0..@lanes.size { @may_start(at) returns _ and not @may_start(at) }
   }
@@ -184,6 +198,8 @@ fn Controller.next_to_start(self) -> Size? {
 }
 
 fn Controller.may_start(self, at: Size) -> Bool {
+  require at < @lanes.size
+
   if not @is_road_clear(at) or @must_yield(at) { return false }
   if @lanes[at].emergency is not none { return true }
   since = @lanes[at].waiting_since else return false
@@ -192,6 +208,8 @@ fn Controller.may_start(self, at: Size) -> Bool {
 
 // Whether a rival has asked for emergency passage, and this movement didn't ask first.
 fn Controller.must_yield(self, at: Size) -> Bool {
+  require at < @lanes.size
+
   @any_rival(at, rival => @lanes[rival].outranks(@lanes[at]))
 }
 
@@ -203,25 +221,35 @@ fn Lane.outranks(self, other: Lane) -> Bool {
 
 // Whether a rival has waited through some of this movement's last green, and is still waiting.
 fn Controller.owes_turn(self, at: Size) -> Bool {
+  require at < @lanes.size
+
   @lanes[at].last_end is some(end) and @has_rival_waiting(at, since: end.tick - 1)
 }
 
 // A movement may pass a rival that called earlier, but only while some green holds that rival up
 // anyway. That's how southbound joins northbound's green while the side street waits.
-fn Controller.would_cut_in(self, at: Size, since: Int) -> Bool {
+fn Controller.would_cut_in(self, at: Size, since: Tick) -> Bool {
+  require at < @lanes.size
+
   @any_rival(at, rival => @lanes[rival].has_waited(since - 1) and not @faces_green(rival))
 }
 
 fn Controller.faces_green(self, at: Size) -> Bool {
+  require at < @lanes.size
+
   @any_rival(at, rival => @lanes[rival].signal.light is :green)
 }
 
 fn Controller.is_road_clear(self, at: Size) -> Bool {
+  require at < @lanes.size
+
   @lanes[at].signal.light is :red
     and not @any_rival(at, rival => @lanes[rival].signal.light is not :red)
 }
 
 fn Controller.has_rival_waiting(self, at: Size, since: Int) -> Bool {
+  require at < @lanes.size
+
   @any_rival(at, rival => @lanes[rival].has_waited(since))
 }
 
@@ -229,6 +257,8 @@ fn Controller.has_rival_waiting(self, at: Size, since: Int) -> Bool {
 fn Lane.has_waited(self, since: Int) -> Bool { @waiting_since is some(called) and called <= since }
 
 fn Controller.any_rival(self, at: Size, matches: fn(Size) -> Bool) -> Bool {
+  require at < @lanes.size
+
   claim result == any other in 0..@lanes.size { @plan.are_rivals(at, other) and matches(other) }
 
   for other in 0..@lanes.size {

@@ -2,6 +2,8 @@
 //
 // A UDP server that plays the signal cabinet of one intersection.
 
+must only panic explicitly
+
 import cli
 import io
 import net

@@ -2,7 +2,7 @@
 // It keeps its own time and its own record of the lights, and uses none of the controller's code.
 import ./plan { Movement, Plan }
 import ./safety { are_separated, keeps_time }
-import ./signal { Light, Signal }
+import ./signal { Light, Signal, Tick, next_tick }
 
 pub type Trip = ordered | conflict(Size, Size) | bad_sequence(Size)
 
@@ -11,7 +11,7 @@ pub type Mode = starting | running | stopping(Trip) | flashing(Trip)
 
 pub type Monitor {
   pub readonly plan: Plan,
-  pub readonly now: Int = 0,
+  pub readonly now: Tick = 0,
   pub readonly mode: Mode = :starting,
   pub readonly shown: List<Signal>,
 }
@@ -70,7 +70,7 @@ pub fn Monitor.reset(edit self) -> Bool {
 pub fn Monitor.tick(edit self, wanted: [Light]) {
   require wanted.size == @shown.size
 
-  claim @now == old @now + 1
+  claim @now == old @now + 1 and @shown.size == old @shown.size
   claim if @mode is :running {
     every at, signal in @shown { signal.light == wanted[at] }
   }
@@ -79,7 +79,7 @@ pub fn Monitor.tick(edit self, wanted: [Light]) {
     every signal in @shown { signal.light is not :green }
   }
 
-  now = @now + 1
+  now = next_tick(@now)
   if @mode is :running and @find_fault(wanted, now) is some(trip) { @mode = :stopping(trip) }
   if @mode is :stopping(trip) and @shown.all(signal => signal.light is :red | :flashing_red) {
     @mode = :flashing(trip)
@@ -105,7 +105,7 @@ pub fn Monitor.tick(edit self, wanted: [Light]) {
   }
 }
 
-fn Monitor.find_fault(self, wanted: [Light], now: Int) -> Trip? {
+fn Monitor.find_fault(self, wanted: [Light], now: Tick) -> Trip? {
   require wanted.size == @shown.size
 
   // It finds a fault whenever there is one, and never otherwise.
@@ -143,7 +143,7 @@ fn find_conflict(plan: Plan, wanted: [Light], at: Size) -> Size? {
   none
 }
 
-fn may_show(signal: Signal, next: Light, movement: Movement, now: Int) -> Bool {
+fn may_show(signal: Signal, next: Light, movement: Movement, now: Tick) -> Bool {
   age = now - signal.since
   match (signal.light, next) {
     (:green, :green | :yellow) | (:yellow, :yellow) | (:clearance, :clearance) => true
@@ -155,7 +155,7 @@ fn may_show(signal: Signal, next: Light, movement: Movement, now: Int) -> Bool {
 }
 
 // The quickest way to a steady red that skips nothing.
-fn toward_red(signal: Signal, movement: Movement, now: Int) -> Light {
+fn toward_red(signal: Signal, movement: Movement, now: Tick) -> Light {
   age = now - signal.since
   match signal.light {
     :green => :yellow

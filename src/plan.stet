@@ -133,7 +133,13 @@ pub fn Plan.find(self, name: Str) -> Size? {
   @movements.find_where(movement => movement.name == name)
 }
 
+pub fn Plan.name(self, at: Size) -> Str {
+  (@movements.get(at) else panic("every position came from this plan")).name
+}
+
 // Rivals are movements that conflict.
 pub fn Plan.are_rivals(self, a: Size, b: Size) -> Bool {
+  require a < @size() and b < @size()
+
   a != b and not @together[min(a, b)][max(a, b)]
 }

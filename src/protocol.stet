@@ -72,7 +72,7 @@ fn describe_lights(cabinet: Cabinet) -> Text {
   plan = cabinet.plan()
   var text = "tick {cabinet.monitor.now} {describe_mode(plan, cabinet.monitor.mode)}\n"
   for at, lane in cabinet.controller.lanes {
-    text.add("{plan.movements[at].name} {cabinet.monitor.shown[at].light.name}")
+    text.add("{plan.name(at)} {cabinet.monitor.shown[at].light.name}")
     if lane.waiting_since is not none { text.add(" waiting") }
     if lane.emergency is not none { text.add(" emergency") }
     text.add("\n")
@@ -93,15 +93,15 @@ fn describe_mode(plan: Plan, mode: Mode) -> Text {
 fn describe_trip(plan: Plan, trip: Trip) -> Text {
   match trip {
     :ordered => "ordered"
-    :conflict(a, b) => "conflict {plan.movements[a].name} {plan.movements[b].name}"
-    :bad_sequence(at) => "bad_sequence {plan.movements[at].name}"
+    :conflict(a, b) => "conflict {plan.name(a)} {plan.name(b)}"
+    :bad_sequence(at) => "bad_sequence {plan.name(at)}"
   }
 }
 
 fn describe_ends(cabinet: Cabinet, after: Size) -> Text {
   var text = "latest {cabinet.ends.latest}\n"
   for (number, entry) in cabinet.ends.page(after, max_ends_per_reply) {
-    name = cabinet.plan().movements[entry.movement].name
+    name = cabinet.plan().name(entry.movement)
     text.add("{number} {name} {entry.reason.name} tick {entry.tick} length {entry.length}\n")
   }
 
