@@ -121,6 +121,34 @@ test "callers that pulse at the same time are all answered, and all served" {
   })
 }
 
+test "the server doesn't hurry through a yellow to make up for a stall" {
+  with_server(() => {
+    expect ask("1 pulse north") == "ok 1\n"
+    wait(200ms)
+    expect ask("2 emergency east") == "ok 2\n"
+    before = current_tick()
+    scenarios.main_host().pause(5s)
+    wait(5s)
+    expect current_tick() == before + 1 and shows("north yellow waiting")
+  })
+}
+
+test "steady polling neither delays the ticks nor hurries them" {
+  with_server(() => {
+    before = current_tick()
+    began = checkpoint().at
+    for _ in 0..100 {
+      _ = ask("1 lights")
+      wait(10ms)
+    }
+
+    // Each poll takes a little time too.
+    ticks = current_tick() - before
+    elapsed_ms = checkpoint().at - began
+    expect (100 * ticks - elapsed_ms).abs() < 100
+  })
+}
+
 test "a bad command is refused, and a datagram that isn't a request gets no reply" {
   with_server(() => {
     expect ask("7 dance") == "error 7 bad_command\n"

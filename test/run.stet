@@ -1,0 +1,111 @@
+// Runs the built server on the largest plan, with real sockets and a real clock, while other
+// callers flood it. The program's path is in PROGRAM, and a free port is in PORT.
+import exec
+import io
+import net
+import settings
+import tasks
+
+const movement_count = 64
+const yellow_ticks = 15
+const clearance_ticks = 5
+
+fn name(at: Int) -> Text { "{at}".pad_start(32, 'm') }
+
+// Even movements may all run together, and so may odd ones.
+fn largest_plan() -> Text {
+  timings = `"min_green":1,"extension":5,"max_green":50`
+  vehicles = List.filled_by(movement_count, at => {
+    "\{\"name\":\"{name(at)}\",{timings},\"yellow\":{yellow_ticks},\"clearance\":{clearance_ticks}}"
+  })
+
+  groups = List.filled_by(2, side => {
+    List.filled_by(movement_count / 2, at => "\"{name(2 * at + side)}\"").join(",")
+  })
+
+  "\{\"vehicles\":[{vehicles.join(",")}],\"together\":[[{groups.join("],[")}]]}"
+}
+
+fn connect(port: net.Port) -> net.Socket {
+  :ok(socket) = Udp.connect("127.0.0.1", port) else panic("couldn't open a socket")
+  socket
+}
+
+// A flood can crowd a datagram out, so this asks again until it's answered.
+fn ask(port: net.Port, command: Str) -> Text {
+  socket = connect(port)
+  for _ in 0..200 {
+    _ = Udp.write(socket, "1 {command}")
+    var reply = List<u8>()
+    if tasks.limit_waits(50ms, () => Udp.receive(socket, edit reply, 65_000)) is :ok(_, _) {
+      if not reply.starts_with("ok 1\n") { panic("a request was refused") }
+      return reply.utf8_lossy()
+    }
+  }
+
+  panic("the server didn't answer")
+}
+
+fn wait_for_green(port: net.Port, at: Int) {
+  deadline = Clock.monotonic() + 20s
+  while not ask(port, "lights").contains("{name(at)} green") {
+    if Clock.monotonic() > deadline { panic("the green never came") }
+    _ = tasks.sleep(5ms)
+  }
+}
+
+fn all_ends(port: net.Port) -> Text {
+  var lines = List<Text>()
+  loop {
+    reply = ask(port, "ends {lines.size}")
+    entries = reply.lines()[2..]
+    if entries.is_empty() { return lines.join("\n") }
+    for entry in entries { lines.push(entry) }
+  }
+}
+
+// Pulses every detector and polls, without reading a reply, until it's canceled.
+fn flood(port: net.Port) {
+  socket = connect(port)
+  while tasks.sleep(0s) is :woke {
+    for at in 0..movement_count {
+      _ = Udp.write(socket, "2 pulse {name(at)}")
+      _ = Udp.write(socket, "3 lights")
+    }
+  }
+}
+
+fn time_emergency(port: net.Port) {
+  _ = ask(port, "emergency {name(0)}")
+  wait_for_green(port, 0)
+  _ = ask(port, "emergency {name(1)}")
+
+  began = Clock.monotonic()
+  _ = ask(port, "release {name(0)}")
+  wait_for_green(port, 1)
+  took = Clock.monotonic() - began
+  Console.line("the yellow and the clearance took {took}")
+  if took < 100ms * (yellow_ticks + clearance_ticks) { panic("they were cut short") }
+
+  if ask(port, "lights").lines().size != 2 + movement_count { panic("some lights are missing") }
+  if not all_ends(port).contains("{name(0)} emergency") { panic("the end wasn't reported") }
+}
+
+fn main() {
+  program = Env.get("PROGRAM") else panic("PROGRAM isn't set")
+  port = settings.port("PORT") else panic("PORT isn't set")
+  io.save("plan.json", largest_plan())
+  command = exec.any_program(program, ["--listen", "127.0.0.1:{port}", "--plan", "plan.json"])
+  :started(server) = exec.start(command, exec.Start { output: :pipe, error: :inherit })
+    else panic("the server didn't start")
+  if Exec.stream(server, :output)?.next() is none { panic("the server didn't start") }
+
+  stopped = tasks.cancel_when(
+    () => {
+      time_emergency(port)
+      exec.stop(server, :term, 10s)
+    },
+    () => flood(port),
+  )
+  if stopped is not :exited(0) { panic("the server didn't stop cleanly") }
+}
