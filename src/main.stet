@@ -65,7 +65,9 @@ fn main() -> u8 {
     return io.report(2, "intersection: {e}")
   }
 
-  Console.line("listening on {options.listen}")
+  // Port 0 picks a free one.
+  port = net.LocalPort.of_socket(socket) else return io.report(1, "intersection: the socket failed")
+  Console.line("listening on {options.listen.line_with_port(port)}")
   was_told_to_stop =
     tasks.cancel_when(() => serve(socket, plan), () => { _ = Signal.wait_for_term() })
   if was_told_to_stop { 0 } else { io.report(1, "intersection: the socket failed") }
