@@ -64,6 +64,13 @@ pub fn Cabinet.tick(edit self) {
   // The monitor raises no false alarms.
   claim if (old @monitor.mode) is :running and @jammed.is_empty() { @monitor.mode is :running }
 
+  // In normal running, the road is never all red while someone waits.
+  claim if (old @monitor.mode) is :running
+      and @jammed.is_empty()
+      and every signal in @monitor.shown { signal.light is :red } {
+    every lane in @controller.lanes { lane.waiting_since is none }
+  }
+
   before = @monitor.shown
   @controller.tick(is_halted: @monitor.mode is not :running)
   outputs = List.filled_by(before.size, at => {
