@@ -19,3 +19,22 @@
 5. Every green that ends is reported, with the true reason.
 6. Whatever the controller asks for, the monitor lets no conflict reach the lights. Once it has
    tripped, nothing turns green until it's reset.
+
+## Other rules
+- With no rival waiting, a vehicle green rests for as long as it likes. Its maximum is timed from
+  the start of the green or from a rival's call, whichever is later.
+- Among rivals, the one that has waited longest goes first, and a tie within one tick goes by the
+  plan's order, vehicles first. A later caller may go ahead only while some green is holding the
+  earlier one up anyway.
+- A walk has a fixed length. A press during the walk is answered by that walk.
+- If a green ends while its minimum or a car's extension is still running, its movement calls again
+  by itself.
+- Rival emergencies go in the order that they were asked for, and compatible ones go together. A
+  request doesn't start to lapse until it has its green. Movements that don't conflict with it
+  carry on as usual.
+- Calls are taken during a flash. They outlast it, and so do emergency requests that came before it.
+- The server starts with a clearance on every movement.
+- Each tick is timed from the one before, so the count of ticks falls slightly behind the clock, and
+  a stall is never made up for.
+- A request's number only matches it to its reply. A repeated request is carried out again, so a
+  repeated `reset` is refused with `not_flashing`.

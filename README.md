@@ -1,6 +1,85 @@
 # Actuated intersection controller
 
-A UDP server that plays the signal cabinet of one intersection.
+A UDP server that plays the signal cabinet of one intersection. Callers pulse detectors, press
+crossing buttons, ask for emergency passage and poll the lights. The controller extends a green while
+cars keep coming, skips empty movements, and reports why each green ended. A separate monitor checks
+every light before it's shown, and can force the intersection into flashing red.
 
     stet build
     tmp/main --listen 127.0.0.1:9000 --plan plans/crossroads.json
+
+Then, in bash:
+
+    exec 3<>/dev/udp/127.0.0.1/9000
+    ask() { echo "$*" >&3; timeout 1 dd bs=64k count=1 status=none <&3; }
+    ask 1 pulse north; ask 2 press cross_main
+    sleep 13; ask 3 lights; ask 4 ends
+
+Anyone who can reach the port can give any order, and a reply can be much larger than its request.
+So listen only on loopback or on a network that you trust. Nothing is saved across a restart.
+
+## The plan
+[plans/crossroads.json](plans/crossroads.json) is an example. Times are in ticks of 100 ms, from 1 to
+a billion. A plan has up to 64 movements, each named by up to 32 letters, digits, `_` or `-`.
+
+| Field | Meaning |
+|-|-|
+| `vehicles` | Each has a `name`, `min_green`, `extension`, `max_green`, `yellow` and `clearance` |
+| `crossings` | Optional. Each has a `name`, `walk`, `dont_walk` and `clearance`. The walk is reported as green, and the flashing "don't walk" as yellow |
+| `together` | Groups of names. Two movements that share a group may run together. Any other two conflict, and are *rivals* |
+| `emergency_hold` | How much green one emergency request is good for. The default is 300 |
+
+A bad plan, option or address ends the server with exit code 2.
+
+## The protocol
+A request is one datagram of up to 512 bytes: a number of your choosing, and then a command. The
+reply's first line is `ok NUMBER` or `error NUMBER REASON`. Any other datagram gets no reply. If a
+reply is lost, send the request again. Lights change only at a tick.
+
+| Command | What it does |
+|-|-|
+| `pulse NAME` | A car is on that movement's detector. It calls for a green, or extends the one that's showing |
+| `press NAME` | Calls for a walk on that crossing |
+| `emergency NAME` | Ends every rival's green, and holds a green for that vehicle movement. Send it again to keep it past `emergency_hold` |
+| `release NAME` | Withdraws an emergency request |
+| `flash` | Trips the monitor |
+| `jam NAME` | Sticks the controller's output for that movement on green until the next reset, to give the monitor a fault to catch |
+| `reset` | Ends a flash. Every movement gets a clearance, and then the controller takes over |
+| `lights` | Replies with `tick N MODE`, and then `NAME LIGHT [waiting] [emergency]` for each movement |
+| `ends [AFTER]` | Replies with `latest N`, and then `N NAME WHY tick N length N` for up to 16 greens that ended, starting after number AFTER. The last 10,000 are kept |
+
+- **LIGHT** is `green`, `yellow`, `clearance` (red, while rivals still wait), `red` or `flashing_red`.
+- **MODE** is `starting`, `running`, `stopping CAUSE` (yellows and clearances are running out) or
+  `flashing CAUSE`. The cause is `ordered`, `conflict NAME NAME` or `bad_sequence NAME`.
+- **WHY** is `gap_out` (no car came within the extension), `max_out` (cars kept coming until the
+  maximum), `walk_done`, `emergency` or `flash`.
+- **REASON** is `bad_command`, `unknown_movement`, `wrong_kind` (such as a pulse on a crossing),
+  `tripped` (an emergency while stopping or flashing), `not_running` (a jam in any other mode) or
+  `not_flashing` (a reset in any other mode).
+
+[NOTES.md](NOTES.md) has the finer rules.
+
+## What's proved
+These hold for every plan and every sequence of orders:
+- While a movement shows green or yellow, each of its rivals shows red and has finished its
+  clearance. Rivals are exactly the movements that share no group in the plan.
+- A green is followed by a yellow and then a clearance, each for at least as many ticks as the plan
+  gives it. This rule and the one above hold whatever the controller asks the monitor to show.
+- From the tick after the monitor trips, nothing is green until it's reset.
+- While the monitor is running and nothing is jammed, it doesn't trip by itself, and it shows the
+  controller's lights. The next two rules are about that state.
+- A waiting movement stays waiting until it gets a green. In the meantime, no rival has a second
+  green unless that rival has an emergency request. A green goes only to a movement that's waiting
+  or has such a request.
+- No tick that begins in that state leaves every light red while someone is waiting.
+- No index or sum in the server's own code can go out of range, apart from counts that would take
+  centuries to overflow. Two lookups are checked at run time instead: a movement's name, and why its
+  green ended.
+
+## What's only tested
+- When a green ends, the reason that's reported, and so that every wait comes to an end. Random
+  traffic on random plans is checked tick by tick against an independent observer.
+- That traffic which is cut off calls again, and the order and length of emergency greens.
+- That a tripped monitor goes on to flash, and that a reset brings the controller back.
+- Reading the plan's file, parsing requests and writing replies.
+- That a tick lasts at least 100 ms, even after a stall or under a flood of requests.
