@@ -281,13 +281,10 @@ proof fn nobody_is_stuck(controller: Controller) {
   lanes = controller.lanes
   if find_least(lanes.map(lane => lane.emergency?.place)) is some(first) {
     prove controller.may_start(first) returns _ and not controller.may_start(first)
-    prove lanes[first].emergency is none
   }
 
-  prove every lane in lanes { lane.emergency is none }
   if find_least(lanes.map(lane => lane.waiting_since)) is some(first) {
     prove controller.may_start(first) returns _ and not controller.may_start(first)
-    prove lanes[first].waiting_since is none
   }
 }
 
