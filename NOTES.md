@@ -30,8 +30,8 @@
 - If a green ends while its minimum or a car's extension is still running, its movement calls again
   by itself.
 - Rival emergencies go in the order that they were asked for, and compatible ones go together. A
-  request doesn't start to lapse until it has its green. Movements that don't conflict with it
-  carry on as usual.
+  request lapses once it has had `emergency_hold` whole ticks of one green, counted from the tick
+  after it was last sent. Movements that don't conflict with it carry on as usual.
 - Calls are taken during a flash. They outlast it, and so do emergency requests that came before it.
 - The server starts with a clearance on every movement.
 - Each tick is timed from the one before, so the count of ticks falls slightly behind the clock, and

@@ -114,11 +114,12 @@ pub fn Controller.tick(edit self, is_halted: Bool = false) {
   proof if every lane in @lanes { lane.signal.light is :red } { nobody_is_stuck(self) }
 }
 
-// A release can be lost on the way, so a request lapses once it has had its share of green.
+// A release can be lost on the way, so a request lapses once it has had its share of green. The
+// tick during which it came was already partly over, and doesn't count.
 fn Controller.expire_emergencies(edit self) {
   for edit lane in @lanes {
     if lane.signal.light is :green and lane.emergency is some(request) {
-      ticks_held = @now + 1 - max(request.renewed, lane.signal.since)
+      ticks_held = @now + 1 - max(request.renewed + 1, lane.signal.since)
       if ticks_held >= @plan.emergency_hold { lane.emergency = none }
     }
   }

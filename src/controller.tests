@@ -1,4 +1,4 @@
-import ./samples { crossroads, east, letter, north, south, walk, west }
+import ./samples { crossroads, crossroads_json, east, letter, north, read_plan, south, walk, west }
 
 fn Controller.run(edit self, ticks: Int) {
   for _ in 0..ticks { @tick() }
@@ -194,6 +194,25 @@ test "an emergency lasts while it's renewed, and ends when it's released" {
 
   controller.release_emergency(east)
   expect controller.chart(4, [east, north]) == ["yyc.", "...G"]
+}
+
+test "a request that finds its green showing is good for the whole hold, from the next tick" {
+  var controller = serving(east)
+  controller.call(north)
+  controller.request_emergency(east)
+  expect controller.chart(13, [east]) == ["GGGGGGGGGGGGy"]
+}
+
+test "a request isn't lost to a rival's earlier one, however short the hold" {
+  var controller = Controller(read_plan(crossroads_json.replace(`hold": 12`, `hold": 1`)))
+  controller.call(east)
+  controller.tick()
+  controller.request_emergency(north)
+  controller.request_emergency(east)
+  expect controller.chart(10, [north, east]) == [
+    "...Gyyycc.",
+    "yyc......G",
+  ]
 }
 
 test "rival emergencies go in the order that they were asked for, and partners go together" {
