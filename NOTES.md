@@ -28,7 +28,8 @@
   earlier one up anyway.
 - A walk has a fixed length. A press during the walk is answered by that walk.
 - If a green ends while its minimum or a car's extension is still running, its movement calls again
-  by itself.
+  by itself. The minimum doesn't count for that if the green was only for an emergency. A flash
+  takes back the green's last tick too, since the monitor may have refused to show it.
 - Rival emergencies go in the order that they were asked for, and compatible ones go together. A
   request lapses once it has had `emergency_hold` whole ticks of one green, counted from the tick
   after it was last sent. Movements that don't conflict with it carry on as usual.

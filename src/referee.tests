@@ -1,0 +1,184 @@
+// Judges the controller's lights by the rules in NOTES.md, whatever the monitor does with them. It
+// knows only the plan's file, the orders and those lights, and shares no logic with the controller.
+import ./controller { EndReason }
+import ./plan { PlanFile }
+import ./signal { Light }
+
+// What the plan's file says about one movement.
+pub data Timing {
+  name: Text,
+  rivals: List<Int>,
+  min_green: Int,
+  max_green: Int,
+  extension: Int?,  // none for a crossing
+  yellow: Int,
+  clearance: Int,
+}
+
+pub fn timings_of(file: PlanFile) -> List<Timing> {
+  var timings = file.vehicles.map(vehicle => Timing {
+    name: vehicle.name,
+    rivals: [],
+    min_green: vehicle.min_green,
+    max_green: vehicle.max_green,
+    extension: vehicle.extension,
+    yellow: vehicle.yellow,
+    clearance: vehicle.clearance,
+  })
+
+  for crossing in file.crossings {
+    timings.push(Timing {
+      name: crossing.name,
+      rivals: [],
+      min_green: crossing.walk,
+      max_green: crossing.walk,
+      extension: none,
+      yellow: crossing.dont_walk,
+      clearance: crossing.clearance,
+    })
+  }
+
+  names = timings.map(timing => copy timing.name)
+  for edit timing in timings {
+    for other, name in names {
+      is_listed = file.together.any(group => group.has(timing.name) and group.has(name))
+      if name != timing.name and not is_listed { timing.rivals.push(other) }
+    }
+  }
+
+  timings
+}
+
+// What the referee has noted about one movement.
+type Notes {
+  light: Light = :red,
+  length: Int = 1,  // how many ticks it has shown that light
+  waited: Int? = none,
+  passed_by: Set<Int> = Set(),  // the rivals that have been green during this wait
+  was_called: Bool = false,     // whether its green ended a wait
+  since_pulse: Int? = none,     // how many ticks ago its green last saw a car
+  held: Int = 0,                // how many ticks of this green came after its emergency request
+}
+
+pub type Referee {
+  timings: List<Timing>,
+  emergency_hold: Int,
+  notes: List<Notes>,
+  emergencies: List<Int> = [],  // in the order that they were asked for
+}
+
+pub fn Referee.new(file: PlanFile) -> Referee {
+  timings = timings_of(file)
+  Referee { timings, emergency_hold: file.emergency_hold, notes: timings.map(_ => Notes {}) }
+}
+
+pub fn Referee.is_waiting(self, at: Int) -> Bool { @notes[at].waited is not none }
+
+pub fn Referee.has_emergency(self, at: Int) -> Bool { @emergencies.has(at) }
+
+pub fn Referee.call(edit self, at: Int) {
+  if @notes[at].light is :green {
+    @notes[at].since_pulse = 0
+  } else if not @is_waiting(at) {
+    @notes[at].waited = 0
+    @notes[at].passed_by = Set.of(@green_rivals(at))
+  }
+}
+
+pub fn Referee.request_emergency(edit self, at: Int) {
+  _ = @emergencies.push_unique(at)
+  @notes[at].held = 0
+}
+
+pub fn Referee.release_emergency(edit self, at: Int) { @emergencies.retain(other => other != at) }
+
+// Checks one tick's lights. Returns, for each movement, why its green ended, if it did.
+pub fn Referee.tick(edit self, lights: [Light], is_halted: Bool) -> List<EndReason?> {
+  for edit notes in @notes {
+    notes.waited = notes.waited.map(ticks => ticks + 1)
+    notes.since_pulse = notes.since_pulse.map(ticks => ticks + 1)
+  }
+
+  if not is_halted {
+    @emergencies = @emergencies.filter(at => @notes[at].held < @emergency_hold)
+  }
+
+  reasons = List.filled_by(lights.size, at => @due_reason(at, is_halted))
+  for at, light in lights {
+    if @notes[at].light is :green {
+      expect light == if reasons[at] is none { :green } else { :yellow }
+    }
+
+    if reasons[at] is some(reason) and @cuts_off_traffic(at, reason) {
+      @notes[at].waited = 0
+      @notes[at].passed_by = Set()
+    }
+  }
+
+  for at, light in lights {
+    if light is :green and @notes[at].light is not :green {
+      expect not is_halted
+      @note_green(at)
+    }
+
+    edit notes = @notes[at]
+    notes.length = if light == notes.light { notes.length + 1 } else { 1 }
+    notes.held = if light is :green { notes.held + 1 } else { 0 }
+    notes.light = light
+  }
+
+  reasons
+}
+
+// Returns why this movement's green has to end at this tick, or none if it mustn't.
+fn Referee.due_reason(self, at: Int, is_halted: Bool) -> EndReason? {
+  notes = @notes[at]
+  timing = @timings[at]
+  if notes.light is not :green { return none }
+  if is_halted { return :flash }
+  if @is_outranked(at) { return :emergency }
+  if @has_emergency(at) or notes.length < timing.min_green { return none }
+  if timing.extension is none { return :walk_done }
+  longest_wait = try timing.rivals.filter_map(rival => @notes[rival].waited).max()
+  if not @is_extended(at, ticks_ago: 0) { return :gap_out }
+  if min(longest_wait, notes.length) >= timing.max_green { :max_out } else { none }
+}
+
+// A flash takes back the green's last tick too, since the monitor may have refused to show it.
+fn Referee.cuts_off_traffic(self, at: Int, reason: EndReason) -> Bool {
+  ticks_ago = if reason is :flash { 1 } else { 0 }
+  notes = @notes[at]
+  (notes.was_called and notes.length - ticks_ago < @timings[at].min_green)
+    or @is_extended(at, ticks_ago)
+}
+
+fn Referee.is_extended(self, at: Int, ticks_ago: Int) -> Bool {
+  @timings[at].extension is some(extension)
+    and @notes[at].since_pulse is some(ticks)
+    and ticks - ticks_ago <= extension
+}
+
+// Whether a rival is ahead of it in the line of emergencies, which it needn't be in.
+fn Referee.is_outranked(self, at: Int) -> Bool {
+  place = @emergencies.find(at) else @emergencies.size
+  @emergencies[..place].any(other => @timings[at].rivals.has(other))
+}
+
+fn Referee.green_rivals(self, at: Int) -> List<Int> {
+  @timings[at].rivals.filter(rival => @notes[rival].light is :green)
+}
+
+// An empty movement is skipped, and only an emergency passes a waiting rival twice.
+fn Referee.note_green(edit self, at: Int) {
+  expect @is_waiting(at) or @has_emergency(at)
+  for rival in @timings[at].rivals {
+    if @is_waiting(rival) {
+      is_first_pass = @notes[rival].passed_by.add(at)
+      expect is_first_pass or @has_emergency(at)
+    }
+  }
+
+  @notes[at].was_called = @is_waiting(at)
+  @notes[at].waited = none
+  @notes[at].since_pulse = none
+}
