@@ -228,11 +228,14 @@ fn Controller.owes_turn(self, at: Size) -> Bool {
 }
 
 // A movement may pass a rival that called earlier, but only while some green holds that rival up
-// anyway. That's how southbound joins northbound's green while the side street waits.
+// anyway. That's how southbound joins northbound's green while the side street waits. Calls in
+// the same tick go by the plan's order.
 fn Controller.would_cut_in(self, at: Size, since: Tick) -> Bool {
   require at < @lanes.size
 
-  @any_rival(at, rival => @lanes[rival].has_waited(since - 1) and not @faces_green(rival))
+  @any_rival(at, rival => {
+    @lanes[rival].has_waited(if rival < at { since } else { since - 1 }) and not @faces_green(rival)
+  })
 }
 
 fn Controller.faces_green(self, at: Size) -> Bool {
@@ -289,10 +292,11 @@ proof fn nobody_is_stuck(controller: Controller) {
   }
 }
 
+// Of equal numbers, it finds the first.
 spec fn find_least(numbers: [Int?]) -> Int? {
   claim if result is some(at) {
-    0 <= at < numbers.size and numbers[at] is some(least) and every number in numbers {
-      if number is some(other) { least <= other }
+    0 <= at < numbers.size and numbers[at] is some(least) and every place, number in numbers {
+      if number is some(other) { least < other or (least == other and at <= place) }
     }
   } else {
     every number in numbers { number is none }

@@ -93,6 +93,18 @@ test "the rival that has waited longer goes first" {
   ]
 }
 
+test "calls in the same tick go by the plan's order, even if the second could start sooner" {
+  var controller = serving(walk)
+  controller.run(4)
+  controller.call(west)
+  controller.call(north)
+  expect controller.chart(14, [walk, north, west]) == [
+    "yyc...........",
+    "...GGGGyyycc..",
+    "............GG",
+  ]
+}
+
 test "a movement joins its partner's green once, and then lets the waiting rival go" {
   var controller = serving(north)
   controller.call(east)

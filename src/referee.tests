@@ -115,19 +115,56 @@ pub fn Referee.tick(edit self, lights: [Light], is_halted: Bool) -> List<EndReas
     }
   }
 
+  var started = List<Int>()
   for at, light in lights {
-    if light is :green and @notes[at].light is not :green {
-      expect not is_halted
-      @note_green(at)
-    }
-
+    if light is :green and @notes[at].light is not :green { started.push(at) }
+    @check_stopping(at, light)
     edit notes = @notes[at]
     notes.length = if light == notes.light { notes.length + 1 } else { 1 }
     notes.held = if light is :green { notes.held + 1 } else { 0 }
     notes.light = light
   }
 
+  if is_halted { expect started.is_empty() } else { @check_starts(started) }
   reasons
+}
+
+// The monitor sees to it that these last long enough. They mustn't keep anyone waiting any longer.
+fn Referee.check_stopping(self, at: Int, light: Light) {
+  notes = @notes[at]
+  timing = @timings[at]
+  if notes.light is :yellow { expect (light is :yellow) == (notes.length < timing.yellow) }
+  if notes.light is :clearance {
+    expect (light is :clearance) == (notes.length < timing.clearance)
+  }
+}
+
+// Each green that started had the right to, and nobody who is still at red had.
+fn Referee.check_starts(edit self, started: [Int]) {
+  // A green can only excuse one that starts after it, so the new ones must have some order.
+  var unexplained = copy started
+  while not unexplained.is_empty() {
+    next = unexplained.find_where(at => @has_right_of_way(at, unexplained))
+    expect next is not none
+    @note_green(unexplained.remove(next else return))
+  }
+
+  for at, notes in @notes {
+    if notes.light is :red { expect not @has_right_of_way(at, unexplained: []) }
+  }
+}
+
+fn Referee.has_right_of_way(self, at: Int, unexplained: [Int]) -> Bool {
+  rivals = @timings[at].rivals
+  if rivals.any(rival => @notes[rival].light is not :red) or @is_outranked(at) { return false }
+  if @has_emergency(at) { return true }
+  waited = @notes[at].waited else return false
+  rivals.all(rival => {
+    rival_waited = @notes[rival].waited else return true
+    is_ahead = rival_waited > waited or (rival_waited == waited and rival < at)
+    is_held_up = @green_rivals(rival).any(green => not unexplained.has(green))
+    not @notes[rival].passed_by.has(at) and (is_held_up or not is_ahead)
+  })
 }
 
 // Returns why this movement's green has to end at this tick, or none if it mustn't.
@@ -168,16 +205,8 @@ fn Referee.green_rivals(self, at: Int) -> List<Int> {
   @timings[at].rivals.filter(rival => @notes[rival].light is :green)
 }
 
-// An empty movement is skipped, and only an emergency passes a waiting rival twice.
 fn Referee.note_green(edit self, at: Int) {
-  expect @is_waiting(at) or @has_emergency(at)
-  for rival in @timings[at].rivals {
-    if @is_waiting(rival) {
-      is_first_pass = @notes[rival].passed_by.add(at)
-      expect is_first_pass or @has_emergency(at)
-    }
-  }
-
+  for rival in @timings[at].rivals { @notes[rival].passed_by.add(at) }
   @notes[at].was_called = @is_waiting(at)
   @notes[at].waited = none
   @notes[at].since_pulse = none
