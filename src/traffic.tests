@@ -47,10 +47,12 @@ type Notes {
   light: Light = :clearance,
   length: Int = 1,  // how many ticks it has shown that light
   is_waiting: Bool = false,
+  waited: Int = 0,  // how many ticks of normal running in a row it has waited through
 }
 
 type Bystander {
   timings: List<Timing>,
+  longest_wait: Int,
   cabinet: Cabinet,
   referee: Referee,
   notes: List<Notes>,
@@ -60,7 +62,12 @@ type Bystander {
 fn Bystander.new(file: PlanFile) -> Bystander {
   timings = timings_of(file)
   notes = timings.map(_ => Notes {})
-  Bystander { timings, cabinet: Cabinet(Plan(file)), referee: Referee(file), notes }
+
+  // A yellow and a clearance may be under way, and then every movement may have one full turn.
+  longest_stop = timings.map(timing => timing.yellow + timing.clearance).max() else 0
+  cycle = timings.sum(timing => timing.max_green + timing.yellow + timing.clearance)
+  longest_wait = longest_stop + cycle
+  Bystander { timings, longest_wait, cabinet: Cabinet(Plan(file)), referee: Referee(file), notes }
 }
 
 fn Bystander.give(edit self, order: Order) {
@@ -82,6 +89,9 @@ fn Bystander.give(edit self, order: Order) {
 fn Bystander.tick(edit self) {
   seen = @cabinet.ends.latest
   was_running = @cabinet.monitor.mode is :running
+  is_normal = was_running
+    and @jammed.is_empty()
+    and every at in 0..@notes.size { not @referee.has_emergency(at) }
   @cabinet.tick()
   is_running = @cabinet.monitor.mode is :running
   lanes = @cabinet.controller.lanes
@@ -112,6 +122,9 @@ fn Bystander.tick(edit self) {
   for at, light in lights {
     edit notes = @notes[at]
     if light is :green { notes.is_waiting = false }
+    is_waiting = notes.is_waiting or @referee.is_waiting(at)
+    notes.waited = if is_waiting and is_normal { notes.waited + 1 } else { 0 }
+    expect notes.waited <= @longest_wait
     notes.length = if light == notes.light { notes.length + 1 } else { 1 }
     notes.light = light
   }
@@ -202,4 +215,20 @@ test "no mix of orders and faults breaks a rule, and running is normal after a r
   bystander.run_traffic(edit rng, :nothing)
   bystander.check_everyone_is_served()
   expect bystander.cabinet.monitor.mode is :running
+}
+
+test "in endless traffic on 64 rival movements, each waits for one turn of every other" {
+  vehicles = List.filled_by(64, at => {
+    Vehicle { name: "m{at}", min_green: 1, extension: 2, max_green: 3, yellow: 2, clearance: 1 }
+  })
+
+  var bystander = Bystander(PlanFile { vehicles, together: [] }), longest = 0
+  for _ in 0..2 * 64 * 6 {
+    for at in 0..64 { bystander.give(:call(at)) }
+    bystander.tick()
+    for notes in bystander.notes { longest = max(longest, notes.waited) }
+  }
+
+  // Its own yellow and clearance come first.
+  expect longest == 3 + 63 * 6
 }
