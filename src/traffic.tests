@@ -1,10 +1,11 @@
-// Random traffic on random intersections. A bystander judges what the road sees and what's
-// reported, and has a referee judge the controller. Neither shares any logic with the cabinet.
+// Random traffic on random intersections. A bystander sends the requests, judges the replies and
+// what the road sees, and has a referee judge the controller. Neither shares any logic with the
+// cabinet.
 import random { Rng }
 import ./cabinet { Cabinet, Order }
 import ./controller { EndReason }
-import ./end_log { Entry }
 import ./plan { Crossing, Plan, PlanFile, Vehicle }
+import ./protocol
 import ./referee { Referee, Timing, timings_of }
 import ./signal { Light }
 
@@ -50,13 +51,18 @@ type Notes {
   waited: Int = 0,  // how many ticks of normal running in a row it has waited through
 }
 
+type Mode = starting | running | stopping | flashing
+
 type Bystander {
   timings: List<Timing>,
   longest_wait: Int,
   cabinet: Cabinet,
   referee: Referee,
   notes: List<Notes>,
+  now: Int = 0,
+  mode: Mode = :starting,
   jammed: Set<Int> = Set(),
+  end_count: Int = 0,
 }
 
 fn Bystander.new(file: PlanFile) -> Bystander {
@@ -70,9 +76,39 @@ fn Bystander.new(file: PlanFile) -> Bystander {
   Bystander { timings, longest_wait, cabinet: Cabinet(Plan(file)), referee: Referee(file), notes }
 }
 
+fn Bystander.ask(edit self, command: Str) -> Text {
+  protocol.answer(edit @cabinet, "1 {command}") else panic("there's no reply")
+}
+
+fn Bystander.command(self, order: Order) -> Text {
+  match order {
+    :call(at) if @timings[at].extension is none => "press {@timings[at].name}"
+    :call(at) => "pulse {@timings[at].name}"
+    :emergency(at) => "emergency {@timings[at].name}"
+    :release(at) => "release {@timings[at].name}"
+    :jam(at) => "jam {@timings[at].name}"
+    :flash => "flash"
+    :reset => "reset"
+  }
+}
+
+table refusal(order: Order, mode: Mode) -> Str? {
+  :emergency(_) | :stopping or :flashing => "tripped"
+  :jam(_)       | :running               => none
+  :jam(_)       | _                      => "not_running"
+  :reset        | :flashing              => none
+  :reset        | _                      => "not_flashing"
+  _             | _                      => none
+}
+
 fn Bystander.give(edit self, order: Order) {
-  // A refused order is as good a test as any.
-  @cabinet.obey(order) catch _ { return }
+  reply = @ask(@command(order))
+  if refusal(order, @mode) is some(reason) {
+    expect reply == "error 1 {reason}\n"
+    return
+  }
+
+  expect reply == "ok 1\n"
   match order {
     :call(at) => {
       @referee.call(at)
@@ -81,45 +117,29 @@ fn Bystander.give(edit self, order: Order) {
     :emergency(at) => @referee.request_emergency(at)
     :release(at) => @referee.release_emergency(at)
     :jam(at) => @jammed.add(at)
-    :flash => {}
-    :reset => @jammed = Set()
+    :flash => if @mode is not :flashing { @mode = :stopping }
+    :reset => {
+      @mode = :starting
+      @jammed = Set()
+    }
   }
 }
 
 fn Bystander.tick(edit self) {
-  seen = @cabinet.ends.latest
-  was_running = @cabinet.monitor.mode is :running
-  is_normal = was_running
+  is_normal = @mode is :running
     and @jammed.is_empty()
     and every at in 0..@notes.size { not @referee.has_emergency(at) }
-  @cabinet.tick()
-  is_running = @cabinet.monitor.mode is :running
-  lanes = @cabinet.controller.lanes
-  lights = @cabinet.monitor.shown.map(signal => signal.light)
-  reasons = @referee.tick(lanes.map(lane => lane.signal.light), is_halted: not was_running)
 
-  var ends = List<Entry>()
+  @cabinet.tick()
+  @now += 1
+  meant = @cabinet.controller.lanes.map(lane => lane.signal.light)
+  lights = @cabinet.monitor.shown.map(signal => signal.light)
+  reasons = @referee.tick(meant, is_halted: @mode is not :running)
+  @follow_monitor(meant, lights)
+  @check_ends(lights, reasons)
+  @check_poll(lights)
   for at, light in lights {
     @check_safety(at, lights)
-    expect (lanes[at].waiting_since is not none) == @referee.is_waiting(at)
-    expect (lanes[at].emergency is not none) == @referee.has_emergency(at)
-    if is_running {
-      expect light == if @jammed.has(at) { :green } else { lanes[at].signal.light }
-    }
-
-    if @notes[at].light is :green and light is not :green {
-      reason = if is_running { reasons[at] else panic("it wasn't due") } else { EndReason.flash }
-      ends.push(Entry {
-        movement: at,
-        tick: @cabinet.monitor.now,
-        length: @notes[at].length,
-        reason,
-      })
-    }
-  }
-
-  expect @cabinet.ends.page(after: seen, max_count: 100).map(((_, entry)) => entry) == ends
-  for at, light in lights {
     edit notes = @notes[at]
     if light is :green { notes.is_waiting = false }
     is_waiting = notes.is_waiting or @referee.is_waiting(at)
@@ -128,6 +148,58 @@ fn Bystander.tick(edit self) {
     notes.length = if light == notes.light { notes.length + 1 } else { 1 }
     notes.light = light
   }
+}
+
+// The monitor trips just when a jam would do harm, flashes as soon as the road is clear, and gives
+// the lights back as soon as it's clear again.
+fn Bystander.follow_monitor(edit self, meant: [Light], lights: [Light]) {
+  wanted = List.filled_by(meant.size, at => if @jammed.has(at) { Light.green } else { meant[at] })
+  if @mode is :running and @jammed.any(at => @is_green_unsafe(at, wanted)) { @mode = :stopping }
+  if @mode is :stopping and @notes.all(notes => notes.light is :red | :flashing_red) {
+    @mode = :flashing
+  }
+
+  match @mode {
+    :running => expect lights == wanted
+    :flashing => expect lights.all(light => light is :flashing_red)
+    :starting | :stopping => expect lights.all(light => light is :yellow | :clearance | :red)
+  }
+
+  if @mode is :starting and (lights + meant).all(light => light is :red) { @mode = :running }
+}
+
+fn Bystander.is_green_unsafe(self, at: Int, wanted: [Light]) -> Bool {
+  notes = @notes[at]
+  notes.light is :yellow
+    or (notes.light is :clearance and notes.length < @timings[at].clearance)
+    or @timings[at].rivals.any(rival => wanted[rival] is not :red)
+}
+
+// Each green that left the road at this tick is reported once, and nothing else is.
+fn Bystander.check_ends(edit self, lights: [Light], reasons: [EndReason?]) {
+  seen = @end_count
+  var lines = ""
+  for at, notes in @notes {
+    if notes.light is not :green or lights[at] is :green { continue }
+    reason = if @mode is :running { reasons[at] else panic("it wasn't due") } else { :flash }
+    @end_count += 1
+    lines.add("{@end_count} {@timings[at].name} {reason.name} tick {@now} length {notes.length}\n")
+  }
+
+  expect @ask("ends {seen}") == "ok 1\nlatest {@end_count}\n{lines}"
+}
+
+fn Bystander.check_poll(edit self, lights: [Light]) {
+  var lines = ""
+  for at, light in lights {
+    waiting = if @referee.is_waiting(at) { " waiting" } else { "" }
+    emergency = if @referee.has_emergency(at) { " emergency" } else { "" }
+    lines.add("{@timings[at].name} {light.name}{waiting}{emergency}\n")
+  }
+
+  reply = @ask("lights")
+  expect reply.starts_with("ok 1\ntick {@now} {@mode.name}") and reply.ends_with("\n{lines}")
+  expect reply.count("\n") == 2 + lights.size
 }
 
 fn Bystander.check_safety(self, at: Int, lights: [Light]) {
