@@ -2,6 +2,7 @@
 // a tick.
 import ./fairness { is_fair_change, was_green_after }
 import ./plan { Movement, Plan }
+import ./rules { ends_on_time, has_rival_caller, is_outranked }
 import ./safety { are_separated, keeps_time }
 import ./signal { Signal, Tick, next_tick }
 
@@ -86,6 +87,8 @@ pub fn Controller.tick(edit self, is_halted: Bool = false) {
     keeps_time(@plan.movements[at], (old @lanes)[at].signal, lane.signal, @now)
   }
 
+  claim every at in 0..@lanes.size { ends_on_time(old self, self, at, is_halted) }
+
   // The intersection never locks up: it isn't all red while someone waits.
   claim if not is_halted and every lane in @lanes { lane.signal.light is :red } {
     every lane in @lanes { lane.waiting_since is none and lane.emergency is none }
@@ -94,6 +97,8 @@ pub fn Controller.tick(edit self, is_halted: Bool = false) {
   if not is_halted { @expire_emergencies() }
   @run_timers(is_halted)
   if is_halted { return }
+
+  spec timed = self
   while @next_to_start() is some(at) {
     invariant @now == old @now + 1 and is_fair_change(old self, self)
     invariant every other, lane in @lanes {
@@ -106,6 +111,13 @@ pub fn Controller.tick(edit self, is_halted: Bool = false) {
       if lane.signal.light is :red {
         identical(lane, Lane { ..was, signal: lane.signal }) and not was.is_green()
       }
+    }
+
+    invariant every other, lane in @lanes {
+      was = timed.lanes[other]
+      lane.emergency == was.emergency
+        and lane.last_end == was.last_end
+        and if was.signal.light is not :red { lane == was }
     }
 
     @lanes[at].start_green(@plan.movements[at], @now)
@@ -211,6 +223,8 @@ fn Controller.may_start(self, at: Size) -> Bool {
 fn Controller.must_yield(self, at: Size) -> Bool {
   require at < @lanes.size
 
+  claim result == is_outranked(self, at)
+
   @any_rival(at, rival => @lanes[rival].outranks(@lanes[at]))
 }
 
@@ -253,6 +267,8 @@ fn Controller.is_road_clear(self, at: Size) -> Bool {
 
 fn Controller.has_rival_waiting(self, at: Size, since: Int) -> Bool {
   require at < @lanes.size
+
+  claim result == has_rival_caller(self, at, since)
 
   @any_rival(at, rival => @lanes[rival].has_waited(since))
 }

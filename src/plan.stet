@@ -85,17 +85,22 @@ pub fn Plan.new(file: PlanFile) -> Plan fails PlanError {
     }
   }
 
-  // Each movement keeps the yellow and the clearance that the file gives it.
+  // Each movement keeps all the timings that the file gives it.
   claim if succeeds {
     result.size() == file.vehicles.size + file.crossings.size
+      and result.emergency_hold == file.emergency_hold
       and every at, vehicle in file.vehicles {
         result.movements[at].name == vehicle.name
+          and result.movements[at].kind == :vehicle(vehicle.extension, vehicle.max_green)
+          and result.movements[at].min_green == vehicle.min_green
           and result.movements[at].yellow == vehicle.yellow
           and result.movements[at].clearance == vehicle.clearance
       }
       and every at, crossing in file.crossings {
         movement = result.movements[file.vehicles.size + at]
         movement.name == crossing.name
+          and movement.kind is :crossing
+          and movement.min_green == crossing.walk
           and movement.yellow == crossing.dont_walk
           and movement.clearance == crossing.clearance
       }

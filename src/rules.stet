@@ -1,0 +1,72 @@
+// The rules for one tick of the controller, as claims state them. No code runs these, and they call
+// none of the controller's. `before` and `after` are the controller on either side of the tick.
+import ./controller { Controller, EndReason }
+
+// A green goes on only while it may, and otherwise ends for a reason that's true.
+pub spec fn ends_on_time(before: Controller, after: Controller, at: Int, is_halted: Bool) -> Bool {
+  lane = after.lanes[at]
+  if not before.lanes[at].is_green() { return true }
+  if lane.is_green() { return not is_halted and may_stay_green(before, after, at) }
+  lane.last_end is some(end)
+    and end.tick == after.now
+    and if is_halted { end.reason is :flash } else { is_true_reason(before, after, at, end.reason) }
+}
+
+spec fn may_stay_green(before: Controller, after: Controller, at: Int) -> Bool {
+  if is_outranked(after, at) { return false }
+  if is_protected(before, after, at) { return true }
+  before.plan.movements[at].kind is :vehicle(_, max_green)
+    and if has_rival_caller(before, at, after.now) {
+      after.now <= before.lanes[at].needed_until and not is_maxed_out(before, after, at, max_green)
+    }
+}
+
+// These are the reasons in a tick that isn't halted.
+pub spec fn is_true_reason(before: Controller, after: Controller, at: Int, why: EndReason) -> Bool {
+  kind = before.plan.movements[at].kind
+  is_free = not is_outranked(after, at) and not is_protected(before, after, at)
+  has_traffic = after.now <= before.lanes[at].needed_until
+  match why {
+    :flash => false
+    :emergency => is_outranked(after, at)
+    :walk_done => is_free and kind is :crossing
+    :gap_out => is_free
+      and kind is :vehicle(_, _)
+      and not has_traffic
+      and has_rival_caller(before, at, after.now)
+    :max_out => is_free
+      and kind is :vehicle(_, max_green)
+      and has_traffic
+      and is_maxed_out(before, after, at, max_green)
+  }
+}
+
+// No ordinary call can end a green that has an emergency request, or is short of its minimum.
+spec fn is_protected(before: Controller, after: Controller, at: Int) -> Bool {
+  after.lanes[at].emergency is not none
+    or after.now - before.lanes[at].signal.since < before.plan.movements[at].min_green
+}
+
+// One rival has waited through that many ticks of this green.
+spec fn is_maxed_out(before: Controller, after: Controller, at: Int, max_green: Int) -> Bool {
+  start = after.now - max_green
+  before.lanes[at].signal.since <= start and has_rival_caller(before, at, start)
+}
+
+// Whether a rival that called at that tick, or earlier, is still waiting.
+pub spec fn has_rival_caller(controller: Controller, at: Int, tick: Int) -> Bool {
+  any other in 0..controller.lanes.size {
+    controller.plan.are_rivals(at, other)
+      and controller.lanes[other].waiting_since is some(called)
+      and called <= tick
+  }
+}
+
+// Whether a rival has an emergency request, and this movement has a later one or none.
+pub spec fn is_outranked(controller: Controller, at: Int) -> Bool {
+  any other in 0..controller.lanes.size {
+    controller.plan.are_rivals(at, other)
+      and controller.lanes[other].emergency is some(request)
+      and if controller.lanes[at].emergency is some(own) { request.place < own.place }
+  }
+}
