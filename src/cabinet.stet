@@ -4,6 +4,7 @@ import ./end_log { EndLog, Entry }
 import ./fairness { is_fair_change }
 import ./monitor { Monitor }
 import ./plan { Plan }
+import ./rules { is_true_reason }
 import ./signal { Light }
 
 pub type Cabinet {
@@ -23,6 +24,32 @@ pub type Cabinet {
   }
 
   claim every method { is_fair_change(old @controller, @controller) }
+
+  // The log gains one true entry for each green that leaves the road, and never changes otherwise.
+  claim every method { reports_ends(old self, self, @plan().size()) }
+
+// Whether the log has gained just the entries that are due for the first `count` movements.
+spec fn reports_ends(before: Cabinet, after: Cabinet, count: Int) -> Bool {
+  added = after.ends.history[before.ends.history.size..]
+  before.ends.history.is_prefix_of(after.ends.history)
+    and added.map(entry => Int(entry.movement))
+      == range_list(0, count).filter(at => has_ended(before, after, at))
+    and every entry in added { is_true_entry(before, after, entry) }
+}
+
+spec fn has_ended(before: Cabinet, after: Cabinet, at: Int) -> Bool {
+  before.monitor.shown[at].light is :green and after.monitor.shown[at].light is not :green
+}
+
+spec fn is_true_entry(before: Cabinet, after: Cabinet, entry: Entry) -> Bool {
+  entry.tick == after.monitor.now
+    and entry.length == entry.tick - before.monitor.shown[entry.movement].since
+    and if after.monitor.mode is :running {
+      is_true_reason(before.controller, after.controller, entry.movement, entry.reason)
+    } else {
+      entry.reason is :flash and after.monitor.mode.trip() is not none
+    }
+}
 
 pub fn Cabinet.new(plan: Plan) -> Cabinet {
   Cabinet { controller: Controller(plan), monitor: Monitor(plan) }
@@ -82,6 +109,8 @@ pub fn Cabinet.tick(edit self) {
   // The log is of what the road saw, which after a fault isn't what the controller meant.
   tick = @monitor.now
   for at, signal in before {
+    invariant reports_ends(old self, self, at)
+
     if signal.light is :green and @monitor.shown[at].light is not :green {
       @ends.add(Entry { movement: at, tick, length: tick - signal.since, reason: @why_ended(at) })
     }

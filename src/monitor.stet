@@ -38,6 +38,9 @@ pub type Monitor {
   claim if @mode is :flashing(_) {
     every signal in @shown { signal.light is :flashing_red }
   }
+  claim if @mode is :starting {
+    every signal in @shown { signal.light is not :green }
+  }
   claim if @mode is :running {
     every signal in @shown { signal.light is not :flashing_red }
   }
