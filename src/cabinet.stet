@@ -3,6 +3,7 @@ import ./controller { Controller, EndReason }
 import ./end_log { EndLog, Entry }
 import ./fairness { is_fair_change }
 import ./monitor { Monitor }
+import ./orders { takes_call, takes_emergency, takes_release }
 import ./plan { Plan }
 import ./rules { is_true_reason }
 import ./signal { Light }
@@ -64,6 +65,37 @@ pub type Refusal = not_flashing | not_running | tripped
 
 pub fn Cabinet.obey(edit self, order: Order) fails Refusal {
   require if order is :call(at) | :emergency(at) | :release(at) | :jam(at) { at < @plan().size() }
+
+  // An order is refused only in the wrong mode, and then it changes nothing.
+  spec mode = old @monitor.mode
+  claim fails == match order {
+    :emergency(_) => mode is :stopping(_) | :flashing(_)
+    :jam(_) => mode is not :running
+    :reset => mode is not :flashing(_)
+    :call(_) | :release(_) | :flash => false
+  }
+
+  claim if fails { identical(self, old self) }
+
+  // Otherwise it's carried out.
+  claim if succeeds {
+    match order {
+      :call(at) => takes_call(old @controller, @controller, at)
+      :emergency(at) => takes_emergency(old @controller, @controller, at)
+      :release(at) => takes_release(old @controller, @controller, at)
+      :jam(_) | :flash | :reset => identical(@controller, old @controller)
+    }
+  }
+
+  claim if succeeds {
+    match order {
+      :flash => @monitor.mode.trip() is not none
+      :reset => @monitor.mode is :starting and @jammed.is_empty()
+      else => @monitor.mode == mode
+    }
+  }
+
+  claim if order is not :jam(_) | :reset { identical(@jammed, old @jammed) }
 
   match order {
     :call(at) => @controller.call(at)

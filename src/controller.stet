@@ -1,6 +1,7 @@
 // Decides who gets a green and for how long. Calls arrive between ticks, and lights change only at
 // a tick.
 import ./fairness { is_fair_change, was_green_after }
+import ./orders { takes_call, takes_emergency, takes_release }
 import ./plan { Movement, Plan }
 import ./rules { ends_on_time, has_rival_caller, is_outranked }
 import ./safety { are_separated, keeps_time }
@@ -30,6 +31,9 @@ pub type Controller {
 }
   claim @lanes.size == @plan.size()
   claim every lane in @lanes { lane.is_consistent(@now) }
+  claim every lane in @lanes {
+    if lane.emergency is some(request) { request.place <= @emergency_count }
+  }
 
   // It never asks for a conflict, so it doesn't lean on the monitor.
   claim are_separated(@plan, @lanes.map(lane => lane.signal))
@@ -55,6 +59,7 @@ pub fn Controller.call(edit self, at: Size) {
   require at < @lanes.size
 
   claim @lanes[at].is_green() or @lanes[at].waiting_since is not none
+  claim takes_call(old self, self, at)
 
   edit lane = @lanes[at]
   if lane.signal.light is :green {
@@ -69,6 +74,8 @@ pub fn Controller.call(edit self, at: Size) {
 pub fn Controller.request_emergency(edit self, at: Size) {
   require at < @lanes.size
 
+  claim takes_emergency(old self, self, at)
+
   @emergency_count += 1
   place = @lanes[at].emergency?.place else @emergency_count
   @lanes[at].emergency = Emergency { place, renewed: @now }
@@ -76,6 +83,8 @@ pub fn Controller.request_emergency(edit self, at: Size) {
 
 pub fn Controller.release_emergency(edit self, at: Size) {
   require at < @lanes.size
+
+  claim takes_release(old self, self, at)
 
   @lanes[at].emergency = none
 }
