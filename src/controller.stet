@@ -3,7 +3,7 @@
 import ./fairness { is_fair_change, was_green_after }
 import ./orders { takes_call, takes_emergency, takes_release }
 import ./plan { Movement, Plan }
-import ./rules { ends_on_time, has_rival_caller, is_outranked }
+import ./rules { ends_on_time, has_reason_to_wait, has_rival_caller, is_outranked, starts_in_turn }
 import ./safety { are_separated, keeps_time }
 import ./signal { Signal, Tick, next_tick }
 
@@ -97,6 +97,10 @@ pub fn Controller.tick(edit self, is_halted: Bool = false) {
   }
 
   claim every at in 0..@lanes.size { ends_on_time(old self, self, at, is_halted) }
+  claim every at in 0..@lanes.size { starts_in_turn(old self, self, at) }
+  claim if not is_halted {
+    every at in 0..@lanes.size { has_reason_to_wait(self, at) }
+  }
 
   // The intersection never locks up: it isn't all red while someone waits.
   claim if not is_halted and every lane in @lanes { lane.signal.light is :red } {
@@ -105,34 +109,7 @@ pub fn Controller.tick(edit self, is_halted: Bool = false) {
 
   if not is_halted { @expire_emergencies() }
   @run_timers(is_halted)
-  if is_halted { return }
-
-  spec timed = self
-  while @next_to_start() is some(at) {
-    invariant @now == old @now + 1 and is_fair_change(old self, self)
-    invariant every other, lane in @lanes {
-      keeps_time(@plan.movements[other], (old @lanes)[other].signal, lane.signal, @now)
-    }
-
-    // What `may_start` sees of a red lane was already true before this tick.
-    invariant every other, lane in @lanes {
-      was = (old @lanes)[other]
-      if lane.signal.light is :red {
-        identical(lane, Lane { ..was, signal: lane.signal }) and not was.is_green()
-      }
-    }
-
-    invariant every other, lane in @lanes {
-      was = timed.lanes[other]
-      lane.emergency == was.emergency
-        and lane.last_end == was.last_end
-        and if was.signal.light is not :red { lane == was }
-    }
-
-    @lanes[at].start_green(@plan.movements[at], @now)
-  }
-
-  proof if every lane in @lanes { lane.signal.light is :red } { nobody_is_stuck(self) }
+  if not is_halted { @start_greens() }
 }
 
 // A release can be lost on the way, so a request lapses once it has had its share of green. The
@@ -203,6 +180,37 @@ fn Lane.end_green(edit self, reason: EndReason, now: Tick) {
   if first_lost_tick <= @needed_until { @waiting_since = now }
 }
 
+fn Controller.start_greens(edit self) {
+  claim only_starts(old self, self) and is_fair_change(old self, self)
+  claim every at in 0..@lanes.size { starts_in_turn(old self, self, at) }
+  claim every at in 0..@lanes.size { has_reason_to_wait(self, at) }
+  claim if every lane in @lanes { lane.signal.light is :red } {
+    every lane in @lanes { lane.waiting_since is none and lane.emergency is none }
+  }
+
+  while @next_to_start() is some(at) {
+    invariant only_starts(old self, self) and is_fair_change(old self, self)
+    invariant every other in 0..@lanes.size { starts_in_turn(old self, self, other) }
+
+    @lanes[at].start_green(@plan.movements[at], @now)
+  }
+
+  proof if every lane in @lanes { lane.signal.light is :red } { nobody_is_stuck(self) }
+}
+
+// Nothing has changed, except that some red lanes have turned green.
+spec fn only_starts(before: Controller, after: Controller) -> Bool {
+  identical(after.plan, before.plan) and after.now == before.now and every at, was in before.lanes {
+    lane = after.lanes[at]
+    lane == was
+      or (was.signal.light is :red
+        and lane.signal == Signal { light: :green, since: after.now }
+        and lane.waiting_since is none
+        and lane.last_end == was.last_end
+        and lane.emergency == was.emergency)
+  }
+}
+
 fn Controller.next_to_start(self) -> Size? {
   claim if result is some(at) { at < @lanes.size }
 
@@ -221,6 +229,8 @@ fn Controller.next_to_start(self) -> Size? {
 
 fn Controller.may_start(self, at: Size) -> Bool {
   require at < @lanes.size
+
+  claim result or has_reason_to_wait(self, at)
 
   if not @is_road_clear(at) or @must_yield(at) { return false }
   if @lanes[at].emergency is not none { return true }

@@ -1,6 +1,7 @@
 // The rules for one tick of the controller, as claims state them. No code runs these, and they call
 // none of the controller's. `before` and `after` are the controller on either side of the tick.
 import ./controller { Controller, EndReason }
+import ./fairness { was_green_after }
 
 // A green goes on only while it may, and otherwise ends for a reason that's true.
 pub spec fn ends_on_time(before: Controller, after: Controller, at: Int, is_halted: Bool) -> Bool {
@@ -51,6 +52,55 @@ spec fn is_protected(before: Controller, after: Controller, at: Int) -> Bool {
 spec fn is_maxed_out(before: Controller, after: Controller, at: Int, max_green: Int) -> Bool {
   start = after.now - max_green
   before.lanes[at].signal.since <= start and has_rival_caller(before, at, start)
+}
+
+// A green passes no rival's emergency but a later one. Without an emergency of its own, it passes
+// an earlier caller only if some other green is holding that caller up.
+pub spec fn starts_in_turn(before: Controller, after: Controller, at: Int) -> Bool {
+  if before.lanes[at].is_green() or not after.lanes[at].is_green() { return true }
+  not is_outranked(after, at)
+    and if after.lanes[at].emergency is none {
+      before.lanes[at].waiting_since is not none and every other in 0..before.lanes.size {
+        if before.plan.are_rivals(at, other) and is_ahead(before, other, at) {
+          is_held_up(after, other, besides: at)
+        }
+      }
+    }
+}
+
+// A movement that has asked for a green is at red only while a rival has the road or the right to
+// it.
+pub spec fn has_reason_to_wait(controller: Controller, at: Int) -> Bool {
+  lane = controller.lanes[at]
+  if lane.signal.light is not :red { return true }
+  if lane.waiting_since is none and lane.emergency is none { return true }
+  is_outranked(controller, at) or any other in 0..controller.lanes.size {
+    controller.plan.are_rivals(at, other)
+      and (controller.lanes[other].signal.light is not :red
+        or (lane.emergency is none and goes_first(controller, other, at)))
+  }
+}
+
+// The rival has waited through this movement's last green, or it's ahead and no green holds it up.
+spec fn goes_first(controller: Controller, rival: Int, at: Int) -> Bool {
+  controller.lanes[rival].waiting_since is some(called)
+    and (was_green_after(controller.lanes[at], called)
+      or (is_ahead(controller, rival, at) and not is_held_up(controller, rival, besides: at)))
+}
+
+// Both are waiting, and `first` called earlier, or in the same tick and comes earlier in the plan.
+pub spec fn is_ahead(controller: Controller, first: Int, second: Int) -> Bool {
+  controller.lanes[first].waiting_since is some(early)
+    and controller.lanes[second].waiting_since is some(late)
+    and (early < late or (early == late and first < second))
+}
+
+pub spec fn is_held_up(controller: Controller, at: Int, besides: Int) -> Bool {
+  any other in 0..controller.lanes.size {
+    other != besides
+      and controller.plan.are_rivals(at, other)
+      and controller.lanes[other].is_green()
+  }
 }
 
 // Whether a rival that called at that tick, or earlier, is still waiting.
