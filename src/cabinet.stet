@@ -5,7 +5,7 @@ import ./fairness { is_fair_change }
 import ./monitor { Monitor }
 import ./orders { takes_call, takes_emergency, takes_release }
 import ./plan { Plan }
-import ./rules { is_true_reason }
+import ./rules { is_proper_tick, is_true_reason }
 import ./signal { Light }
 
 pub type Cabinet {
@@ -119,6 +119,7 @@ pub fn Cabinet.obey(edit self, order: Order) fails Refusal {
 
 pub fn Cabinet.tick(edit self) {
   claim @monitor.now == old @monitor.now + 1
+  claim is_proper_tick(old @controller, @controller, (old @monitor.mode) is not :running)
 
   // The monitor raises no false alarms.
   claim if (old @monitor.mode) is :running and @jammed.is_empty() { @monitor.mode is :running }

@@ -3,7 +3,9 @@
 import ./fairness { is_fair_change, was_green_after }
 import ./orders { takes_call, takes_emergency, takes_release }
 import ./plan { Movement, Plan }
-import ./rules { ends_on_time, has_reason_to_wait, has_rival_caller, is_outranked, starts_in_turn }
+import ./rules {
+  has_reason_to_wait, has_rival_caller, is_outranked, is_proper_tick, starts_in_turn,
+}
 import ./safety { are_separated, keeps_time }
 import ./signal { Signal, Tick, next_tick }
 
@@ -45,6 +47,8 @@ spec fn Lane.is_consistent(self, now: Tick) -> Bool {
     and (if @last_end is some(end) { end.tick <= now })
     and if @waiting_since is some(called) {
       @signal.light is not :green and called <= now and not was_green_after(self, called)
+    } else {
+      @is_green() or @needed_until <= now  // No traffic is left behind without a call.
     }
 }
 
@@ -91,16 +95,7 @@ pub fn Controller.release_emergency(edit self, at: Size) {
 
 // While it's halted, it ends every green and starts none, but still remembers calls.
 pub fn Controller.tick(edit self, is_halted: Bool = false) {
-  claim @now == old @now + 1
-  claim every at, lane in @lanes {
-    keeps_time(@plan.movements[at], (old @lanes)[at].signal, lane.signal, @now)
-  }
-
-  claim every at in 0..@lanes.size { ends_on_time(old self, self, at, is_halted) }
-  claim every at in 0..@lanes.size { starts_in_turn(old self, self, at) }
-  claim if not is_halted {
-    every at in 0..@lanes.size { has_reason_to_wait(self, at) }
-  }
+  claim is_proper_tick(old self, self, is_halted)
 
   // The intersection never locks up: it isn't all red while someone waits.
   claim if not is_halted and every lane in @lanes { lane.signal.light is :red } {
@@ -206,6 +201,12 @@ spec fn only_starts(before: Controller, after: Controller) -> Bool {
       or (was.signal.light is :red
         and lane.signal == Signal { light: :green, since: after.now }
         and lane.waiting_since is none
+        and lane.needed_until
+          == if was.waiting_since is none {
+            was.needed_until
+          } else {
+            after.now + after.plan.movements[at].min_green - 1
+          }
         and lane.last_end == was.last_end
         and lane.emergency == was.emergency)
   }

@@ -2,9 +2,23 @@
 // none of the controller's. `before` and `after` are the controller on either side of the tick.
 import ./controller { Controller, EndReason }
 import ./fairness { was_green_after }
+import ./safety { keeps_time }
+
+pub spec fn is_proper_tick(before: Controller, after: Controller, is_halted: Bool) -> Bool {
+  identical(after.plan, before.plan)
+    and after.now == before.now + 1
+    and every at, lane in after.lanes {
+      keeps_time(after.plan.movements[at], before.lanes[at].signal, lane.signal, after.now)
+        and ends_on_time(before, after, at, is_halted)
+        and starts_in_turn(before, after, at)
+        and lapses_on_time(before, after, at, is_halted)
+        and tracks_traffic(before, after, at, is_halted)
+        and if is_halted { not lane.is_green() } else { has_reason_to_wait(after, at) }
+    }
+}
 
 // A green goes on only while it may, and otherwise ends for a reason that's true.
-pub spec fn ends_on_time(before: Controller, after: Controller, at: Int, is_halted: Bool) -> Bool {
+spec fn ends_on_time(before: Controller, after: Controller, at: Int, is_halted: Bool) -> Bool {
   lane = after.lanes[at]
   if not before.lanes[at].is_green() { return true }
   if lane.is_green() { return not is_halted and may_stay_green(before, after, at) }
@@ -101,6 +115,34 @@ pub spec fn is_held_up(controller: Controller, at: Int, besides: Int) -> Bool {
       and controller.plan.are_rivals(at, other)
       and controller.lanes[other].is_green()
   }
+}
+
+// A request stays as it is until one green has shown for the whole hold since it was last sent.
+spec fn lapses_on_time(before: Controller, after: Controller, at: Int, is_halted: Bool) -> Bool {
+  was = before.lanes[at]
+  start = after.now - before.plan.emergency_hold
+  has_had_hold = was.is_green()
+    and was.signal.since <= start
+    and was.emergency is some(request)
+    and request.renewed < start
+  after.lanes[at].emergency == if has_had_hold and not is_halted { none } else { was.emergency }
+}
+
+// A green answers a call with its minimum. A tick makes no call but for traffic that it cuts off,
+// and a flash cuts off the green's last tick too.
+spec fn tracks_traffic(before: Controller, after: Controller, at: Int, is_halted: Bool) -> Bool {
+  was = before.lanes[at]
+  lane = after.lanes[at]
+  if lane.is_green() and was.waiting_since is not none {
+    return lane.waiting_since is none
+      and lane.needed_until == before.now + before.plan.movements[at].min_green
+  }
+
+  is_cut_off = was.is_green()
+    and not lane.is_green()
+    and was.needed_until >= if is_halted { before.now } else { after.now }
+  lane.needed_until == was.needed_until
+    and lane.waiting_since == if is_cut_off { after.now } else { was.waiting_since }
 }
 
 // Whether a rival that called at that tick, or earlier, is still waiting.
