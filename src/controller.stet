@@ -37,6 +37,15 @@ pub type Controller {
     if lane.emergency is some(request) { request.place <= @emergency_count }
   }
 
+  // No two emergencies share a place in line, so of two rivals, one always yields.
+  claim every a, first in @lanes {
+    every b, second in @lanes {
+      if a != b and first.emergency is some(one) and second.emergency is some(other) {
+        one.place != other.place
+      }
+    }
+  }
+
   // It never asks for a conflict, so it doesn't lean on the monitor.
   claim are_separated(@plan, @lanes.map(lane => lane.signal))
 
@@ -44,6 +53,7 @@ pub type Controller {
 
 spec fn Lane.is_consistent(self, now: Tick) -> Bool {
   @signal.light is not :flashing_red
+    and @signal.since <= now
     and (if @last_end is some(end) { end.tick <= now })
     and if @waiting_since is some(called) {
       @signal.light is not :green and called <= now and not was_green_after(self, called)

@@ -10,6 +10,7 @@ pub spec fn is_proper_tick(before: Controller, after: Controller, is_halted: Boo
     and every at, lane in after.lanes {
       keeps_time(after.plan.movements[at], before.lanes[at].signal, lane.signal, after.now)
         and ends_on_time(before, after, at, is_halted)
+        and clears_on_time(before, after, at)
         and starts_in_turn(before, after, at)
         and lapses_on_time(before, after, at, is_halted)
         and tracks_traffic(before, after, at, is_halted)
@@ -66,6 +67,16 @@ spec fn is_protected(before: Controller, after: Controller, at: Int) -> Bool {
 spec fn is_maxed_out(before: Controller, after: Controller, at: Int, max_green: Int) -> Bool {
   start = after.now - max_green
   before.lanes[at].signal.since <= start and has_rival_caller(before, at, start)
+}
+
+// A yellow or a clearance keeps nobody waiting for longer than the plan says.
+spec fn clears_on_time(before: Controller, after: Controller, at: Int) -> Bool {
+  signal = after.lanes[at].signal
+  match signal.light {
+    :yellow => after.now - signal.since < before.plan.movements[at].yellow
+    :clearance => after.now - signal.since < before.plan.movements[at].clearance
+    else => true
+  }
 }
 
 // A green passes no rival's emergency but a later one. Without an emergency of its own, it passes
