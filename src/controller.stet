@@ -339,7 +339,7 @@ proof fn nobody_is_stuck(controller: Controller) {
 }
 
 // Of equal numbers, it finds the first.
-spec fn find_least(numbers: [Int?]) -> Int? {
+pub spec fn find_least(numbers: [Int?]) -> Int? {
   claim if result is some(at) {
     0 <= at < numbers.size and numbers[at] is some(least) and every place, number in numbers {
       if number is some(other) { least < other or (least == other and at <= place) }

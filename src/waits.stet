@@ -1,10 +1,10 @@
 // The proofs that nobody waits for long, however much traffic keeps coming. No code runs these.
 // They take the rules for one tick or one order to a run of any length.
-import ./controller { Controller }
-import ./fairness { is_fair_change }
+import ./controller { Controller, find_least }
+import ./fairness { is_fair_change, was_green_after }
 import ./orders { takes_call, takes_emergency, takes_release }
-import ./plan { Plan }
-import ./rules { is_outranked, is_proper_tick }
+import ./plan { Movement, Plan }
+import ./rules { has_reason_to_wait, has_rival_caller, is_outranked, is_proper_tick }
 
 // Each state comes from the one before by an order, or by a tick that isn't halted.
 spec fn is_run(run: [Controller]) -> Bool {
@@ -80,4 +80,168 @@ proof fn step_clears_road(before: Controller, after: Controller, at: Size, ticks
   require clears_within(before, at, ticks)
 
   claim clears_within(after, at, ticks - (after.now - before.now))
+}
+
+// A movement's longest green once a rival is waiting, with its yellow and its clearance.
+spec fn full_turn(movement: Movement) -> Int {
+  green = match movement.kind {
+    :vehicle(_, max_green) => max(movement.min_green, max_green)
+    :crossing => movement.min_green
+  }
+
+  green + movement.yellow + movement.clearance
+}
+
+spec fn full_cycle(plan: Plan) -> Int {
+  range_list(0, plan.size()).sum(at => full_turn(plan.movements[at]))
+}
+
+// It's waiting, and there's no emergency anywhere.
+spec fn waits_normally(state: Controller, at: Int) -> Bool {
+  0 <= at < state.lanes.size
+    and state.lanes[at].waiting_since is not none
+    and every lane in state.lanes { lane.emergency is none }
+}
+
+spec fn has_begun_turn(state: Controller, at: Int, start: Int) -> Bool {
+  state.lanes[at].is_green() or was_green_after(state.lanes[at], start)
+}
+
+// For how many more ticks this movement's one turn can hold up those who had called by `start`.
+spec fn turn_left(state: Controller, at: Int, start: Int) -> Int {
+  lane = state.lanes[at]
+  turn = full_turn(state.plan.movements[at])
+  if not has_begun_turn(state, at, start) { return turn }
+  if not has_rival_caller(state, at, start) { return 0 }
+  if not lane.is_green() { return stop_left(state, at) }
+  max(max(lane.signal.since, start) + turn - state.now - 1, stop_left(state, at))
+}
+
+// Each tick that they wait uses up some of a turn, or of the stops that were under way at `start`.
+spec fn wait_left(state: Controller, start: Int, longest_stop: Int) -> Int {
+  max(start + longest_stop - state.now, 0)
+    + range_list(0, state.lanes.size).sum(at => turn_left(state, at, start))
+}
+
+// What's been waited since `start`, with all that can still come, is within the bound.
+spec fn is_on_schedule(state: Controller, start: Int, longest_stop: Int) -> Bool {
+  waited = state.now - start
+  waited >= 0
+    and waited + wait_left(state, start, longest_stop) <= longest_stop + full_cycle(state.plan)
+    and every at, lane in state.lanes {
+      if lane.signal.light is not :red and not has_begun_turn(state, at, start) {
+        waited + stop_left(state, at) <= longest_stop
+      }
+    }
+}
+
+// With no emergency, a wait lasts for at most one yellow and one clearance, and then one full turn
+// of each movement.
+pub proof fn call_is_served_in_time(run: [Controller], waiter: Size, longest_stop: Int) {
+  require is_run(run) and stops_within(run[0].plan, longest_stop)
+  require every state in run { waits_normally(state, waiter) }
+
+  claim run[run.size - 1].now - run[0].now <= longest_stop + full_cycle(run[0].plan)
+
+  // These three carry the induction.
+  claim identical(run[run.size - 1].plan, run[0].plan)
+  claim run[run.size - 1].lanes[waiter].waiting_since == run[0].lanes[waiter].waiting_since
+  claim is_on_schedule(run[run.size - 1], run[0].now, longest_stop)
+
+  start = run[0].now
+  last = run[run.size - 1]
+  places = range_list(0, last.lanes.size)
+  if run.size == 1 {
+    sum_le(places, at => turn_left(last, at, start), at => full_turn(last.plan.movements[at]))
+  } else {
+    before = run[run.size - 2]
+    call_is_served_in_time(run[..run.size - 1], waiter, longest_stop)
+    if is_order(before, last) {
+      order_keeps_schedule(before, last, start, longest_stop)
+    } else {
+      tick_keeps_schedule(before, last, waiter, start, longest_stop)
+    }
+  }
+
+  sum_le(places, _ => 0, at => turn_left(last, at, start))
+}
+
+proof fn order_keeps_schedule(
+  before: Controller,
+  after: Controller,
+  start: Int,
+  longest_stop: Int,
+) {
+  require is_fair_change(before, after) and is_order(before, after)
+  require longest_stop >= 0 and is_on_schedule(before, start, longest_stop)
+
+  claim is_on_schedule(after, start, longest_stop)
+
+  places = range_list(0, after.lanes.size)
+  if after.now == start {
+    sum_le(places, at => turn_left(after, at, start), at => full_turn(after.plan.movements[at]))
+  } else {
+    sum_le(places, at => turn_left(after, at, start), at => turn_left(before, at, start))
+  }
+}
+
+proof fn tick_keeps_schedule(
+  before: Controller,
+  after: Controller,
+  waiter: Size,
+  start: Int,
+  longest_stop: Int,
+) {
+  require is_fair_change(before, after) and is_proper_tick(before, after, is_halted: false)
+  require waits_normally(before, waiter) and waits_normally(after, waiter)
+  require after.lanes[waiter].waiting_since is some(called) and called <= start
+  require is_on_schedule(before, start, longest_stop)
+
+  claim is_on_schedule(after, start, longest_stop)
+
+  prove every at in 0..after.lanes.size { uses_turn(before, after, at, start) } by {
+    tick_uses_turn(before, after, at, start)
+  }
+
+  // The earliest caller gives way to nobody, so it's kept waiting by a light that isn't red.
+  if find_least(after.lanes.map(lane => lane.waiting_since)) is some(first) {
+    prove has_reason_to_wait(after, first)
+  }
+
+  prove any at in 0..after.lanes.size { is_in_the_way(after, at, start) }
+  turns_shrink(before, after, start, after.lanes.size)
+}
+
+// Its light keeps someone waiting who had called by `start`, which may be its own traffic.
+spec fn is_in_the_way(state: Controller, at: Int, start: Int) -> Bool {
+  state.lanes[at].signal.light is not :red
+    and (has_rival_caller(state, at, start) or not has_begun_turn(state, at, start))
+}
+
+spec fn uses_turn(before: Controller, after: Controller, at: Int, start: Int) -> Bool {
+  used = turn_left(before, at, start) - turn_left(after, at, start)
+  used >= if has_begun_turn(after, at, start) and is_in_the_way(after, at, start) { 1 } else { 0 }
+}
+
+proof fn tick_uses_turn(before: Controller, after: Controller, at: Int, start: Int) {
+  require is_fair_change(before, after) and is_proper_tick(before, after, is_halted: false)
+  require 0 <= at < before.lanes.size and before.lanes[at].emergency is none and start <= before.now
+
+  claim uses_turn(before, after, at, start)
+
+  prove if has_rival_caller(after, at, start) { has_rival_caller(before, at, start) }
+}
+
+proof fn turns_shrink(before: Controller, after: Controller, start: Int, count: Int) {
+  require 0 <= count <= before.lanes.size and after.lanes.size == before.lanes.size
+  require every at in 0..count { uses_turn(before, after, at, start) }
+
+  spec used = range_list(0, count).sum(at => turn_left(before, at, start))
+    - range_list(0, count).sum(at => turn_left(after, at, start))
+  claim used >= 0
+  claim every at in 0..count {
+    if has_begun_turn(after, at, start) and is_in_the_way(after, at, start) { used >= 1 }
+  }
+
+  if count > 0 { turns_shrink(before, after, start, count - 1) }
 }
