@@ -11,7 +11,11 @@ fn with_server(scenario: fn()) {
   scenarios.run(
     main,
     settings: ["--listen", "127.0.0.1:8090", "--plan", "plan.json"],
-    files: [("plan.json", crossroads_json), ("bad.json", crossroads_json.replace(`k"]`, `"]`))],
+    files: [
+      ("plan.json", crossroads_json),
+      ("bad.json", crossroads_json.replace(`k"]`, `"]`)),
+      ("typo.json", crossroads_json.replace("emergency_hold", "emergency_hld")),
+    ],
     () => {
       udp_connect_to("caller", 8090)
       wait(250ms)  // The lights begin with a clearance.
@@ -160,11 +164,26 @@ test "a bad command is refused, and a datagram that isn't a request gets no repl
   })
 }
 
+test "a request may have 512 bytes, and a longer one isn't carried out" {
+  with_server(() => {
+    expect ask("1 flash".pad_end(513)) == ""
+    expect ask("2 lights".pad_end(512)).contains(" running\n")
+  })
+}
+
+test "a bad option, or an address that's taken, stops the server from starting" {
+  with_server(() => {
+    expect run_command("--plan plan.json").exit_code == 2
+    expect run_command("--listen 127.0.0.1:8090 --plan plan.json").exit_code == 2
+  })
+}
+
 test "a bad plan stops the server from starting" {
   with_server(() => {
     result = run_command("--listen 127.0.0.1:8091 --plan bad.json")
     expect result.exit_code == 2 and result.stderr.contains("isn't a movement")
     expect run_command("--listen 127.0.0.1:8091 --plan missing.json").exit_code == 2
+    expect run_command("--listen 127.0.0.1:8091 --plan typo.json").exit_code == 2
   })
 }
 

@@ -1,5 +1,7 @@
 import ./samples { crossroads, crossroads_json, east, north, read_plan, south, west }
 
+const example_json: [u8] = embed "../plans/crossroads.json"
+
 fn read_changed(from: Str, to: Str) -> Plan { read_plan(crossroads_json.replace(from, to)) }
 
 test "movements are rivals unless they share a group" {
@@ -33,4 +35,13 @@ test "a plan has at most 64 movements" {
     List.filled_by(65, i => Crossing { name: "m{i}", walk: 1, dont_walk: 1, clearance: 1 })
   expect Plan(PlanFile { vehicles: [], crossings: crossings[..64], together: [] }).size() == 64
   expect Plan(PlanFile { vehicles: [], crossings, together: [] }) fails PlanError.too_many_movements
+}
+
+test "an emergency is held for 300 ticks unless the plan says otherwise" {
+  expect read_changed(",\n  \"emergency_hold\": 12", "").emergency_hold == 300
+}
+
+test "the example plan loads, with the movements that README.md uses" {
+  plan = read_plan(example_json.utf8_lossy())
+  expect plan.find("north") is not none and plan.find("cross_main") is not none
 }

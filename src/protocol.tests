@@ -1,0 +1,55 @@
+import ./samples { crossroads }
+
+fn Cabinet.ask(edit self, command: Str) -> Text {
+  answer(edit self, "1 {command}") else panic("there's no reply")
+}
+
+// Gives an order that has to be accepted, and then runs some ticks.
+fn Cabinet.give(edit self, command: Str, ticks: Int) {
+  expect @ask(command) == "ok 1\n"
+  for _ in 0..ticks { @tick() }
+}
+
+test "the log comes 16 greens at a time" {
+  var cabinet = Cabinet(crossroads())
+  cabinet.give("release north", ticks: 10)
+  for _ in 0..17 { cabinet.give("press walk", ticks: 10) }
+
+  lines = List.filled_by(17, at => "{at + 1} walk walk_done tick {15 + 10 * at} length 4\n")
+  expect cabinet.ask("ends") == "ok 1\nlatest 17\n{lines[..16].join("")}"
+  expect cabinet.ask("ends 16") == "ok 1\nlatest 17\n{lines[16]}"
+  expect cabinet.ask("ends 17") == "ok 1\nlatest 17\n"
+}
+
+test "a poll names the movement whose jam would have cut its yellow short" {
+  var cabinet = Cabinet(crossroads())
+  cabinet.give("press walk", ticks: 7)
+  cabinet.give("jam walk", ticks: 1)
+  expect cabinet.ask("lights").lines()[1] == "tick 8 stopping bad_sequence walk"
+  cabinet.give("flash", ticks: 4)
+  expect cabinet.ask("lights").lines()[1] == "tick 12 flashing bad_sequence walk"
+}
+
+test "a bad request says what's wrong with it, and changes nothing" {
+  (command, reason) = each(
+    ("pulse walk", "wrong_kind"),
+    ("press north", "wrong_kind"),
+    ("emergency walk", "wrong_kind"),
+    ("release walk", "wrong_kind"),
+    ("press nowhere", "unknown_movement"),
+    ("emergency North", "unknown_movement"),
+    ("release eas", "unknown_movement"),
+    ("jam 0", "unknown_movement"),
+    ("release", "bad_command"),
+    ("pulse north south", "bad_command"),
+    ("flash north", "bad_command"),
+  )
+
+  var cabinet = Cabinet(crossroads())
+  cabinet.give("emergency east", ticks: 3)
+  var untouched = copy cabinet
+  expect cabinet.ask(command) == "error 1 {reason}\n"
+  cabinet.tick()
+  untouched.tick()
+  expect cabinet.ask("lights") == untouched.ask("lights")
+}
