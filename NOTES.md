@@ -19,6 +19,10 @@
 5. Every green that ends is reported, with the true reason.
 6. Whatever the controller asks for, the monitor lets no conflict reach the lights. Once it has
    tripped, nothing turns green until it's reset.
+7. In normal running, no wait outlasts the longest yellow and clearance plus one full turn of every
+   movement, however much traffic comes.
+8. While the monitor is running, an emergency that no rival's is ahead of gets its green as soon as
+   the road has cleared, and keeps it until it's released or lapses.
 
 ## Other rules
 - With no rival waiting, a vehicle green rests for as long as it likes. Its maximum is timed from

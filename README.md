@@ -60,26 +60,52 @@ reply is lost, send the request again. Lights change only at a tick.
 [NOTES.md](NOTES.md) has the finer rules.
 
 ## What's proved
-These hold for every plan and every sequence of orders:
+These hold for every plan and every sequence of orders. The proofs begin at a parsed plan and a parsed
+order, end at the cabinet's lights and log, and count ticks and not seconds.
+
+**On the road**
 - While a movement shows green or yellow, each of its rivals shows red and has finished its
   clearance. Rivals are exactly the movements that share no group in the plan.
 - A green is followed by a yellow and then a clearance, each for at least as many ticks as the plan
   gives it. This rule and the one above hold whatever the controller asks the monitor to show.
 - From the tick after the monitor trips, nothing is green until it's reset.
+- The log gains one entry for each green that ends, with its tick, its length and its true reason,
+  and gains nothing else. A page of it skips and repeats none of the last 10,000.
+- An order is refused only in the wrong mode, and then it changes nothing. Otherwise a call, an
+  emergency request, a release, a flash or a reset is carried out.
 - While the monitor is running and nothing is jammed, it doesn't trip by itself, and it shows the
-  controller's lights. The next two rules are about that state.
+  controller's lights.
+
+**While the monitor is running,** of the controller's lights, which are the road's unless they're jammed
 - A waiting movement stays waiting until it gets a green. In the meantime, no rival has a second
   green unless that rival has an emergency request. A green goes only to a movement that's waiting
   or has such a request.
-- No tick that begins in that state leaves every light red while someone is waiting.
-- No index or sum in the server's own code can go out of range, apart from counts that would take
-  centuries to overflow. Two lookups are checked at run time instead: a movement's name, and why its
-  green ended.
+- A green, a yellow and a clearance each end at just the tick that they're due to, after an
+  emergency or a flash as at any other time. Traffic that's cut off calls again.
+- An ordinary caller passes a rival that called earlier only while another green holds that rival up.
+  A movement that has asked is at red only while a rival has the road, or the right to go first. The
+  lights are never all red after a tick while someone waits.
+- While there's no emergency request, a wait lasts for at most the longest yellow and clearance, plus
+  one full turn of every movement, however much traffic comes. A full turn is a `max_green` or a
+  `walk`, with its yellow and its clearance.
+- Rival emergencies go in the order that they were asked for. Once no rival's is ahead of it, a
+  request waits for at most the longest yellow and clearance. It keeps its green until it's released,
+  or lapses after exactly `emergency_hold` ticks of it.
+
+[src/rules.stet](src/rules.stet) has the exact rules for a tick, and [src/waits.stet](src/waits.stet)
+has the two bounds.
+
+No index or sum in the server's own code can go out of range, apart from counts that would take
+centuries to overflow. Two lookups are checked at run time instead: a movement's name, and why its
+green ended.
 
 ## What's only tested
-- When a green ends, the reason that's reported, and so that every wait comes to an end. Random
-  traffic on random plans is checked tick by tick against an independent observer.
-- That traffic which is cut off calls again, and the order and length of emergency greens.
-- That a tripped monitor goes on to flash, and that a reset brings the controller back.
+- That a jam reaches the monitor, that a tripped monitor goes on to flash and names the right cause,
+  and that a reset brings the controller back.
+- That a call is still served if the monitor refused to show its green.
 - Reading the plan's file, parsing requests and writing replies.
-- That a tick lasts at least 100 ms, even after a stall or under a flood of requests.
+- That the work of a tick comes to an end, that ticks keep coming, and that each lasts at least
+  100 ms, even after a stall or under a flood of requests.
+
+Random traffic on random plans is also sent through the protocol, with emergencies, flashes and jams,
+and then without. An independent observer checks every reply, light, reason and wait at every tick.
