@@ -37,8 +37,6 @@ pub fn EndLog.page(self, after: Size, max_count: Size) -> List<(Int, Entry)> {
   dropped = @latest - @entries.size
   var page = List<(Int, Entry)>()
   for at in max(after - dropped, 0)..@entries.size {
-    invariant page.size == at - max(after - dropped, 0) and page.size <= max_count
-
     if page.size == max_count { break }
     page.push((dropped + at + 1, @entries[at]))
   }

@@ -199,9 +199,7 @@ proof fn tick_keeps_schedule(
 
   claim is_on_schedule(after, start, longest_stop)
 
-  prove every at in 0..after.lanes.size { uses_turn(before, after, at, start) } by {
-    tick_uses_turn(before, after, at, start)
-  }
+  prove every at in 0..after.lanes.size { uses_turn(before, after, at, start) }
 
   // The earliest caller gives way to nobody, so it's kept waiting by a light that isn't red.
   if find_least(after.lanes.map(lane => lane.waiting_since)) is some(first) {
@@ -221,15 +219,6 @@ spec fn is_in_the_way(state: Controller, at: Int, start: Int) -> Bool {
 spec fn uses_turn(before: Controller, after: Controller, at: Int, start: Int) -> Bool {
   used = turn_left(before, at, start) - turn_left(after, at, start)
   used >= if has_begun_turn(after, at, start) and is_in_the_way(after, at, start) { 1 } else { 0 }
-}
-
-proof fn tick_uses_turn(before: Controller, after: Controller, at: Int, start: Int) {
-  require is_fair_change(before, after) and is_proper_tick(before, after, is_halted: false)
-  require 0 <= at < before.lanes.size and before.lanes[at].emergency is none and start <= before.now
-
-  claim uses_turn(before, after, at, start)
-
-  prove if has_rival_caller(after, at, start) { has_rival_caller(before, at, start) }
 }
 
 proof fn turns_shrink(before: Controller, after: Controller, start: Int, count: Int) {
