@@ -4,7 +4,7 @@ import ./fairness { is_fair_change, was_green_after }
 import ./orders { takes_call, takes_emergency, takes_release }
 import ./plan { Movement, Plan }
 import ./rules {
-  has_reason_to_wait, has_rival_caller, is_outranked, is_proper_tick, starts_in_turn,
+  has_had_hold, has_reason_to_wait, has_rival_caller, is_outranked, is_proper_tick, starts_in_turn,
 }
 import ./safety { are_separated, keeps_time }
 import ./signal { Signal, Tick, next_tick }
@@ -120,6 +120,10 @@ pub fn Controller.tick(edit self, is_halted: Bool = false) {
 // A release can be lost on the way, so a request lapses once it has had its share of green. The
 // tick during which it came was already partly over, and doesn't count.
 fn Controller.expire_emergencies(edit self) {
+  claim every at, was in old @lanes {
+    @lanes[at] == if has_had_hold(old self, at) { Lane { ..was, emergency: none } } else { was }
+  }
+
   for edit lane in @lanes {
     if lane.signal.light is :green and lane.emergency is some(request) {
       ticks_held = @now + 1 - max(request.renewed + 1, lane.signal.since)

@@ -128,15 +128,20 @@ pub spec fn is_held_up(controller: Controller, at: Int, besides: Int) -> Bool {
   }
 }
 
-// A request stays as it is until one green has shown for the whole hold since it was last sent.
+// A request stays as it is until it has had its hold.
 spec fn lapses_on_time(before: Controller, after: Controller, at: Int, is_halted: Bool) -> Bool {
-  was = before.lanes[at]
-  start = after.now - before.plan.emergency_hold
-  has_had_hold = was.is_green()
-    and was.signal.since <= start
-    and was.emergency is some(request)
+  lapses = has_had_hold(before, at) and not is_halted
+  after.lanes[at].emergency == if lapses { none } else { before.lanes[at].emergency }
+}
+
+// By the next tick, one green will have shown for the whole hold since the request was last sent.
+pub spec fn has_had_hold(controller: Controller, at: Int) -> Bool {
+  lane = controller.lanes[at]
+  start = controller.now + 1 - controller.plan.emergency_hold
+  lane.is_green()
+    and lane.signal.since <= start
+    and lane.emergency is some(request)
     and request.renewed < start
-  after.lanes[at].emergency == if has_had_hold and not is_halted { none } else { was.emergency }
 }
 
 // A green answers a call with its minimum. A tick makes no call but for traffic that it cuts off,
