@@ -57,6 +57,26 @@ test "a green is extended while cars keep coming, and ends at the first gap" {
   expect controller.last_reason(north) == :gap_out
 }
 
+test "the car that called for a green gets its extension too, if that outlasts the minimum" {
+  timings = crossroads_json.replace(`"min_green":4, "extension":2`, `"min_green":2, "extension":5`)
+  var controller = Controller(read_plan(timings))
+  controller.call(north)
+  controller.call(east)
+
+  var lone_car = copy controller
+  expect lone_car.chart(6, [north]) == ["GGGGGy"]
+  expect lone_car.last_reason(north) == :gap_out
+
+  // A car every four ticks leaves no gap.
+  for _ in 0..2 {
+    expect controller.chart(4, [north]) == ["GGGG"]
+    controller.call(north)
+  }
+
+  expect controller.chart(3, [north]) == ["GGy"]
+  expect controller.last_reason(north) == :max_out
+}
+
 test "a busy green ends at its maximum, and the car that it cut off is served later" {
   var controller = serving(north)
   controller.call(east)
