@@ -56,7 +56,7 @@ type Notes {
   waited: Int? = none,
   passed_by: Set<Int> = Set(),  // the rivals that have been green during this wait
   was_called: Bool = false,     // whether its green ended a wait
-  since_pulse: Int? = none,     // how many ticks ago its green last saw a car
+  since_pulse: Int? = none,     // how many ticks ago it last saw a car
   held: Int = 0,                // how many ticks of this green came after its emergency request
 }
 
@@ -77,9 +77,8 @@ pub fn Referee.is_waiting(self, at: Int) -> Bool { @notes[at].waited is not none
 pub fn Referee.has_emergency(self, at: Int) -> Bool { @emergencies.has(at) }
 
 pub fn Referee.call(edit self, at: Int) {
-  if @notes[at].light is :green {
-    @notes[at].since_pulse = 0
-  } else if not @is_waiting(at) {
+  @notes[at].since_pulse = 0
+  if @notes[at].light is not :green and not @is_waiting(at) {
     @notes[at].waited = 0
     @notes[at].passed_by = Set.of(@green_rivals(at))
   }
@@ -209,5 +208,4 @@ fn Referee.note_green(edit self, at: Int) {
   for rival in @timings[at].rivals { @notes[rival].passed_by.add(at) }
   @notes[at].was_called = @is_waiting(at)
   @notes[at].waited = none
-  @notes[at].since_pulse = none
 }

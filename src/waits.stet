@@ -7,7 +7,7 @@ import ./plan { Movement, Plan }
 import ./rules { has_reason_to_wait, has_rival_caller, is_outranked, is_proper_tick }
 
 // Each state comes from the one before by an order, or by a tick that isn't halted.
-spec fn is_run(run: [Controller]) -> Bool {
+pub spec fn is_run(run: [Controller]) -> Bool {
   run.size > 0 and every step in 1..run.size { is_step(run[step - 1], run[step]) }
 }
 

@@ -1,0 +1,23 @@
+// The proof that a green doesn't give up on a car that's still coming. No code runs this.
+import ./controller { Controller }
+import ./orders { takes_call }
+import ./waits { is_run }
+
+// Take any run that begins with a pulse, at any light, and lasts no longer than the extension. At
+// its end that movement is green or waiting, and its last green didn't gap out in the meantime.
+pub proof fn car_gets_its_extension(run: [Controller], at: Size, extension: Int) {
+  require run.size > 1 and is_run(run)
+  require at < run[0].lanes.size and takes_call(run[0], run[1], at)
+  require run[0].plan.movements[at].kind is :vehicle(ticks, _) and ticks == extension
+  require run[run.size - 1].now <= run[0].now + extension
+
+  spec lane = run[run.size - 1].lanes[at]
+  claim at < run[run.size - 1].lanes.size
+  claim lane.is_green() or lane.waiting_since is not none
+  claim if lane.last_end is some(end) and end.tick > run[0].now { end.reason is not :gap_out }
+
+  // This carries the induction.
+  claim lane.needed_until >= run[0].now + extension
+
+  if run.size > 2 { car_gets_its_extension(run[..run.size - 1], at, extension) }
+}
