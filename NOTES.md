@@ -30,10 +30,13 @@
 - Among rivals, the one that has waited longest goes first, and a tie within one tick goes by the
   plan's order, vehicles first. A later caller may go ahead only while some green is holding the
   earlier one up anyway.
+- A car's extension runs from its pulse, at any light. So the car that called for a green can hold it
+  past its minimum.
 - A walk has a fixed length. A press during the walk is answered by that walk.
 - If a green ends while its minimum or a car's extension is still running, its movement calls again
-  by itself. The minimum doesn't count for that if the green was only for an emergency. A flash
-  takes back the green's last tick too, since the monitor may have refused to show it.
+  by itself, so an `extension` longer than `max_green` can bring one car several greens. The minimum
+  doesn't count for that if the green was only for an emergency. A flash takes back the green's last
+  tick too, since the monitor may have refused to show it.
 - Rival emergencies go in the order that they were asked for, and compatible ones go together. A
   request lapses once it has had `emergency_hold` whole ticks of one green, counted from the tick
   after it was last sent. Movements that don't conflict with it carry on as usual.

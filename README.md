@@ -38,7 +38,7 @@ reply is lost, send the request again. Lights change only at a tick.
 
 | Command | What it does |
 |-|-|
-| `pulse NAME` | A car is on that movement's detector. It calls for a green, or extends the one that's showing |
+| `pulse NAME` | A car is on that movement's detector. It calls for a green if none is showing, and keeps it from gapping out for `extension` ticks |
 | `press NAME` | Calls for a walk on that crossing |
 | `emergency NAME` | Ends every rival's green, and holds a green for that vehicle movement. Send it again to keep it past `emergency_hold` |
 | `release NAME` | Withdraws an emergency request |
@@ -82,6 +82,7 @@ order, end at the cabinet's lights and log, and count ticks and not seconds.
   or has such a request.
 - A green, a yellow and a clearance each end at just the tick that they're due to, after an
   emergency or a flash as at any other time. Traffic that's cut off calls again.
+- For `extension` ticks after a pulse, its movement is green or waiting, and doesn't gap out.
 - An ordinary caller passes a rival that called earlier only while another green holds that rival up.
   A movement that has asked is at red only while a rival has the road, or the right to go first. The
   lights are never all red after a tick while someone waits.
@@ -92,8 +93,8 @@ order, end at the cabinet's lights and log, and count ticks and not seconds.
   request waits for at most the longest yellow and clearance. It keeps its green until it's released,
   or lapses after exactly `emergency_hold` ticks of it.
 
-[src/rules.stet](src/rules.stet) has the exact rules for a tick, and [src/waits.stet](src/waits.stet)
-has the two bounds.
+[src/rules.stet](src/rules.stet) has the exact rules for a tick, [src/waits.stet](src/waits.stet) has
+the two bounds, and [src/extension.stet](src/extension.stet) has the rule for a pulse.
 
 No index or sum in the server's own code can go out of range, apart from counts that would take
 centuries to overflow. Two lookups are checked at run time instead: a movement's name, and why its

@@ -20,7 +20,7 @@ pub data Emergency { place: Int, renewed: Tick }
 pub data Lane {
   signal: Signal = Signal { light: :red, since: 0 },
   waiting_since: Tick? = none,
-  needed_until: Int = 0,  // the last tick for which its traffic needs the green that it has
+  needed_until: Int = 0,  // the last tick for which its traffic needs a green
   last_end: GreenEnd? = none,
   emergency: Emergency? = none,
 }
@@ -76,13 +76,8 @@ pub fn Controller.call(edit self, at: Size) {
   claim takes_call(old self, self, at)
 
   edit lane = @lanes[at]
-  if lane.signal.light is :green {
-    if @plan.movements[at].kind is :vehicle(extension, _) {
-      lane.needed_until = max(lane.needed_until, @now + extension)
-    }
-  } else if lane.waiting_since is none {
-    lane.waiting_since = @now
-  }
+  if @plan.movements[at].kind is :vehicle(extension, _) { lane.need_until(@now + extension) }
+  if lane.signal.light is not :green and lane.waiting_since is none { lane.waiting_since = @now }
 }
 
 pub fn Controller.request_emergency(edit self, at: Size) {
@@ -173,9 +168,11 @@ fn Controller.reason_to_end(self, at: Size, now: Tick) -> EndReason? {
   none
 }
 
+fn Lane.need_until(edit self, tick: Int) { @needed_until = max(@needed_until, tick) }
+
 fn Lane.start_green(edit self, movement: Movement, now: Tick) {
   @signal = Signal { light: :green, since: now }
-  if @waiting_since is not none { @needed_until = now + movement.min_green - 1 }
+  if @waiting_since is not none { @need_until(now + movement.min_green - 1) }
   @waiting_since = none
 }
 
@@ -219,7 +216,7 @@ spec fn only_starts(before: Controller, after: Controller) -> Bool {
           == if was.waiting_since is none {
             was.needed_until
           } else {
-            after.now + after.plan.movements[at].min_green - 1
+            max(was.needed_until, after.now + after.plan.movements[at].min_green - 1)
           }
         and lane.last_end == was.last_end
         and lane.emergency == was.emergency)

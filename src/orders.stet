@@ -1,18 +1,18 @@
 // What each order does to the controller, as claims state it. No code runs these.
 import ./controller { Controller, Lane }
 
-// A call starts a wait, or extends a vehicle's green. A second call doesn't lose the first's place.
+// A call starts a wait unless it finds a green, and a second call doesn't lose the first's place.
+// A car starts its extension at any light.
 pub spec fn takes_call(before: Controller, after: Controller, at: Int) -> Bool {
   was = before.lanes[at]
   lane = after.lanes[at]
   changes_only(before, after, at)
-    and if not was.is_green() {
-      lane == Lane { ..was, waiting_since: was.waiting_since else before.now }
-    } else if before.plan.movements[at].kind is :vehicle(extension, _) {
-      lane == Lane { ..was, needed_until: lane.needed_until }
-        and lane.needed_until == max(was.needed_until, before.now + extension)
-    } else {
-      lane == was
+    and lane == Lane { ..was, waiting_since: lane.waiting_since, needed_until: lane.needed_until }
+    and lane.waiting_since
+      == (if was.is_green() { none } else { was.waiting_since else before.now })
+    and lane.needed_until == match before.plan.movements[at].kind {
+      :vehicle(extension, _) => max(was.needed_until, before.now + extension)
+      :crossing => was.needed_until
     }
 }
 

@@ -144,14 +144,16 @@ pub spec fn has_had_hold(controller: Controller, at: Int) -> Bool {
     and request.renewed < start
 }
 
-// A green answers a call with its minimum. A tick makes no call but for traffic that it cuts off,
-// and a flash cuts off the green's last tick too.
+// A green answers a call with its minimum, or with what's left of a car's extension if that's
+// longer. A tick makes no call but for traffic that it cuts off, and a flash cuts off the green's
+// last tick too.
 spec fn tracks_traffic(before: Controller, after: Controller, at: Int, is_halted: Bool) -> Bool {
   was = before.lanes[at]
   lane = after.lanes[at]
   if lane.is_green() and was.waiting_since is not none {
     return lane.waiting_since is none
-      and lane.needed_until == before.now + before.plan.movements[at].min_green
+      and lane.needed_until
+        == max(was.needed_until, before.now + before.plan.movements[at].min_green)
   }
 
   is_cut_off = was.is_green()
