@@ -124,6 +124,13 @@ pub fn Cabinet.tick(edit self) {
   // The monitor raises no false alarms.
   claim if (old @monitor.mode) is :running and @jammed.is_empty() { @monitor.mode is :running }
 
+  // No tick undoes a trip, or lets a green show during one. That takes an order to reset.
+  claim if (old @monitor.mode).trip() is some(trip) { @monitor.mode.trip() == trip }
+  claim if @monitor.mode is :starting { (old @monitor.mode) is :starting }
+  claim if @monitor.mode is not :running {
+    every signal in @monitor.shown { signal.light is not :green }
+  }
+
   // In normal running, the road is never all red while someone waits.
   claim if (old @monitor.mode) is :running
       and @jammed.is_empty()
