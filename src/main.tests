@@ -194,3 +194,12 @@ test "the server stops promptly when it's told to" {
     expect since.exit_codes() == [0] and checkpoint().at - since.at < 1000
   })
 }
+
+test "a socket that fails while it's serving ends the server with exit code 1" {
+  with_server(() => {
+    since = checkpoint()
+    Udp.receive.answer_next(each(:closed, :malformed))
+    wait(1s)
+    expect since.exit_codes() == [1]
+  })
+}
