@@ -1,6 +1,21 @@
 # Notes
 
 ## Open questions
+- **Should a restart wait out a yellow too?** The server stops at once, and starts with only a
+  clearance. In the example plan, a restart during the walk on `cross_main` gives `north` a green
+  2 s later, where it would have waited 14 s. The alternative is to hold every start for the longest
+  yellow and clearance.
+- **Should a late or repeated `reset` be able to end a newer flash?** It can here, since a request's
+  number only matches it to its reply, and each copy is carried out. In the same way, a late
+  `release` withdraws a newer emergency. The alternative is for each to name what it's meant to end.
+- **Should two emergency vehicles on one movement have a request each?** They share one here, so the
+  first `release` takes the green from both. The alternative is to keep one for each caller.
+- **Should an emergency have a limit?** Here one that keeps being renewed keeps its rivals at red for
+  good, even those with emergencies of their own. The alternative is a limit on renewals.
+- **Should a movement that may run beside an emergency give way to a rival that can't go?** It does
+  here: with an emergency on `north` and a car waiting on `east`, `south` has one green and then
+  stays red until `east` has been served. An emergency on `south` waits behind one on `east`, too.
+  The alternative is to set fairness aside until the first emergency is over.
 - **Should the monitor flash at once?** A real one does, but that would cut a yellow short, which
   the spec forbids to any order. So this one takes the lights from the controller at once, ends
   every green, lets each yellow and clearance run out, and then flashes.
@@ -8,7 +23,8 @@
   the stricter reading.
 - **May an emergency cut a minimum green or a walk short?** It may here, since the spec protects
   only yellows and clearances. A crossing's flashing "don't walk" counts as its yellow.
-- **Who may give orders?** The spec names no sign-in, so anyone who can reach the port may.
+- **Who may give orders?** The spec names no sign-in, so anyone who can reach the port may. A forged
+  sender can also aim the replies, of up to about 4 KB each, at someone else.
 
 ## Rules that must always hold
 1. Conflicting movements are never green together, and nobody gets a green until every rival has
@@ -36,12 +52,14 @@
 - If a green ends while its minimum or a car's extension is still running, its movement calls again
   by itself, so an `extension` longer than `max_green` can bring one car several greens. The minimum
   doesn't count for that if the green was only for an emergency. A flash takes back the green's last
-  tick too, since the monitor may have refused to show it.
-- Rival emergencies go in the order that they were asked for, and compatible ones go together. A
-  request lapses once it has had `emergency_hold` whole ticks of one green, counted from the tick
-  after it was last sent. Movements that don't conflict with it carry on as usual.
+  tick too, since the monitor may have refused to show it. The new call goes to the back of the line,
+  even if none of the green was shown.
+- Rival emergencies go in the order that they were asked for. Compatible ones go together, unless a
+  rival's came between them. A request lapses once it has had `emergency_hold` whole ticks of one
+  green, counted from the tick after it was last sent. Movements that don't conflict with any request
+  keep their usual rules, so they still give way to a rival that's waiting.
 - Calls are taken during a flash. They outlast it, and so do emergency requests that came before it.
-- The server starts with a clearance on every movement.
+- The server starts with a clearance on every movement, and counts ticks and ended greens afresh.
 - Each tick is timed from the one before, so the count of ticks falls slightly behind the clock, and
   a stall is never made up for.
 - A request's number only matches it to its reply. A repeated request is carried out again, so a

@@ -16,7 +16,8 @@ Then, in bash:
     sleep 13; ask 3 lights; ask 4 ends
 
 Anyone who can reach the port can give any order, and a reply can be much larger than its request.
-So listen only on loopback or on a network that you trust. Nothing is saved across a restart.
+So listen only on loopback or on a network that you trust. Nothing is saved across a restart, so a
+restart can cut a yellow short.
 
 ## The plan
 [plans/crossroads.json](plans/crossroads.json) is an example. Times are in ticks of 100 ms, from 1 to
@@ -29,12 +30,13 @@ a billion. A plan has up to 64 movements, each named by up to 32 letters, digits
 | `together` | Groups of names. Two movements that share a group may run together. Any other two conflict, and are *rivals* |
 | `emergency_hold` | How much green one emergency request is good for. The default is 300 |
 
-A bad plan, option or address ends the server with exit code 2.
+A bad plan, option or address ends the server with exit code 2, and a socket that fails later with 1.
 
 ## The protocol
-A request is one datagram of up to 512 bytes: a number of your choosing, and then a command. The
-reply's first line is `ok NUMBER` or `error NUMBER REASON`. Any other datagram gets no reply. If a
-reply is lost, send the request again. Lights change only at a tick.
+A request is one datagram of up to 512 bytes: a whole number of your choosing, from 0 to 2^64 - 1, and
+then a command. The reply's first line is `ok NUMBER` or `error NUMBER REASON`, with no leading zeros.
+Any other datagram gets no reply. If a reply is lost, send the request again. Each copy is carried
+out, so poll before you repeat a `reset`, or it may end a newer flash. Lights change only at a tick.
 
 | Command | What it does |
 |-|-|
@@ -60,8 +62,9 @@ reply is lost, send the request again. Lights change only at a tick.
 [NOTES.md](NOTES.md) has the finer rules.
 
 ## What's proved
-These hold for every plan and every sequence of orders. The proofs begin at a parsed plan and a parsed
-order, end at the cabinet's lights and log, and count ticks and not seconds.
+These hold for every plan and every sequence of orders, within one run of the server. The proofs begin
+at a parsed plan and a parsed order, end at the cabinet's lights and log, and count ticks and not
+seconds.
 
 **On the road**
 - While a movement shows green or yellow, each of its rivals shows red and has finished its
@@ -101,6 +104,7 @@ centuries to overflow. Two lookups are checked at run time instead: a movement's
 green ended.
 
 ## What's only tested
+- That the server starts with a clearance on every movement.
 - That a jam reaches the monitor, that a tripped monitor goes on to flash and names the right cause,
   and that a reset brings the controller back.
 - That a call is still served if the monitor refused to show its green.
