@@ -1,6 +1,4 @@
-import ./samples { crossroads, crossroads_json, east, north, read_plan, south, west }
-
-const example_json: [u8] = embed "../plans/crossroads.json"
+import ./samples { crossroads, crossroads_json, east, example_json, north, read_plan, south, west }
 
 fn read_changed(from: Str, to: Str) -> Plan { read_plan(crossroads_json.replace(from, to)) }
 

@@ -1,4 +1,4 @@
-import ./samples { crossroads }
+import ./samples { crossroads, example_json, read_plan }
 
 fn Cabinet.ask(edit self, command: Str) -> Text {
   answer(edit self, "1 {command}") else panic("there's no reply")
@@ -9,6 +9,8 @@ fn Cabinet.give(edit self, command: Str, ticks: Int) {
   expect @ask(command) == "ok 1\n"
   for _ in 0..ticks { @tick() }
 }
+
+fn Cabinet.shows(edit self, line: Str) -> Bool { @ask("lights").lines().has(line) }
 
 test "the log comes 16 greens at a time" {
   var cabinet = Cabinet(crossroads())
@@ -52,4 +54,17 @@ test "a bad request says what's wrong with it, and changes nothing" {
   cabinet.tick()
   untouched.tick()
   expect cabinet.ask("lights") == untouched.ask("lights")
+}
+
+test "after a restart, traffic waits for anyone who may still be crossing" {
+  var cabinet = Cabinet(read_plan(example_json.utf8_lossy()))
+  expect cabinet.ask("emergency north") == "ok 1\n"
+  for tick in 0..=140 {
+    expect cabinet.shows("tick {tick} {if tick < 140 { "starting" } else { "running" }}")
+    expect cabinet.shows("north {if tick < 50 { "clearance" } else { "red" }} emergency")
+    expect cabinet.shows("cross_main {if tick < 140 { "clearance" } else { "red" }}")
+    cabinet.tick()
+  }
+
+  expect cabinet.shows("north green emergency")
 }

@@ -1,4 +1,4 @@
-// A small intersection with short timings, which the other tests share.
+// The intersections that the other tests share.
 import json
 import ./plan { Plan, PlanFile }
 import ./signal { Light }
@@ -22,6 +22,8 @@ pub const crossroads_json = """
     "emergency_hold": 12
   }
   """
+
+pub const example_json: [u8] = embed "../plans/crossroads.json"
 
 pub fn read_plan(text: Str) -> Plan { Plan(json.decode_strict<PlanFile>(text)) }
 
