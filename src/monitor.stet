@@ -18,6 +18,12 @@ pub type Monitor {
   // Rivals are never shown green together, whatever the controller asks for.
   claim are_separated(@plan, @shown)
 
+  // Any movement may have been green when the last run of the server ended. So nothing is green
+  // until every yellow and clearance could have run out.
+  claim if any signal in @shown { signal.light is :green } {
+    every movement in @plan.movements { @now > movement.yellow + movement.clearance }
+  }
+
   // Lights change only as one tick passes, and then no yellow or clearance is cut short.
   claim every method {
     identical(@plan, old @plan)

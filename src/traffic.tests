@@ -211,6 +211,7 @@ fn Bystander.check_safety(self, at: Int, lights: [Light]) {
   match notes.light {
     :green => expect light is :green | :yellow
     :yellow => expect light == if notes.length < timing.yellow { :yellow } else { :clearance }
+    :clearance if @now < timing.yellow + timing.clearance => expect light is :clearance
     :clearance if notes.length < timing.clearance => expect light is :clearance
     :clearance => expect light is :red | :green
     :red => expect light is :red | :green | :flashing_red
