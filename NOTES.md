@@ -1,10 +1,6 @@
 # Notes
 
 ## Open questions
-- **Should a restart wait out a yellow too?** The server stops at once, and starts with only a
-  clearance. In the example plan, a restart during the walk on `cross_main` gives `north` a green
-  2 s later, where it would have waited 14 s. The alternative is to hold every start for the longest
-  yellow and clearance.
 - **Should a late or repeated `reset` be able to end a newer flash?** It can here, since a request's
   number only matches it to its reply, and each copy is carried out. In the same way, a late
   `release` withdraws a newer emergency. The alternative is for each to name what it's meant to end.
@@ -39,6 +35,7 @@
    movement, however much traffic comes.
 8. While the monitor is running, an emergency that no rival's is ahead of gets its green as soon as
    the road has cleared, and keeps it until it's released or lapses.
+9. After the server starts, nothing is green until every yellow and clearance could have run out.
 
 ## Other rules
 - With no rival waiting, a vehicle green rests for as long as it likes. Its maximum is timed from
@@ -59,7 +56,7 @@
   green, counted from the tick after it was last sent. Movements that don't conflict with any request
   keep their usual rules, so they still give way to a rival that's waiting.
 - Calls are taken during a flash. They outlast it, and so do emergency requests that came before it.
-- The server starts with a clearance on every movement, and counts ticks and ended greens afresh.
+- After a restart, the server counts ticks and ended greens afresh.
 - Each tick is timed from the one before, so the count of ticks falls slightly behind the clock, and
   a stall is never made up for.
 - A request's number only matches it to its reply. A repeated request is carried out again, so a

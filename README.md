@@ -16,8 +16,11 @@ Then, in bash:
     sleep 13; ask 3 lights; ask 4 ends
 
 Anyone who can reach the port can give any order, and a reply can be much larger than its request.
-So listen only on loopback or on a network that you trust. Nothing is saved across a restart, so a
-restart can cut a yellow short.
+So listen only on loopback or on a network that you trust.
+
+Nothing is saved across a restart. So when the server starts, each movement shows `clearance` for its
+own yellow (or `dont_walk`) plus its own clearance, and the mode is `starting` until all are red.
+Requests are taken meanwhile.
 
 ## The plan
 [plans/crossroads.json](plans/crossroads.json) is an example. Times are in ticks of 100 ms, from 1 to
@@ -71,6 +74,8 @@ seconds.
   clearance. Rivals are exactly the movements that share no group in the plan.
 - A green is followed by a yellow and then a clearance, each for at least as many ticks as the plan
   gives it. This rule and the one above hold whatever the controller asks the monitor to show.
+- After the server starts, each movement shows a clearance for exactly its yellow plus its clearance,
+  and nothing is green until all of those are over.
 - From the tick after the monitor trips, nothing is green until it's reset.
 - The log gains one entry for each green that ends, with its tick, its length and its true reason,
   and gains nothing else. A page of it skips and repeats none of the last 10,000.
@@ -104,7 +109,6 @@ centuries to overflow. Two lookups are checked at run time instead: a movement's
 green ended.
 
 ## What's only tested
-- That the server starts with a clearance on every movement.
 - That a jam reaches the monitor, that a tripped monitor goes on to flash and names the right cause,
   and that a reset brings the controller back.
 - That a call is still served if the monitor refused to show its green.

@@ -16,7 +16,7 @@ fn Cabinet.chart(edit self, ticks: Int) -> List<Text> {
 fn serving_north() -> Cabinet {
   var cabinet = Cabinet(crossroads())
   cabinet.obey(:call(north))
-  expect cabinet.chart(3) == ["c.G", "..."]
+  expect cabinet.chart(6) == ["cccc.G", "cc...."]
   cabinet
 }
 
@@ -66,11 +66,11 @@ test "each green that ends is logged with its length and its reason" {
   cabinet.obey(:flash)
   _ = cabinet.chart(10)
   expect cabinet.ends.entries.map(entry => entry) == [
-    Entry { movement: north, tick: 7, length: 4, reason: :gap_out },
-    Entry { movement: walk, tick: 16, length: 4, reason: :walk_done },
-    Entry { movement: east, tick: 30, length: 6, reason: :max_out },
-    Entry { movement: north, tick: 35, length: 2, reason: :emergency },
-    Entry { movement: east, tick: 42, length: 2, reason: :flash },
+    Entry { movement: north, tick: 10, length: 4, reason: :gap_out },
+    Entry { movement: walk, tick: 19, length: 4, reason: :walk_done },
+    Entry { movement: east, tick: 33, length: 6, reason: :max_out },
+    Entry { movement: north, tick: 38, length: 2, reason: :emergency },
+    Entry { movement: east, tick: 45, length: 2, reason: :flash },
   ]
 }
 
@@ -92,7 +92,7 @@ test "a jammed output trips the monitor when it would conflict, and a reset free
 
 test "a call isn't lost when the monitor refuses its green, however short that would be" {
   var cabinet = Cabinet(read_plan(crossroads_json.replace(`"min_green":3`, `"min_green":1`)))
-  _ = cabinet.chart(2)
+  _ = cabinet.chart(5)
   cabinet.obey(:jam(north))
   cabinet.obey(:call(east))
   expect cabinet.chart(6) == ["******", "******"]

@@ -18,7 +18,7 @@ fn with_server(scenario: fn()) {
     ],
     () => {
       udp_connect_to("caller", 8090)
-      wait(250ms)  // The lights begin with a clearance.
+      wait(550ms)  // The lights begin with a clearance.
       scenario()
     },
   )

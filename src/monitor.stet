@@ -24,6 +24,15 @@ pub type Monitor {
     every movement in @plan.movements { @now > movement.yellow + movement.clearance }
   }
 
+  // Each movement begins with a clearance that's as long as its yellow and its clearance together.
+  claim every at, movement in @plan.movements {
+    (@shown[at] == Signal { light: :clearance, since: 0 })
+      == (@now < movement.yellow + movement.clearance)
+  }
+  claim if @mode is :running {
+    every movement in @plan.movements { @now >= movement.yellow + movement.clearance }
+  }
+
   // Lights change only as one tick passes, and then no yellow or clearance is cut short.
   claim every method {
     identical(@plan, old @plan)
@@ -169,8 +178,13 @@ fn toward_red(signal: Signal, movement: Movement, now: Tick) -> Light {
   match signal.light {
     :green => :yellow
     :yellow => if age >= movement.yellow { :clearance } else { :yellow }
-    :clearance => if age >= movement.clearance { :red } else { :clearance }
+    :clearance => if age >= clearance_length(signal, movement) { :red } else { :clearance }
     :red => :red
     :flashing_red => :clearance  // Drivers may still be crossing, as at a stop sign.
   }
+}
+
+// The clearance that the server starts with also stands in for a yellow that a restart cut off.
+fn clearance_length(signal: Signal, movement: Movement) -> Int {
+  if signal.since == 0 { movement.yellow + movement.clearance } else { movement.clearance }
 }

@@ -22,7 +22,7 @@ fn light_of(wanted: u8) -> Light {
 
 fn running() -> Monitor {
   var monitor = Monitor(crossroads())
-  expect monitor.chart("..", "..") == ["c.", ".."]
+  expect monitor.chart(".....", ".....") == ["cccc.", "cc..."]
   expect monitor.mode is :running
   monitor
 }
@@ -71,4 +71,10 @@ test "an order doesn't hide the fault that came first" {
   _ = monitor.chart("G", "G")
   monitor.order_flash()
   expect monitor.mode.trip() == :conflict(north, east)
+}
+
+test "a flash that's ordered during the start doesn't shorten its clearances" {
+  var monitor = Monitor(crossroads())
+  monitor.order_flash()
+  expect monitor.chart("GGGGGG", "......") == ["cccc.*", "cc...*"]
 }

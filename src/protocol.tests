@@ -25,11 +25,11 @@ test "the log comes 16 greens at a time" {
 
 test "a poll names the movement whose jam would have cut its yellow short" {
   var cabinet = Cabinet(crossroads())
-  cabinet.give("press walk", ticks: 7)
+  cabinet.give("press walk", ticks: 10)
   cabinet.give("jam walk", ticks: 1)
-  expect cabinet.ask("lights").lines()[1] == "tick 8 stopping bad_sequence walk"
+  expect cabinet.ask("lights").lines()[1] == "tick 11 stopping bad_sequence walk"
   cabinet.give("flash", ticks: 4)
-  expect cabinet.ask("lights").lines()[1] == "tick 12 flashing bad_sequence walk"
+  expect cabinet.ask("lights").lines()[1] == "tick 15 flashing bad_sequence walk"
 }
 
 test "a bad request says what's wrong with it, and changes nothing" {
@@ -48,7 +48,7 @@ test "a bad request says what's wrong with it, and changes nothing" {
   )
 
   var cabinet = Cabinet(crossroads())
-  cabinet.give("emergency east", ticks: 3)
+  cabinet.give("emergency east", ticks: 6)
   var untouched = copy cabinet
   expect cabinet.ask(command) == "error 1 {reason}\n"
   cabinet.tick()
