@@ -1,16 +1,26 @@
-import ./samples { crossroads, example_json, read_plan }
+import ./samples { crossroads, example_json, read_plan, two_rivals_json }
 
 fn Cabinet.ask(edit self, command: Str) -> Text {
   answer(edit self, "1 {command}") else panic("there's no reply")
 }
 
 // Gives an order that has to be accepted, and then runs some ticks.
-fn Cabinet.give(edit self, command: Str, ticks: Int) {
+fn Cabinet.give(edit self, command: Str, ticks: Int = 0) {
   expect @ask(command) == "ok 1\n"
   for _ in 0..ticks { @tick() }
 }
 
+fn Cabinet.run_to(edit self, tick: Int) {
+  while @monitor.now < tick { @tick() }
+}
+
 fn Cabinet.shows(edit self, line: Str) -> Bool { @ask("lights").lines().has(line) }
+
+fn two_rivals_at_tick_10() -> Cabinet {
+  var cabinet = Cabinet(read_plan(two_rivals_json))
+  cabinet.run_to(10)
+  cabinet
+}
 
 test "the log comes 16 greens at a time" {
   var cabinet = Cabinet(crossroads())
@@ -67,4 +77,51 @@ test "after a restart, traffic waits for anyone who may still be crossing" {
   }
 
   expect cabinet.shows("north green emergency")
+}
+
+// Returns a cabinet at tick 14. Two vehicles asked for `a`, and only the engine has released it.
+fn with_medic_still_coming() -> Cabinet {
+  var cabinet = two_rivals_at_tick_10()
+  for command in ["emergency a engine", "emergency a medic", "pulse b"] { cabinet.give(command) }
+  cabinet.run_to(11)
+  expect cabinet.shows("a green emergency")
+  cabinet.run_to(12)
+  cabinet.give("release a engine", ticks: 1)
+  cabinet.give("release a engine")
+  cabinet.give("release a", ticks: 1)
+  expect cabinet.shows("a green emergency")
+  cabinet
+}
+
+test "a request stands until every vehicle that asked has released it" {
+  var cabinet = with_medic_still_coming()
+  cabinet.give("release a medic")
+  cabinet.run_to(19)
+  expect cabinet.ask("ends") == "ok 1\nlatest 1\n1 a gap_out tick 15 length 4\n"
+  expect cabinet.shows("b red waiting")
+  cabinet.run_to(20)
+  expect cabinet.shows("b green")
+}
+
+test "a request that lapses forgets its vehicles" {
+  var cabinet = with_medic_still_coming()
+  cabinet.run_to(15)
+  expect cabinet.shows("a green emergency")
+  cabinet.run_to(16)
+  expect cabinet.shows("a yellow")
+  cabinet.run_to(17)
+  cabinet.give("emergency a engine", ticks: 1)
+  expect cabinet.shows("a yellow emergency")
+  cabinet.give("release a engine")
+  expect cabinet.shows("a yellow")
+}
+
+test "a request holds up to 8 vehicles" {
+  var cabinet = two_rivals_at_tick_10()
+  for number in 1..=8 { cabinet.give("emergency a v{number}") }
+  expect cabinet.ask("emergency a v9") == "error 1 too_many\n"
+  expect cabinet.ask("emergency a") == "error 1 too_many\n"
+  cabinet.give("emergency a v3")
+  cabinet.give("emergency b v9")
+  expect cabinet.ask("emergency a v.1") == "error 1 bad_command\n"
 }

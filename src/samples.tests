@@ -23,6 +23,17 @@ pub const crossroads_json = """
   }
   """
 
+pub const two_rivals_json = """
+  \{
+    "vehicles": [
+      \{"name":"a", "min_green":3, "extension":2, "max_green":6, "yellow":3, "clearance":2},
+      \{"name":"b", "min_green":3, "extension":2, "max_green":6, "yellow":3, "clearance":2}
+    ],
+    "together": [],
+    "emergency_hold": 5
+  }
+  """
+
 pub const example_json: [u8] = embed "../plans/crossroads.json"
 
 pub fn read_plan(text: Str) -> Plan { Plan(json.decode_strict<PlanFile>(text)) }
