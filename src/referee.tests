@@ -58,6 +58,7 @@ type Notes {
   was_called: Bool = false,     // whether its green ended a wait
   since_pulse: Int? = none,     // how many ticks ago it last saw a car
   held: Int = 0,                // how many ticks of this green came after its emergency request
+  vehicles: Set<Text> = Set(),  // the emergency vehicles that have asked, and are still coming
 }
 
 pub type Referee {
@@ -84,12 +85,29 @@ pub fn Referee.call(edit self, at: Int) {
   }
 }
 
-pub fn Referee.request_emergency(edit self, at: Int) {
+pub fn Referee.vehicles(self, at: Int) -> List<Text> { @notes[at].vehicles.keys() }
+
+// Returns why that request has to be refused, while the monitor hasn't tripped.
+pub fn Referee.emergency_refusal(self, at: Int, vehicle: Str) -> Text? {
+  vehicles = @notes[at].vehicles
+  if vehicles.size == 8 and not vehicles.has(vehicle) { "too_many" } else { none }
+}
+
+pub fn Referee.request_emergency(edit self, at: Int, vehicle: Str) {
   _ = @emergencies.push_unique(at)
+  @notes[at].vehicles.add(vehicle)
   @notes[at].held = 0
 }
 
-pub fn Referee.release_emergency(edit self, at: Int) { @emergencies.retain(other => other != at) }
+pub fn Referee.release_emergency(edit self, at: Int, vehicle: Str) {
+  @notes[at].vehicles.retain(other => other != vehicle)
+  if @notes[at].vehicles.is_empty() { @forget_emergency(at) }
+}
+
+fn Referee.forget_emergency(edit self, at: Int) {
+  @emergencies.retain(other => other != at)
+  @notes[at].vehicles = Set()
+}
 
 // Checks one tick's lights. Returns, for each movement, why its green ended, if it did.
 pub fn Referee.tick(edit self, lights: [Light], is_halted: Bool) -> List<EndReason?> {
@@ -99,7 +117,9 @@ pub fn Referee.tick(edit self, lights: [Light], is_halted: Bool) -> List<EndReas
   }
 
   if not is_halted {
-    @emergencies = @emergencies.filter(at => @notes[at].held < @emergency_hold)
+    for at in copy @emergencies {
+      if @notes[at].held >= @emergency_hold { @forget_emergency(at) }
+    }
   }
 
   reasons = List.filled_by(lights.size, at => @due_reason(at, is_halted))

@@ -2,7 +2,7 @@
 // what the road sees, and has a referee judge the controller. Neither shares any logic with the
 // cabinet.
 import random { Rng }
-import ./cabinet { Cabinet, Order }
+import ./cabinet { Cabinet }
 import ./controller { EndReason }
 import ./plan { Crossing, Plan, PlanFile, Vehicle }
 import ./protocol
@@ -53,6 +53,15 @@ type Notes {
 
 type Mode = starting | running | stopping | flashing
 
+// A vehicle with no name is "".
+type Order =
+  | call(Int)
+  | emergency(Int, vehicle: Text)
+  | release(Int, vehicle: Text)
+  | jam(Int)
+  | flash
+  | reset
+
 type Bystander {
   timings: List<Timing>,
   longest_wait: Int,
@@ -84,26 +93,27 @@ fn Bystander.command(self, order: Order) -> Text {
   match order {
     :call(at) if @timings[at].extension is none => "press {@timings[at].name}"
     :call(at) => "pulse {@timings[at].name}"
-    :emergency(at) => "emergency {@timings[at].name}"
-    :release(at) => "release {@timings[at].name}"
+    :emergency(at, vehicle) => "emergency {@timings[at].name} {vehicle}"
+    :release(at, vehicle) => "release {@timings[at].name} {vehicle}"
     :jam(at) => "jam {@timings[at].name}"
     :flash => "flash"
     :reset => "reset"
   }
 }
 
-table refusal(order: Order, mode: Mode) -> Str? {
-  :emergency(_) | :stopping or :flashing => "tripped"
-  :jam(_)       | :running               => none
-  :jam(_)       | _                      => "not_running"
-  :reset        | :flashing              => none
-  :reset        | _                      => "not_flashing"
-  _             | _                      => none
+fn Bystander.refusal(self, order: Order) -> Text? {
+  match order {
+    :emergency(_, _) if @mode is :stopping | :flashing => "tripped"
+    :emergency(at, vehicle) => @referee.emergency_refusal(at, vehicle)
+    :jam(_) if @mode is not :running => "not_running"
+    :reset if @mode is not :flashing => "not_flashing"
+    else => none
+  }
 }
 
 fn Bystander.give(edit self, order: Order) {
   reply = @ask(@command(order))
-  if refusal(order, @mode) is some(reason) {
+  if @refusal(order) is some(reason) {
     expect reply == "error 1 {reason}\n"
     return
   }
@@ -114,8 +124,8 @@ fn Bystander.give(edit self, order: Order) {
       @referee.call(at)
       if @notes[at].light is not :green { @notes[at].is_waiting = true }
     }
-    :emergency(at) => @referee.request_emergency(at)
-    :release(at) => @referee.release_emergency(at)
+    :emergency(at, vehicle) => @referee.request_emergency(at, vehicle)
+    :release(at, vehicle) => @referee.release_emergency(at, vehicle)
     :jam(at) => @jammed.add(at)
     :flash => if @mode is not :flashing { @mode = :stopping }
     :reset => {
@@ -228,10 +238,12 @@ fn Bystander.check_everyone_is_served(edit self) {
 // The orders that a run has besides its calls.
 type Trouble = nothing | emergencies | everything
 
-fn random_order(edit rng: Rng, trouble: Trouble) -> Order {
+fn random_order(edit rng: Rng, trouble: Trouble, fleet_size: Int) -> Order {
+  number = rng.below(fleet_size)
+  vehicle = if number == 0 { "" } else { "v{number}" }
   match rng.below(if trouble is :everything { 20 } else { 12 }) {
-    0..=4 => :emergency(rng.below(vehicle_count))
-    5..=11 => :release(rng.below(vehicle_count))
+    0..=4 => :emergency(rng.below(vehicle_count), vehicle)
+    5..=11 => :release(rng.below(vehicle_count), vehicle)
     12 => :flash
     13 => :jam(rng.below(movement_count))
     else => :reset
@@ -242,12 +254,13 @@ fn random_order(edit rng: Rng, trouble: Trouble) -> Order {
 fn Bystander.run_traffic(edit self, edit rng: Rng, trouble: Trouble) {
   percents = List.filled_by(movement_count, _ => [0, 2, 10, 40, 100][rng.below(5)])
   order_percent = if trouble is :nothing { 0 } else { [10, 33, 60][rng.below(3)] }
+  fleet_size = [1, 3, 30][rng.below(3)]
   for _ in 0..run_length {
     for at, percent in percents {
       if rng.below(100) < percent { @give(:call(at)) }
     }
 
-    while rng.below(100) < order_percent { @give(random_order(edit rng, trouble)) }
+    while rng.below(100) < order_percent { @give(random_order(edit rng, trouble, fleet_size)) }
 
     @tick()
   }
@@ -282,7 +295,10 @@ test "no mix of orders and faults breaks a rule, and running is normal after a r
 
   // New traffic could hide a call that was lost, so try without it too.
   var quiet = copy bystander
-  for at in 0..vehicle_count { quiet.give(:release(at)) }
+  for at in 0..vehicle_count {
+    for vehicle in quiet.referee.vehicles(at) { quiet.give(:release(at, vehicle)) }
+  }
+
   quiet.check_everyone_is_served()
 
   bystander.run_traffic(edit rng, :nothing)
