@@ -4,8 +4,6 @@
 - **Should a late or repeated `reset` be able to end a newer flash?** It can here, since a request's
   number only matches it to its reply, and each copy is carried out. In the same way, a late
   `release` withdraws a newer emergency. The alternative is for each to name what it's meant to end.
-- **Should two emergency vehicles on one movement have a request each?** They share one here, so the
-  first `release` takes the green from both. The alternative is to keep one for each caller.
 - **Should an emergency have a limit?** Here one that keeps being renewed keeps its rivals at red for
   good, even those with emergencies of their own. The alternative is a limit on renewals.
 - **Should a movement that may run beside an emergency give way to a rival that can't go?** It does
@@ -36,6 +34,7 @@
 8. While the monitor is running, an emergency that no rival's is ahead of gets its green as soon as
    the road has cleared, and keeps it until it's released or lapses.
 9. After the server starts, nothing is green until every yellow and clearance could have run out.
+10. No vehicle's release withdraws another's request.
 
 ## Other rules
 - With no rival waiting, a vehicle green rests for as long as it likes. Its maximum is timed from
@@ -55,6 +54,7 @@
   rival's came between them. A request lapses once it has had `emergency_hold` whole ticks of one
   green, counted from the tick after it was last sent. Movements that don't conflict with any request
   keep their usual rules, so they still give way to a rival that's waiting.
+- A misspelled VEHICLE is `bad_command`, even if the movement is wrong too.
 - Calls are taken during a flash. They outlast it, and so do emergency requests that came before it.
 - After a restart, the server counts ticks and ended greens afresh.
 - Each tick is timed from the one before, so the count of ticks falls slightly behind the clock, and

@@ -45,22 +45,25 @@ out, so poll before you repeat a `reset`, or it may end a newer flash. Lights ch
 |-|-|
 | `pulse NAME` | A car is on that movement's detector. It calls for a green if none is showing, and keeps it from gapping out for `extension` ticks |
 | `press NAME` | Calls for a walk on that crossing |
-| `emergency NAME` | Ends every rival's green, and holds a green for that vehicle movement. Send it again to keep it past `emergency_hold` |
-| `release NAME` | Withdraws an emergency request |
+| `emergency NAME [VEHICLE]` | Ends every rival's green, and holds a green for that vehicle movement. Send it again to keep it past `emergency_hold` |
+| `release NAME [VEHICLE]` | Withdraws that vehicle from the movement's request. If it hasn't asked, nothing changes |
 | `flash` | Trips the monitor |
 | `jam NAME` | Sticks the controller's output for that movement on green until the next reset, to give the monitor a fault to catch |
 | `reset` | Ends a flash. Every movement gets a clearance, and then the controller takes over |
 | `lights` | Replies with `tick N MODE`, and then `NAME LIGHT [waiting] [emergency]` for each movement |
 | `ends [AFTER]` | Replies with `latest N`, and then `N NAME WHY tick N length N` for up to 16 greens that ended, starting after number AFTER. The last 10,000 are kept |
 
+- **VEHICLE** is spelled like a movement's name. Leaving it out stands for one more vehicle, with no
+  name. Up to 8 vehicles share a movement's request, which has one place in line and one hold. Any of
+  them renews it, and it stands until all have released it. If it lapses, all are forgotten.
 - **LIGHT** is `green`, `yellow`, `clearance` (red, while rivals still wait), `red` or `flashing_red`.
 - **MODE** is `starting`, `running`, `stopping CAUSE` (yellows and clearances are running out) or
   `flashing CAUSE`. The cause is `ordered`, `conflict NAME NAME` or `bad_sequence NAME`.
 - **WHY** is `gap_out` (no car came within the extension), `max_out` (cars kept coming until the
   maximum), `walk_done`, `emergency` or `flash`.
 - **REASON** is `bad_command`, `unknown_movement`, `wrong_kind` (such as a pulse on a crossing),
-  `tripped` (an emergency while stopping or flashing), `not_running` (a jam in any other mode) or
-  `not_flashing` (a reset in any other mode).
+  `tripped` (an emergency while stopping or flashing), `too_many` (a ninth vehicle), `not_running`
+  (a jam in any other mode) or `not_flashing` (a reset in any other mode).
 
 [NOTES.md](NOTES.md) has the finer rules.
 
@@ -79,8 +82,9 @@ seconds.
 - From the tick after the monitor trips, nothing is green until it's reset.
 - The log gains one entry for each green that ends, with its tick, its length and its true reason,
   and gains nothing else. A page of it skips and repeats none of the last 10,000.
-- An order is refused only in the wrong mode, and then it changes nothing. Otherwise a call, an
-  emergency request, a release, a flash or a reset is carried out.
+- An order is refused only in the wrong mode or as a ninth vehicle, and then it changes nothing.
+  Otherwise a call, an emergency request, a release, a flash or a reset is carried out.
+- No order withdraws a vehicle's request but its own release.
 - While the monitor is running and nothing is jammed, it doesn't trip by itself, and it shows the
   controller's lights.
 

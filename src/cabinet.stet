@@ -1,10 +1,10 @@
 // Wires the controller to the monitor. The road sees only what the monitor shows.
-import ./controller { Controller, EndReason }
+import ./controller { Controller, EmergencyRefusal, EndReason }
 import ./end_log { EndLog, Entry }
 import ./fairness { is_fair_change }
 import ./monitor { Monitor }
-import ./orders { takes_call, takes_emergency, takes_release }
-import ./plan { Plan }
+import ./orders { is_denied, takes_call, takes_emergency, takes_release }
+import ./plan { Name, Plan }
 import ./rules { is_proper_tick, is_true_reason }
 import ./signal { Light }
 
@@ -59,20 +59,29 @@ pub fn Cabinet.new(plan: Plan) -> Cabinet {
 pub fn Cabinet.plan(self) -> read Plan { @controller.plan }
 
 // All that a caller can do to the cabinet. Each number is a movement's position in the plan.
-pub type Order = call(Size) | emergency(Size) | release(Size) | jam(Size) | flash | reset
+pub type Order =
+  | call(Size)
+  | emergency(Size, vehicle: Name?)
+  | release(Size, vehicle: Name?)
+  | jam(Size)
+  | flash
+  | reset
 
 pub type Refusal = not_flashing | not_running | tripped
 
-pub fn Cabinet.obey(edit self, order: Order) fails Refusal {
-  require if order is :call(at) | :emergency(at) | :release(at) | :jam(at) { at < @plan().size() }
+pub fn Cabinet.obey(edit self, order: Order) fails Refusal | EmergencyRefusal {
+  require if order is :call(at) | :emergency(at, _) | :release(at, _) | :jam(at) {
+    at < @plan().size()
+  }
 
-  // An order is refused only in the wrong mode, and then it changes nothing.
+  // An order is refused only in the wrong mode or for want of room, and then it changes nothing.
   spec mode = old @monitor.mode
   claim fails == match order {
-    :emergency(_) => mode is :stopping(_) | :flashing(_)
+    :emergency(at, vehicle) =>
+      mode is :stopping(_) | :flashing(_) or is_denied(old @controller, at, vehicle)
     :jam(_) => mode is not :running
     :reset => mode is not :flashing(_)
-    :call(_) | :release(_) | :flash => false
+    :call(_) | :release(_, _) | :flash => false
   }
 
   claim if fails { identical(self, old self) }
@@ -81,8 +90,8 @@ pub fn Cabinet.obey(edit self, order: Order) fails Refusal {
   claim if succeeds {
     match order {
       :call(at) => takes_call(old @controller, @controller, at)
-      :emergency(at) => takes_emergency(old @controller, @controller, at)
-      :release(at) => takes_release(old @controller, @controller, at)
+      :emergency(at, vehicle) => takes_emergency(old @controller, @controller, at, vehicle)
+      :release(at, vehicle) => takes_release(old @controller, @controller, at, vehicle)
       :jam(_) | :flash | :reset => identical(@controller, old @controller)
     }
   }
@@ -97,14 +106,23 @@ pub fn Cabinet.obey(edit self, order: Order) fails Refusal {
 
   claim if order is not :jam(_) | :reset { identical(@jammed, old @jammed) }
 
+  // No order withdraws a vehicle's request but its own release.
+  claim every at, was in old @controller.lanes {
+    every vehicle: Name? {
+      if was.expects(vehicle) and order != :release(at, vehicle) {
+        @controller.lanes[at].expects(vehicle)
+      }
+    }
+  }
+
   match order {
     :call(at) => @controller.call(at)
-    :emergency(at) => {
+    :emergency(at, vehicle) => {
       // The driver has to know that no green is coming.
       if @monitor.mode.trip() is not none { fail :tripped }
-      @controller.request_emergency(at)
+      @controller.request_emergency(at, vehicle)
     }
-    :release(at) => @controller.release_emergency(at)
+    :release(at, vehicle) => @controller.release_emergency(at, vehicle)
     :jam(at) => {
       if @monitor.mode is not :running { fail :not_running }
       @jammed.add(at)

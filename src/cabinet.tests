@@ -43,9 +43,9 @@ test "calls outlast a flash, including the one that it cut off" {
 
 test "an emergency can't override a flash" {
   var cabinet = serving_north()
-  cabinet.obey(:emergency(north))
+  cabinet.obey(:emergency(north, none))
   cabinet.obey(:flash)
-  expect cabinet.obey(:emergency(east)) fails :tripped
+  expect cabinet.obey(:emergency(east, none)) fails :tripped
   expect cabinet.chart(8) == ["yyycc.**", "......**"]
 }
 
@@ -61,7 +61,7 @@ test "each green that ends is logged with its length and its reason" {
     cabinet.tick()
   }
 
-  cabinet.obey(:emergency(east))
+  cabinet.obey(:emergency(east, none))
   _ = cabinet.chart(7)
   cabinet.obey(:flash)
   _ = cabinet.chart(10)

@@ -1,8 +1,8 @@
 // Decides who gets a green and for how long. Calls arrive between ticks, and lights change only at
 // a tick.
 import ./fairness { is_fair_change, was_green_after }
-import ./orders { takes_call, takes_emergency, takes_release }
-import ./plan { Movement, Plan }
+import ./orders { is_denied, takes_call, takes_emergency, takes_release }
+import ./plan { Movement, Name, Plan }
 import ./rules {
   has_had_hold, has_reason_to_wait, has_rival_caller, is_outranked, is_proper_tick, starts_in_turn,
 }
@@ -13,8 +13,17 @@ pub type EndReason = gap_out | max_out | walk_done | emergency | flash
 
 pub data GreenEnd { tick: Tick, reason: EndReason }
 
-// A request keeps its place in line when it's renewed.
-pub data Emergency { place: Int, renewed: Tick }
+const max_vehicles = 8
+
+// The one request that a movement's emergency vehicles share. It keeps its place in line when it's
+// renewed.
+pub data Emergency {
+  place: Int,
+  renewed: Tick,
+  vehicles: List<Name?>,  // those that haven't released it, one of which may have no name
+}
+
+pub type EmergencyRefusal = too_many
 
 // All that the controller knows about one movement.
 pub data Lane {
@@ -64,6 +73,10 @@ spec fn Lane.is_consistent(self, now: Tick) -> Bool {
 
 pub spec fn Lane.is_green(self) -> Bool { @signal.light is :green }
 
+pub spec fn Lane.expects(self, vehicle: Name?) -> Bool {
+  @emergency is some(request) and request.vehicles.has(vehicle)
+}
+
 pub fn Controller.new(plan: Plan) -> Controller {
   Controller { plan, lanes: List.filled(plan.size(), Lane {}) }
 }
@@ -80,22 +93,34 @@ pub fn Controller.call(edit self, at: Size) {
   if lane.signal.light is not :green and lane.waiting_since is none { lane.waiting_since = @now }
 }
 
-pub fn Controller.request_emergency(edit self, at: Size) {
+pub fn Controller.request_emergency(edit self, at: Size, vehicle: Name? = none)
+    fails EmergencyRefusal {
   require at < @lanes.size
 
-  claim takes_emergency(old self, self, at)
+  claim fails == is_denied(old self, at, vehicle)
+  claim if fails { identical(self, old self) } else { takes_emergency(old self, self, at, vehicle) }
 
-  @emergency_count += 1
-  place = @lanes[at].emergency?.place else @emergency_count
-  @lanes[at].emergency = Emergency { place, renewed: @now }
+  if edit @lanes[at].emergency is some(request) {
+    if not request.vehicles.has(vehicle) {
+      if request.vehicles.size >= max_vehicles { fail :too_many }
+      request.vehicles.push(vehicle)
+    }
+
+    request.renewed = @now
+  } else {
+    @emergency_count += 1
+    @lanes[at].emergency = Emergency { place: @emergency_count, renewed: @now, vehicles: [vehicle] }
+  }
 }
 
-pub fn Controller.release_emergency(edit self, at: Size) {
+pub fn Controller.release_emergency(edit self, at: Size, vehicle: Name? = none) {
   require at < @lanes.size
 
-  claim takes_release(old self, self, at)
+  claim takes_release(old self, self, at, vehicle)
 
-  @lanes[at].emergency = none
+  edit request = @lanes[at].emergency else return
+  request.vehicles.retain(other => other != vehicle)
+  if request.vehicles.is_empty() { @lanes[at].emergency = none }
 }
 
 // While it's halted, it ends every green and starts none, but still remembers calls.

@@ -1,5 +1,6 @@
 // What each order does to the controller, as claims state it. No code runs these.
-import ./controller { Controller, Lane }
+import ./controller { Controller, Emergency, Lane }
+import ./plan { Name }
 
 // A call starts a wait unless it finds a green, and a second call doesn't lose the first's place.
 // A car starts its extension at any light.
@@ -16,8 +17,20 @@ pub spec fn takes_call(before: Controller, after: Controller, at: Int) -> Bool {
     }
 }
 
-// A new request goes behind all the others, and one that's sent again keeps its place.
-pub spec fn takes_emergency(before: Controller, after: Controller, at: Int) -> Bool {
+// A request has no room for a ninth vehicle.
+pub spec fn is_denied(controller: Controller, at: Int, vehicle: Name?) -> Bool {
+  controller.lanes[at].emergency is some(request)
+    and request.vehicles.size >= 8
+    and not request.vehicles.has(vehicle)
+}
+
+// A new request goes behind all the others. One that's sent again, by any vehicle, keeps its place.
+pub spec fn takes_emergency(
+  before: Controller,
+  after: Controller,
+  at: Int,
+  vehicle: Name?,
+) -> Bool {
   was = before.lanes[at]
   changes_only(before, after, at)
     and after.lanes[at].emergency is some(request)
@@ -25,16 +38,30 @@ pub spec fn takes_emergency(before: Controller, after: Controller, at: Int) -> B
     and request.renewed == before.now
     and if was.emergency is some(earlier) {
       request.place == earlier.place
+        and request.vehicles
+          == if was.expects(vehicle) { earlier.vehicles } else { earlier.vehicles + [vehicle] }
     } else {
-      every lane in before.lanes {
+      request.vehicles == [vehicle] and every lane in before.lanes {
         if lane.emergency is some(other) { other.place < request.place }
       }
     }
 }
 
-pub spec fn takes_release(before: Controller, after: Controller, at: Int) -> Bool {
+// A request keeps its place and its hold until its last vehicle has released it.
+pub spec fn takes_release(before: Controller, after: Controller, at: Int, vehicle: Name?) -> Bool {
+  was = before.lanes[at]
+  lane = after.lanes[at]
+  earlier = was.emergency else return changes_only(before, after, at) and lane == was
+  others = earlier.vehicles.filter(other => other != vehicle)
   changes_only(before, after, at)
-    and after.lanes[at] == Lane { ..before.lanes[at], emergency: none }
+    and lane == Lane { ..was, emergency: lane.emergency }
+    and if lane.emergency is some(request) {
+      request == Emergency { ..earlier, vehicles: request.vehicles }
+        and request.vehicles == others
+        and others.size > 0
+    } else {
+      others.size == 0
+    }
 }
 
 spec fn changes_only(before: Controller, after: Controller, at: Int) -> Bool {

@@ -1,8 +1,9 @@
-// A request is one datagram, `ID COMMAND [ARGUMENT]`, and so is its reply, which begins with
+// A request is one datagram, `ID COMMAND [ARGUMENTS]`, and so is its reply, which begins with
 // `ok ID` or `error ID`.
 import ./cabinet { Cabinet, Order, Refusal }
+import ./controller { EmergencyRefusal }
 import ./monitor { Mode, Trip }
-import ./plan { Plan }
+import ./plan { Name, Plan }
 
 pub const max_request_size = 512
 const max_ends_per_reply = 16
@@ -18,6 +19,7 @@ pub fn answer(edit cabinet: Cabinet, datagram: [u8]) -> Text? {
     return match e {
       BadRequest(reason) => "error {id} {reason.name}\n"
       Refusal(reason) => "error {id} {reason.name}\n"
+      EmergencyRefusal(reason) => "error {id} {reason.name}\n"
     }
   }
 
@@ -43,11 +45,26 @@ fn parse_order(plan: Plan, words: [Str]) -> Order fails BadRequest {
   match words {
     ["pulse", name] => :call(find_vehicle(plan, name))
     ["press", name] => :call(find_crossing(plan, name))
-    ["emergency", name] => :emergency(find_vehicle(plan, name))
-    ["release", name] => :release(find_vehicle(plan, name))
+    ["emergency", name, ..] => {
+      vehicle = parse_vehicle_name(words[2..])
+      :emergency(find_vehicle(plan, name), vehicle)
+    }
+    ["release", name, ..] => {
+      vehicle = parse_vehicle_name(words[2..])
+      :release(find_vehicle(plan, name), vehicle)
+    }
     ["jam", name] => :jam(find_movement(plan, name))
     ["flash"] => :flash
     ["reset"] => :reset
+    else => fail :bad_command
+  }
+}
+
+// An emergency vehicle needn't give its name.
+fn parse_vehicle_name(words: [Str]) -> Name? fails BadRequest {
+  match words {
+    [] => none
+    [word] => Name.of(word) else fail :bad_command
     else => fail :bad_command
   }
 }

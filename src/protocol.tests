@@ -54,6 +54,11 @@ test "a bad request says what's wrong with it, and changes nothing" {
     ("jam 0", "unknown_movement"),
     ("release", "bad_command"),
     ("pulse north south", "bad_command"),
+    ("emergency walk engine", "wrong_kind"),
+    ("emergency north engine 2", "bad_command"),
+    ("emergency north {"v".repeat(33)}", "bad_command"),
+    ("release east é", "bad_command"),
+    ("release nowhere v.1", "bad_command"),
     ("flash north", "bad_command"),
   )
 

@@ -3,7 +3,7 @@
 import ./controller { Controller, find_least }
 import ./fairness { is_fair_change, was_green_after }
 import ./orders { takes_call, takes_emergency, takes_release }
-import ./plan { Movement, Plan }
+import ./plan { Movement, Name, Plan }
 import ./rules { has_reason_to_wait, has_rival_caller, is_outranked, is_proper_tick }
 
 // Each state comes from the one before by an order, or by a tick that isn't halted.
@@ -18,9 +18,9 @@ spec fn is_step(before: Controller, after: Controller) -> Bool {
 
 spec fn is_order(before: Controller, after: Controller) -> Bool {
   any at in 0..before.lanes.size {
-    takes_call(before, after, at)
-      or takes_emergency(before, after, at)
-      or takes_release(before, after, at)
+    takes_call(before, after, at) or any vehicle: Name? {
+      takes_emergency(before, after, at, vehicle) or takes_release(before, after, at, vehicle)
+    }
   }
 }
 
