@@ -32,6 +32,7 @@ a billion. A plan has up to 64 movements, each named by up to 32 letters, digits
 | `crossings` | Optional. Each has a `name`, `walk`, `dont_walk` and `clearance`. The walk is reported as green, and the flashing "don't walk" as yellow |
 | `together` | Groups of names. Two movements that share a group may run together. Any other two conflict, and are *rivals* |
 | `emergency_hold` | How much green one emergency request is good for. The default is 300 |
+| `emergency_max` | How much green one request can have, however often it's renewed. It must be more than `emergency_hold`, and the default is four times that |
 
 A bad plan, option or address ends the server with exit code 2, and a socket that fails later with 1.
 

@@ -13,13 +13,21 @@ pub type Name = Text
 
 pub type Ticks = Int where 1 <= it <= 1_000_000_000
 
+// The default `emergency_max` is four holds, which may be more than a file could give.
+type EmergencyMax = Int where 1 <= it <= 4_000_000_000
+
 // A plan as its file has it. Any two movements that share a group in `together` may run together.
-pub data PlanFile is Json {
+pub data PlanFile {
   vehicles: List<Vehicle>,
   crossings: List<Crossing> = [],
   together: List<List<Name>>,
   emergency_hold: Ticks = 300,
+  emergency_max: Ticks? = none,
 }
+  where emergency_max is not some(ticks) or ticks > emergency_hold,
+    "emergency_max must be more than emergency_hold"
+
+pub PlanFile is Json { null_is_none = false }
 
 pub data Vehicle {
   name: Name,
@@ -68,7 +76,8 @@ pub PlanError is Shown {
 // The rest of the program knows a movement by its position in `movements`.
 pub type Plan {
   pub readonly movements: List<Movement>,
-  pub readonly emergency_hold: Ticks,  // how much green one emergency request is good for
+  pub readonly emergency_hold: Ticks,        // how much green one emergency request is good for
+  pub readonly emergency_max: EmergencyMax,  // the same, however often it's renewed
   together: List<List<Bool>>,
 }
   claim @together.size == @movements.size and every row in @together { row.size == @movements.size }
@@ -89,6 +98,7 @@ pub fn Plan.new(file: PlanFile) -> Plan fails PlanError {
   claim if succeeds {
     result.size() == file.vehicles.size + file.crossings.size
       and result.emergency_hold == file.emergency_hold
+      and result.emergency_max == (file.emergency_max else (4 * file.emergency_hold))
       and every at, vehicle in file.vehicles {
         result.movements[at].name == vehicle.name
           and result.movements[at].kind == :vehicle(vehicle.extension, vehicle.max_green)
@@ -109,7 +119,8 @@ pub fn Plan.new(file: PlanFile) -> Plan fails PlanError {
   movements = file.vehicles.map(Vehicle.movement) + file.crossings.map(Crossing.movement)
   check_names(movements, file.together)
   together = movements.map(a => movements.map(b => share_group(file.together, a.name, b.name)))
-  Plan { movements, emergency_hold: file.emergency_hold, together }
+  emergency_max: EmergencyMax = file.emergency_max else (4 * file.emergency_hold)
+  Plan { movements, emergency_hold: file.emergency_hold, emergency_max, together }
 }
 
 fn check_names(movements: [Movement], groups: [List<Name>]) fails PlanError {

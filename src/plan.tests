@@ -39,6 +39,14 @@ test "an emergency is held for 300 ticks unless the plan says otherwise" {
   expect read_changed(",\n  \"emergency_hold\": 12", "").emergency_hold == 300
 }
 
+test "emergency_max is more than the hold, and four times it unless the plan says otherwise" {
+  expect read_changed(`: 12`, `: 12, "emergency_max": 13`).emergency_max == 13
+  bad = each("11", "12", "1000000001", "null")
+  expect read_changed(`: 12`, `: 12, "emergency_max": ` + bad) fails json.Error { .. }
+  expect crossroads().emergency_max == 48
+  expect read_changed(`: 12`, `: 1000000000`).emergency_max == 4_000_000_000
+}
+
 test "the example plan loads, with the movements that README.md uses" {
   plan = read_plan(example_json.utf8_lossy())
   expect plan.find("north") is not none and plan.find("cross_main") is not none

@@ -30,7 +30,8 @@ pub const two_rivals_json = """
       \{"name":"b", "min_green":3, "extension":2, "max_green":6, "yellow":3, "clearance":2}
     ],
     "together": [],
-    "emergency_hold": 5
+    "emergency_hold": 5,
+    "emergency_max": 12
   }
   """
 
