@@ -16,8 +16,8 @@ fn Cabinet.run_to(edit self, tick: Int) {
 
 fn Cabinet.shows(edit self, line: Str) -> Bool { @ask("lights").lines().has(line) }
 
-fn two_rivals_at_tick_10() -> Cabinet {
-  var cabinet = Cabinet(read_plan(two_rivals_json))
+fn two_rivals_at_tick_10(plan_json: Str = two_rivals_json) -> Cabinet {
+  var cabinet = Cabinet(read_plan(plan_json))
   cabinet.run_to(10)
   cabinet
 }
@@ -129,4 +129,59 @@ test "a request holds up to 8 vehicles" {
   cabinet.give("emergency a v3")
   cabinet.give("emergency b v9")
   expect cabinet.ask("emergency a v.1") == "error 1 bad_command\n"
+}
+
+// Asks for an emergency on `a` at each tick before that one, and expects that reply every time.
+fn Cabinet.keep_asking(edit self, until: Int, reply: Str = "ok 1\n") {
+  while @monitor.now < until {
+    expect @ask("emergency a") == reply
+    @tick()
+  }
+}
+
+test "a stuck sender loses its green at emergency_max, and is refused for as long again" {
+  var cabinet = two_rivals_at_tick_10()
+  cabinet.give("pulse b")
+  cabinet.keep_asking(until: 23)
+  first = "1 a gap_out tick 23 length 12\n"
+  expect cabinet.ask("ends") == "ok 1\nlatest 1\n{first}"
+  cabinet.keep_asking(until: 28, reply: "error 1 overstayed\n")
+  expect cabinet.shows("b green")
+  cabinet.keep_asking(until: 35, reply: "error 1 overstayed\n")
+  cabinet.keep_asking(until: 36)
+  expect cabinet.ask("ends") == "ok 1\nlatest 2\n{first}2 b emergency tick 36 length 8\n"
+}
+
+test "with no emergency_max, a stuck sender loses its green after four holds" {
+  var cabinet = two_rivals_at_tick_10(two_rivals_json.replace(",\n  \"emergency_max\": 12", ""))
+  cabinet.give("pulse b")
+  cabinet.keep_asking(until: 31)
+  expect cabinet.ask("ends") == "ok 1\nlatest 1\n1 a gap_out tick 31 length 20\n"
+}
+
+test "a rival's emergency gets past a stuck sender, and tripped comes before overstayed" {
+  var cabinet = two_rivals_at_tick_10()
+  cabinet.keep_asking(until: 12)
+  cabinet.give("emergency b")
+  cabinet.keep_asking(until: 23)
+  cabinet.keep_asking(until: 28, reply: "error 1 overstayed\n")
+  expect cabinet.shows("b green emergency")
+  expect cabinet.ask("emergency a medic") == "error 1 overstayed\n"
+  cabinet.give("flash")
+  expect cabinet.ask("emergency a") == "error 1 tripped\n"
+}
+
+test "nothing is refused if the hold runs out on the same tick as emergency_max" {
+  var cabinet = two_rivals_at_tick_10()
+  cabinet.give("pulse b")
+  for tick in [10, 14, 17] {
+    cabinet.run_to(tick)
+    cabinet.give("emergency a")
+  }
+
+  cabinet.run_to(22)
+  expect cabinet.shows("a green emergency")
+  cabinet.run_to(23)
+  expect cabinet.shows("a yellow")
+  cabinet.give("emergency a")
 }
