@@ -58,19 +58,24 @@ type Notes {
   was_called: Bool = false,     // whether its green ended a wait
   since_pulse: Int? = none,     // how many ticks ago it last saw a car
   held: Int = 0,                // how many ticks of this green came after its emergency request
+  held_in_all: Int = 0,  // the same, since the request was first made
+  refused_for: Int = 0,  // for how many more ticks it may not ask, counting this one
   vehicles: Set<Text> = Set(),  // the emergency vehicles that have asked, and are still coming
 }
 
 pub type Referee {
   timings: List<Timing>,
   emergency_hold: Int,
+  emergency_max: Int,
   notes: List<Notes>,
   emergencies: List<Int> = [],  // in the order that they were asked for
 }
 
 pub fn Referee.new(file: PlanFile) -> Referee {
   timings = timings_of(file)
-  Referee { timings, emergency_hold: file.emergency_hold, notes: timings.map(_ => Notes {}) }
+  emergency_hold: Int = file.emergency_hold
+  emergency_max: Int = file.emergency_max else (4 * emergency_hold)
+  Referee { timings, emergency_hold, emergency_max, notes: timings.map(_ => Notes {}) }
 }
 
 pub fn Referee.is_waiting(self, at: Int) -> Bool { @notes[at].waited is not none }
@@ -89,12 +94,17 @@ pub fn Referee.vehicles(self, at: Int) -> List<Text> { @notes[at].vehicles.keys(
 
 // Returns why that request has to be refused, while the monitor hasn't tripped.
 pub fn Referee.emergency_refusal(self, at: Int, vehicle: Str) -> Text? {
+  if @notes[at].refused_for > 0 { return "overstayed" }
   vehicles = @notes[at].vehicles
   if vehicles.size == 8 and not vehicles.has(vehicle) { "too_many" } else { none }
 }
 
 pub fn Referee.request_emergency(edit self, at: Int, vehicle: Str) {
-  _ = @emergencies.push_unique(at)
+  if not @has_emergency(at) {
+    @emergencies.push(at)
+    @notes[at].held_in_all = 0
+  }
+
   @notes[at].vehicles.add(vehicle)
   @notes[at].held = 0
 }
@@ -114,11 +124,17 @@ pub fn Referee.tick(edit self, lights: [Light], is_halted: Bool) -> List<EndReas
   for edit notes in @notes {
     notes.waited = notes.waited.map(ticks => ticks + 1)
     notes.since_pulse = notes.since_pulse.map(ticks => ticks + 1)
+    if notes.refused_for > 0 { notes.refused_for -= 1 }
   }
 
   if not is_halted {
     for at in copy @emergencies {
-      if @notes[at].held >= @emergency_hold { @forget_emergency(at) }
+      if @notes[at].held >= @emergency_hold {
+        @forget_emergency(at)
+      } else if @notes[at].held_in_all >= @emergency_max {
+        @forget_emergency(at)
+        @notes[at].refused_for = @emergency_max
+      }
     }
   }
 
@@ -141,6 +157,7 @@ pub fn Referee.tick(edit self, lights: [Light], is_halted: Bool) -> List<EndReas
     edit notes = @notes[at]
     notes.length = if light == notes.light { notes.length + 1 } else { 1 }
     notes.held = if light is :green { notes.held + 1 } else { 0 }
+    notes.held_in_all = if light is :green { notes.held_in_all + 1 } else { 0 }
     notes.light = light
   }
 

@@ -4,7 +4,7 @@
 import random { Rng }
 import ./cabinet { Cabinet }
 import ./controller { EndReason }
-import ./plan { Crossing, Plan, PlanFile, Vehicle }
+import ./plan { Crossing, Plan, PlanFile, Ticks, Vehicle }
 import ./protocol
 import ./referee { Referee, Timing, timings_of }
 import ./signal { Light }
@@ -14,7 +14,9 @@ const movement_count = vehicle_count + 2
 const run_length = 300
 
 fn random_file(edit rng: Rng) -> PlanFile {
-  var file = PlanFile { vehicles: [], together: [], emergency_hold: 1 + rng.below(8) }
+  emergency_hold = 1 + rng.below(8)
+  emergency_max: Ticks? = if rng.below(4) == 0 { none } else { emergency_hold + 1 + rng.below(8) }
+  var file = PlanFile { vehicles: [], together: [], emergency_hold, emergency_max }
   for at in 0..movement_count {
     name = "m{at}"
     green = 1 + rng.below(4)
@@ -250,12 +252,15 @@ fn random_order(edit rng: Rng, trouble: Trouble, fleet_size: Int) -> Order {
   }
 }
 
-// Some movements are empty and some are jammed with cars.
+// Some movements are empty and some are jammed with cars. Half of the runs with emergencies have a
+// sender that's stuck.
 fn Bystander.run_traffic(edit self, edit rng: Rng, trouble: Trouble) {
   percents = List.filled_by(movement_count, _ => [0, 2, 10, 40, 100][rng.below(5)])
   order_percent = if trouble is :nothing { 0 } else { [10, 33, 60][rng.below(3)] }
   fleet_size = [1, 3, 30][rng.below(3)]
+  stuck = if trouble is :nothing or rng.below(2) == 0 { none } else { rng.below(vehicle_count) }
   for _ in 0..run_length {
+    if stuck is some(at) { @give(:emergency(at, "stuck")) }
     for at, percent in percents {
       if rng.below(100) < percent { @give(:call(at)) }
     }

@@ -82,6 +82,20 @@ proof fn step_clears_road(before: Controller, after: Controller, at: Size, ticks
   claim clears_within(after, at, ticks - (after.now - before.now))
 }
 
+// However often it's renewed, and by whatever vehicles, no request holds one green for more than
+// `emergency_max` ticks. The run begins just before the ticks that it counts.
+pub proof fn emergency_lets_go_in_time(run: [Controller], at: Size) {
+  require is_run(run) and every state in run { at < state.lanes.size }
+  require every step in 1..run.size {
+    run[step].lanes[at].is_green() and run[step].lanes[at].emergency is not none
+  }
+
+  spec last = run[run.size - 1]
+  claim last.now - run[0].now <= run[0].plan.emergency_max
+
+  if run.size > 1 { emergency_lets_go_in_time(run[..run.size - 1], at) }
+}
+
 // A movement's longest green once a rival is waiting, with its yellow and its clearance.
 spec fn full_turn(movement: Movement) -> Int {
   green = match movement.kind {
