@@ -4,8 +4,6 @@
 - **Should a late or repeated `reset` be able to end a newer flash?** It can here, since a request's
   number only matches it to its reply, and each copy is carried out. In the same way, a late
   `release` withdraws a newer emergency. The alternative is for each to name what it's meant to end.
-- **Should an emergency have a limit?** Here one that keeps being renewed keeps its rivals at red for
-  good, even those with emergencies of their own. The alternative is a limit on renewals.
 - **Should a movement that may run beside an emergency give way to a rival that can't go?** It does
   here: with an emergency on `north` and a car waiting on `east`, `south` has one green and then
   stays red until `east` has been served. An emergency on `south` waits behind one on `east`, too.
@@ -35,6 +33,7 @@
    the road has cleared, and keeps it until it's released or lapses.
 9. After the server starts, nothing is green until every yellow and clearance could have run out.
 10. No vehicle's release withdraws another's request.
+11. However often it's renewed, no request holds one green for more than `emergency_max` ticks.
 
 ## Other rules
 - With no rival waiting, a vehicle green rests for as long as it likes. Its maximum is timed from
@@ -52,8 +51,12 @@
   even if none of the green was shown.
 - Rival emergencies go in the order that they were asked for. Compatible ones go together, unless a
   rival's came between them. A request lapses once it has had `emergency_hold` whole ticks of one
-  green, counted from the tick after it was last sent. Movements that don't conflict with any request
-  keep their usual rules, so they still give way to a rival that's waiting.
+  green, counted from the tick after it was last sent, or `emergency_max` from the tick after it was
+  first made. So a flash starts both counts again.
+- Movements that don't conflict with any request keep their usual rules, so they still give way to a
+  rival that's waiting.
+- The refusals after an overstay run on through a flash, and neither a reset nor a release ends them.
+  Pulses are still taken.
 - A misspelled VEHICLE is `bad_command`, even if the movement is wrong too.
 - Calls are taken during a flash. They outlast it, and so do emergency requests that came before it.
 - After a restart, the server counts ticks and ended greens afresh.

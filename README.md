@@ -46,7 +46,7 @@ out, so poll before you repeat a `reset`, or it may end a newer flash. Lights ch
 |-|-|
 | `pulse NAME` | A car is on that movement's detector. It calls for a green if none is showing, and keeps it from gapping out for `extension` ticks |
 | `press NAME` | Calls for a walk on that crossing |
-| `emergency NAME [VEHICLE]` | Ends every rival's green, and holds a green for that vehicle movement. Send it again to keep it past `emergency_hold` |
+| `emergency NAME [VEHICLE]` | Ends every rival's green, and holds a green for that vehicle movement. Send it again to keep it past `emergency_hold`, up to `emergency_max` |
 | `release NAME [VEHICLE]` | Withdraws that vehicle from the movement's request. If it hasn't asked, nothing changes |
 | `flash` | Trips the monitor |
 | `jam NAME` | Sticks the controller's output for that movement on green until the next reset, to give the monitor a fault to catch |
@@ -63,8 +63,12 @@ out, so poll before you repeat a `reset`, or it may end a newer flash. Lights ch
 - **WHY** is `gap_out` (no car came within the extension), `max_out` (cars kept coming until the
   maximum), `walk_done`, `emergency` or `flash`.
 - **REASON** is `bad_command`, `unknown_movement`, `wrong_kind` (such as a pulse on a crossing),
-  `tripped` (an emergency while stopping or flashing), `too_many` (a ninth vehicle), `not_running`
-  (a jam in any other mode) or `not_flashing` (a reset in any other mode).
+  `tripped` (an emergency while stopping or flashing), `overstayed` (see below), `too_many` (a ninth
+  vehicle), `not_running` (a jam in any other mode) or `not_flashing` (a reset in any other mode).
+
+A request that reaches `emergency_max` lapses, whoever has renewed it. For `emergency_max` ticks,
+beginning with the tick of that lapse, `emergency` on that movement is refused with `overstayed`,
+unless it's `tripped`. If the hold runs out on the same tick, nothing is refused.
 
 [NOTES.md](NOTES.md) has the finer rules.
 
@@ -83,8 +87,9 @@ seconds.
 - From the tick after the monitor trips, nothing is green until it's reset.
 - The log gains one entry for each green that ends, with its tick, its length and its true reason,
   and gains nothing else. A page of it skips and repeats none of the last 10,000.
-- An order is refused only in the wrong mode or as a ninth vehicle, and then it changes nothing.
-  Otherwise a call, an emergency request, a release, a flash or a reset is carried out.
+- An order is refused only in the wrong mode, as a ninth vehicle or after an overstay, and then it
+  changes nothing. Otherwise a call, an emergency request, a release, a flash or a reset is carried
+  out.
 - No order withdraws a vehicle's request but its own release.
 - While the monitor is running and nothing is jammed, it doesn't trip by itself, and it shows the
   controller's lights.
@@ -104,10 +109,13 @@ seconds.
   `walk`, with its yellow and its clearance.
 - Rival emergencies go in the order that they were asked for. Once no rival's is ahead of it, a
   request waits for at most the longest yellow and clearance. It keeps its green until it's released,
-  or lapses after exactly `emergency_hold` ticks of it.
+  or lapses after exactly `emergency_hold` ticks of it since it was last sent, or `emergency_max`
+  since it was first made.
+- However often it's renewed, no request holds one green for more than `emergency_max` ticks. One
+  that overstays bars its movement for exactly that many more.
 
 [src/rules.stet](src/rules.stet) has the exact rules for a tick, [src/waits.stet](src/waits.stet) has
-the two bounds, and [src/extension.stet](src/extension.stet) has the rule for a pulse.
+the three bounds, and [src/extension.stet](src/extension.stet) has the rule for a pulse.
 
 No index or sum in the server's own code can go out of range, apart from counts that would take
 centuries to overflow. Two lookups are checked at run time instead: a movement's name, and why its

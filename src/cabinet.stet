@@ -74,7 +74,8 @@ pub fn Cabinet.obey(edit self, order: Order) fails Refusal | EmergencyRefusal {
     at < @plan().size()
   }
 
-  // An order is refused only in the wrong mode or for want of room, and then it changes nothing.
+  // An order is refused only in the wrong mode or by a limit on emergencies, and then it changes
+  // nothing.
   spec mode = old @monitor.mode
   claim fails == match order {
     :emergency(at, vehicle) =>

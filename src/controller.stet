@@ -4,7 +4,8 @@ import ./fairness { is_fair_change, was_green_after }
 import ./orders { is_denied, takes_call, takes_emergency, takes_release }
 import ./plan { Movement, Name, Plan }
 import ./rules {
-  has_had_hold, has_reason_to_wait, has_rival_caller, is_outranked, is_proper_tick, starts_in_turn,
+  has_reason_to_wait, has_rival_caller, is_outranked, is_proper_tick, lapses_on_time,
+  starts_in_turn,
 }
 import ./safety { are_separated, keeps_time }
 import ./signal { Signal, Tick, next_tick }
@@ -19,11 +20,12 @@ const max_vehicles = 8
 // renewed.
 pub data Emergency {
   place: Int,
+  made: Tick,
   renewed: Tick,
   vehicles: List<Name?>,  // those that haven't released it, one of which may have no name
 }
 
-pub type EmergencyRefusal = too_many
+pub type EmergencyRefusal = overstayed | too_many
 
 // All that the controller knows about one movement.
 pub data Lane {
@@ -32,6 +34,7 @@ pub data Lane {
   needed_until: Int = 0,  // the last tick for which its traffic needs a green
   last_end: GreenEnd? = none,
   emergency: Emergency? = none,
+  barred_until: Int = 0,  // the first tick at which it may ask again, if a request overstayed
 }
 
 pub type Controller {
@@ -64,6 +67,7 @@ spec fn Lane.is_consistent(self, now: Tick) -> Bool {
   @signal.light is not :flashing_red
     and @signal.since <= now
     and (if @last_end is some(end) { end.tick <= now })
+    and (if @emergency is some(request) { request.made <= now })
     and if @waiting_since is some(called) {
       @signal.light is not :green and called <= now and not was_green_after(self, called)
     } else {
@@ -100,6 +104,7 @@ pub fn Controller.request_emergency(edit self, at: Size, vehicle: Name? = none)
   claim fails == is_denied(old self, at, vehicle)
   claim if fails { identical(self, old self) } else { takes_emergency(old self, self, at, vehicle) }
 
+  if @now < @lanes[at].barred_until { fail :overstayed }
   if edit @lanes[at].emergency is some(request) {
     if not request.vehicles.has(vehicle) {
       if request.vehicles.size >= max_vehicles { fail :too_many }
@@ -109,7 +114,12 @@ pub fn Controller.request_emergency(edit self, at: Size, vehicle: Name? = none)
     request.renewed = @now
   } else {
     @emergency_count += 1
-    @lanes[at].emergency = Emergency { place: @emergency_count, renewed: @now, vehicles: [vehicle] }
+    @lanes[at].emergency = Emergency {
+      place: @emergency_count,
+      made: @now,
+      renewed: @now,
+      vehicles: [vehicle],
+    }
   }
 }
 
@@ -137,20 +147,30 @@ pub fn Controller.tick(edit self, is_halted: Bool = false) {
   if not is_halted { @start_greens() }
 }
 
-// A release can be lost on the way, so a request lapses once it has had its share of green. The
-// tick during which it came was already partly over, and doesn't count.
+// A release can be lost on the way, so a request lapses once it has had its share of green. A
+// sender can be stuck too, so one that's renewed up to the maximum is barred for a while.
 fn Controller.expire_emergencies(edit self) {
   claim every at, was in old @lanes {
-    @lanes[at] == if has_had_hold(old self, at) { Lane { ..was, emergency: none } } else { was }
+    lane = @lanes[at]
+    lane == Lane { ..was, emergency: lane.emergency, barred_until: lane.barred_until }
+      and lapses_on_time(old self, self, at, is_halted: false)
   }
 
   for edit lane in @lanes {
     if lane.signal.light is :green and lane.emergency is some(request) {
-      ticks_held = @now + 1 - max(request.renewed + 1, lane.signal.since)
-      if ticks_held >= @plan.emergency_hold { lane.emergency = none }
+      if lane.ticks_held(request.renewed, @now) >= @plan.emergency_hold {
+        lane.emergency = none
+      } else if lane.ticks_held(request.made, @now) >= @plan.emergency_max {
+        lane.emergency = none
+        lane.barred_until = @now + 1 + @plan.emergency_max
+      }
     }
   }
 }
+
+// How much of this green will have come after a request by the end of the tick `now`. The tick
+// during which it was sent was already partly over, and doesn't count.
+fn Lane.ticks_held(self, sent: Tick, now: Tick) -> Int { now + 1 - max(sent + 1, @signal.since) }
 
 fn Controller.run_timers(edit self, is_halted: Bool) {
   now = next_tick(@now)
@@ -244,7 +264,8 @@ spec fn only_starts(before: Controller, after: Controller) -> Bool {
             max(was.needed_until, after.now + after.plan.movements[at].min_green - 1)
           }
         and lane.last_end == was.last_end
-        and lane.emergency == was.emergency)
+        and lane.emergency == was.emergency
+        and lane.barred_until == was.barred_until)
   }
 }
 

@@ -217,7 +217,10 @@ test "an emergency holds its green until it lapses, and then the traffic that it
 }
 
 test "an emergency lasts while it's renewed, and ends when it's released" {
-  var controller = serving(east)
+  plan = read_plan(crossroads_json.replace(`hold": 12`, `hold": 12, "emergency_max": 60`))
+  var controller = Controller(plan)
+  controller.call(east)
+  controller.tick()
   controller.call(north)
   for _ in 0..5 {
     controller.request_emergency(east)

@@ -17,14 +17,17 @@ pub spec fn takes_call(before: Controller, after: Controller, at: Int) -> Bool {
     }
 }
 
-// A request has no room for a ninth vehicle.
+// The movement is barred, or its request has no room for a ninth vehicle.
 pub spec fn is_denied(controller: Controller, at: Int, vehicle: Name?) -> Bool {
-  controller.lanes[at].emergency is some(request)
-    and request.vehicles.size >= 8
-    and not request.vehicles.has(vehicle)
+  lane = controller.lanes[at]
+  controller.now < lane.barred_until
+    or (lane.emergency is some(request)
+      and request.vehicles.size >= 8
+      and not lane.expects(vehicle))
 }
 
-// A new request goes behind all the others. One that's sent again, by any vehicle, keeps its place.
+// A new request goes behind all the others. One that's sent again, by any vehicle, keeps its place,
+// and is no younger for it.
 pub spec fn takes_emergency(
   before: Controller,
   after: Controller,
@@ -38,10 +41,11 @@ pub spec fn takes_emergency(
     and request.renewed == before.now
     and if was.emergency is some(earlier) {
       request.place == earlier.place
+        and request.made == earlier.made
         and request.vehicles
           == if was.expects(vehicle) { earlier.vehicles } else { earlier.vehicles + [vehicle] }
     } else {
-      request.vehicles == [vehicle] and every lane in before.lanes {
+      request.made == before.now and request.vehicles == [vehicle] and every lane in before.lanes {
         if lane.emergency is some(other) { other.place < request.place }
       }
     }

@@ -58,8 +58,8 @@ type Notes {
   was_called: Bool = false,     // whether its green ended a wait
   since_pulse: Int? = none,     // how many ticks ago it last saw a car
   held: Int = 0,                // how many ticks of this green came after its emergency request
-  held_in_all: Int = 0,  // the same, since the request was first made
-  refused_for: Int = 0,  // for how many more ticks it may not ask, counting this one
+  held_in_all: Int = 0,         // the same, since the request was first made
+  refused_for: Int = 0,         // for how many more ticks it may not ask, counting this one
   vehicles: Set<Text> = Set(),  // the emergency vehicles that have asked, and are still coming
 }
 

@@ -128,20 +128,41 @@ pub spec fn is_held_up(controller: Controller, at: Int, besides: Int) -> Bool {
   }
 }
 
-// A request stays as it is until it has had its hold.
-spec fn lapses_on_time(before: Controller, after: Controller, at: Int, is_halted: Bool) -> Bool {
-  lapses = has_had_hold(before, at) and not is_halted
-  after.lanes[at].emergency == if lapses { none } else { before.lanes[at].emergency }
+// A request stays as it is until it has had its hold or its maximum. If it has had only the
+// maximum, its movement is barred for that many ticks, beginning with this one.
+pub spec fn lapses_on_time(
+  before: Controller,
+  after: Controller,
+  at: Int,
+  is_halted: Bool,
+) -> Bool {
+  was = before.lanes[at]
+  lane = after.lanes[at]
+  lapses = (has_had_hold(before, at) or has_had_max(before, at)) and not is_halted
+  overstays = lapses and not has_had_hold(before, at)
+  lane.emergency == (if lapses { none } else { was.emergency })
+    and lane.barred_until
+      == if overstays { before.now + 1 + before.plan.emergency_max } else { was.barred_until }
 }
 
 // By the next tick, one green will have shown for the whole hold since the request was last sent.
-pub spec fn has_had_hold(controller: Controller, at: Int) -> Bool {
+spec fn has_had_hold(controller: Controller, at: Int) -> Bool {
   lane = controller.lanes[at]
   start = controller.now + 1 - controller.plan.emergency_hold
   lane.is_green()
     and lane.signal.since <= start
     and lane.emergency is some(request)
     and request.renewed < start
+}
+
+// By the next tick, one green will have shown for the maximum since the request was first made.
+spec fn has_had_max(controller: Controller, at: Int) -> Bool {
+  lane = controller.lanes[at]
+  start = controller.now + 1 - controller.plan.emergency_max
+  lane.is_green()
+    and lane.signal.since <= start
+    and lane.emergency is some(request)
+    and request.made < start
 }
 
 // A green answers a call with its minimum, or with what's left of a car's extension if that's

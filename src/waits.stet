@@ -1,5 +1,5 @@
-// The proofs that nobody waits for long, however much traffic keeps coming. No code runs these.
-// They take the rules for one tick or one order to a run of any length.
+// The proofs that nobody waits or holds a green for long, however much traffic keeps coming. No
+// code runs these. They take the rules for one tick or one order to a run of any length.
 import ./controller { Controller, find_least }
 import ./fairness { is_fair_change, was_green_after }
 import ./orders { takes_call, takes_emergency, takes_release }
@@ -92,6 +92,12 @@ pub proof fn emergency_lets_go_in_time(run: [Controller], at: Size) {
 
   spec last = run[run.size - 1]
   claim last.now - run[0].now <= run[0].plan.emergency_max
+
+  // These two carry the induction.
+  claim identical(last.plan, run[0].plan)
+  claim if run.size > 1 and last.lanes[at].emergency is some(request) {
+    request.made <= run[0].now and last.lanes[at].signal.since <= run[0].now + 1
+  }
 
   if run.size > 1 { emergency_lets_go_in_time(run[..run.size - 1], at) }
 }
