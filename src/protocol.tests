@@ -185,3 +185,28 @@ test "nothing is refused if the hold runs out on the same tick as emergency_max"
   expect cabinet.shows("a yellow")
   cabinet.give("emergency a")
 }
+
+test "a late copy of a reset doesn't end a newer flash" {
+  var cabinet = two_rivals_at_tick_10()
+  cabinet.give("flash", ticks: 1)
+  expect cabinet.shows("tick 11 flashing ordered")
+  cabinet.run_to(12)
+  cabinet.give("reset 11")
+  expect cabinet.ask("reset 11") == "error 1 not_flashing\n"
+  cabinet.run_to(15)
+  expect cabinet.shows("tick 15 running")
+  cabinet.run_to(20)
+  cabinet.give("flash", ticks: 2)
+  for tick in [11, 20, 23] { expect cabinet.ask("reset {tick}") == "error 1 stale\n" }
+  expect cabinet.ask("reset x") == "error 1 bad_command\n"
+  cabinet.give("reset 21")
+}
+
+test "a flash is a new one even if it's ordered before the lights have stopped flashing" {
+  var cabinet = two_rivals_at_tick_10()
+  cabinet.give("flash", ticks: 2)
+  cabinet.give("reset 12")
+  cabinet.give("flash", ticks: 1)
+  for tick in [11, 12] { expect cabinet.ask("reset {tick}") == "error 1 stale\n" }
+  cabinet.give("reset 13")
+}
