@@ -62,7 +62,7 @@ type Order =
   | release(Int, vehicle: Text)
   | jam(Int)
   | flash
-  | reset
+  | reset(tick: Int?)
 
 type Bystander {
   timings: List<Timing>,
@@ -74,6 +74,7 @@ type Bystander {
   mode: Mode = :starting,
   jammed: Set<Int> = Set(),
   end_count: Int = 0,
+  flashing_ticks: Set<Int> = Set(),  // those whose poll showed a flash that hasn't been reset
 }
 
 fn Bystander.new(file: PlanFile) -> Bystander {
@@ -99,7 +100,8 @@ fn Bystander.command(self, order: Order) -> Text {
     :release(at, vehicle) => "release {@timings[at].name} {vehicle}"
     :jam(at) => "jam {@timings[at].name}"
     :flash => "flash"
-    :reset => "reset"
+    :reset(none) => "reset"
+    :reset(some(tick)) => "reset {tick}"
   }
 }
 
@@ -108,7 +110,8 @@ fn Bystander.refusal(self, order: Order) -> Text? {
     :emergency(_, _) if @mode is :stopping | :flashing => "tripped"
     :emergency(at, vehicle) => @referee.emergency_refusal(at, vehicle)
     :jam(_) if @mode is not :running => "not_running"
-    :reset if @mode is not :flashing => "not_flashing"
+    :reset(_) if @mode is not :flashing => "not_flashing"
+    :reset(some(tick)) if not @flashing_ticks.has(tick) => "stale"
     else => none
   }
 }
@@ -130,8 +133,9 @@ fn Bystander.give(edit self, order: Order) {
     :release(at, vehicle) => @referee.release_emergency(at, vehicle)
     :jam(at) => @jammed.add(at)
     :flash => if @mode is not :flashing { @mode = :stopping }
-    :reset => {
+    :reset(_) => {
       @mode = :starting
+      @flashing_ticks = Set()
       @jammed = Set()
     }
   }
@@ -150,6 +154,7 @@ fn Bystander.tick(edit self) {
   @follow_monitor(meant, lights)
   @check_ends(lights, reasons)
   @check_poll(lights)
+  if @mode is :flashing { @flashing_ticks.add(@now) }
   for at, light in lights {
     @check_safety(at, lights)
     edit notes = @notes[at]
@@ -240,7 +245,7 @@ fn Bystander.check_everyone_is_served(edit self) {
 // The orders that a run has besides its calls.
 type Trouble = nothing | emergencies | everything
 
-fn random_order(edit rng: Rng, trouble: Trouble, fleet_size: Int) -> Order {
+fn random_order(edit rng: Rng, trouble: Trouble, fleet_size: Int, now: Int) -> Order {
   number = rng.below(fleet_size)
   vehicle = if number == 0 { "" } else { "v{number}" }
   match rng.below(if trouble is :everything { 20 } else { 12 }) {
@@ -248,7 +253,9 @@ fn random_order(edit rng: Rng, trouble: Trouble, fleet_size: Int) -> Order {
     5..=11 => :release(rng.below(vehicle_count), vehicle)
     12 => :flash
     13 => :jam(rng.below(movement_count))
-    else => :reset
+    14..=15 => :reset(none)
+    16 => :reset(rng.below(now + 1))
+    else => :reset(max(now + 1 - rng.below(5), 0))
   }
 }
 
@@ -265,7 +272,9 @@ fn Bystander.run_traffic(edit self, edit rng: Rng, trouble: Trouble) {
       if rng.below(100) < percent { @give(:call(at)) }
     }
 
-    while rng.below(100) < order_percent { @give(random_order(edit rng, trouble, fleet_size)) }
+    while rng.below(100) < order_percent {
+      @give(random_order(edit rng, trouble, fleet_size, @now))
+    }
 
     @tick()
   }
@@ -296,7 +305,7 @@ test "no mix of orders and faults breaks a rule, and running is normal after a r
 
   bystander.give(:flash)
   for _ in 0..10 { bystander.tick() }
-  bystander.give(:reset)
+  bystander.give(:reset(none))
 
   // New traffic could hide a call that was lost, so try without it too.
   var quiet = copy bystander
