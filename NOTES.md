@@ -1,9 +1,6 @@
 # Notes
 
 ## Open questions
-- **Should a late or repeated `reset` be able to end a newer flash?** It can here, since a request's
-  number only matches it to its reply, and each copy is carried out. In the same way, a late
-  `release` withdraws a newer emergency. The alternative is for each to name what it's meant to end.
 - **Should a movement that may run beside an emergency give way to a rival that can't go?** It does
   here: with an emergency on `north` and a car waiting on `east`, `south` has one green and then
   stays red until `east` has been served. An emergency on `south` waits behind one on `east`, too.
@@ -63,4 +60,4 @@
 - Each tick is timed from the one before, so the count of ticks falls slightly behind the clock, and
   a stall is never made up for.
 - A request's number only matches it to its reply. A repeated request is carried out again, so a
-  repeated `reset` is refused with `not_flashing`.
+  late `release` withdraws the same vehicle's newer request.

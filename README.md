@@ -40,7 +40,8 @@ A bad plan, option or address ends the server with exit code 2, and a socket tha
 A request is one datagram of up to 512 bytes: a whole number of your choosing, from 0 to 2^64 - 1, and
 then a command. The reply's first line is `ok NUMBER` or `error NUMBER REASON`, with no leading zeros.
 Any other datagram gets no reply. If a reply is lost, send the request again. Each copy is carried
-out, so poll before you repeat a `reset`, or it may end a newer flash. Lights change only at a tick.
+out, so use `reset TICK`, since a late copy of a bare `reset` may end a newer flash. TICK can't tell
+one run of the server from another, as each counts its ticks from 0. Lights change only at a tick.
 
 | Command | What it does |
 |-|-|
@@ -50,7 +51,7 @@ out, so poll before you repeat a `reset`, or it may end a newer flash. Lights ch
 | `release NAME [VEHICLE]` | Withdraws that vehicle from the movement's request. If it hasn't asked, nothing changes |
 | `flash` | Trips the monitor |
 | `jam NAME` | Sticks the controller's output for that movement on green until the next reset, to give the monitor a fault to catch |
-| `reset` | Ends a flash. Every movement gets a clearance, and then the controller takes over |
+| `reset [TICK]` | Ends a flash. Every movement gets a clearance, and then the controller takes over. Take TICK from a `lights` reply whose mode was `flashing`. The reset is then carried out only if the mode has been `flashing` without a break from that tick until now |
 | `lights` | Replies with `tick N MODE`, and then `NAME LIGHT [waiting] [emergency]` for each movement |
 | `ends [AFTER]` | Replies with `latest N`, and then `N NAME WHY tick N length N` for up to 16 greens that ended, starting after number AFTER. The last 10,000 are kept |
 
@@ -64,7 +65,8 @@ out, so poll before you repeat a `reset`, or it may end a newer flash. Lights ch
   maximum), `walk_done`, `emergency` or `flash`.
 - **REASON** is `bad_command`, `unknown_movement`, `wrong_kind` (such as a pulse on a crossing),
   `tripped` (an emergency while stopping or flashing), `overstayed` (see below), `too_many` (a ninth
-  vehicle), `not_running` (a jam in any other mode) or `not_flashing` (a reset in any other mode).
+  vehicle), `not_running` (a jam in any other mode), `not_flashing` (a reset in any other mode) or
+  `stale` (a reset during a flash, with a TICK from before it or from the future).
 
 A request that reaches `emergency_max` lapses, whoever has renewed it. For `emergency_max` ticks,
 beginning with the tick of that lapse, `emergency` on that movement is refused with `overstayed`,
@@ -87,9 +89,10 @@ seconds.
 - From the tick after the monitor trips, nothing is green until it's reset.
 - The log gains one entry for each green that ends, with its tick, its length and its true reason,
   and gains nothing else. A page of it skips and repeats none of the last 10,000.
-- An order is refused only in the wrong mode, as a ninth vehicle or after an overstay, and then it
-  changes nothing. Otherwise a call, an emergency request, a release, a flash or a reset is carried
-  out.
+- An order is refused only in the wrong mode, as a ninth vehicle, after an overstay or as a stale
+  reset, and then it changes nothing. Otherwise a call, an emergency request, a release, a flash or a
+  reset is carried out.
+- A reset that names a tick ends only a flash that has gone on without a break since that tick.
 - No order withdraws a vehicle's request but its own release.
 - While the monitor is running and nothing is jammed, it doesn't trip by itself, and it shows the
   controller's lights.

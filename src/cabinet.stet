@@ -6,7 +6,7 @@ import ./monitor { Monitor }
 import ./orders { is_denied, takes_call, takes_emergency, takes_release }
 import ./plan { Name, Plan }
 import ./rules { is_proper_tick, is_true_reason }
-import ./signal { Light }
+import ./signal { Light, Tick }
 
 pub type Cabinet {
   pub readonly controller: Controller,
@@ -58,30 +58,31 @@ pub fn Cabinet.new(plan: Plan) -> Cabinet {
 
 pub fn Cabinet.plan(self) -> read Plan { @controller.plan }
 
-// All that a caller can do to the cabinet. Each number is a movement's position in the plan.
+// All that a caller can do to the cabinet. Each Size is a movement's position in the plan.
 pub type Order =
   | call(Size)
   | emergency(Size, vehicle: Name?)
   | release(Size, vehicle: Name?)
   | jam(Size)
   | flash
-  | reset
+  | reset(seen: Tick?)  // a tick at which the caller saw the flash
 
-pub type Refusal = not_flashing | not_running | tripped
+pub type Refusal = not_flashing | not_running | stale | tripped
 
 pub fn Cabinet.obey(edit self, order: Order) fails Refusal | EmergencyRefusal {
   require if order is :call(at) | :emergency(at, _) | :release(at, _) | :jam(at) {
     at < @plan().size()
   }
 
-  // An order is refused only in the wrong mode or by a limit on emergencies, and then it changes
-  // nothing.
+  // An order is refused only in the wrong mode or flash, or by a limit on emergencies, and then it
+  // changes nothing.
   spec mode = old @monitor.mode
   claim fails == match order {
     :emergency(at, vehicle) =>
       mode is :stopping(_) | :flashing(_) or is_denied(old @controller, at, vehicle)
     :jam(_) => mode is not :running
-    :reset => mode is not :flashing(_)
+    :reset(seen) => mode is not :flashing(_)
+      or (seen is some(tick) and (tick < old @monitor.flash_began or tick > old @monitor.now))
     :call(_) | :release(_, _) | :flash => false
   }
 
@@ -93,19 +94,19 @@ pub fn Cabinet.obey(edit self, order: Order) fails Refusal | EmergencyRefusal {
       :call(at) => takes_call(old @controller, @controller, at)
       :emergency(at, vehicle) => takes_emergency(old @controller, @controller, at, vehicle)
       :release(at, vehicle) => takes_release(old @controller, @controller, at, vehicle)
-      :jam(_) | :flash | :reset => identical(@controller, old @controller)
+      :jam(_) | :flash | :reset(_) => identical(@controller, old @controller)
     }
   }
 
   claim if succeeds {
     match order {
       :flash => @monitor.mode.trip() is not none
-      :reset => @monitor.mode is :starting and @jammed.is_empty()
+      :reset(_) => @monitor.mode is :starting and @jammed.is_empty()
       else => @monitor.mode == mode
     }
   }
 
-  claim if order is not :jam(_) | :reset { identical(@jammed, old @jammed) }
+  claim if order is not :jam(_) | :reset(_) { identical(@jammed, old @jammed) }
 
   // No order withdraws a vehicle's request but its own release.
   claim every at, was in old @controller.lanes {
@@ -129,7 +130,8 @@ pub fn Cabinet.obey(edit self, order: Order) fails Refusal | EmergencyRefusal {
       @jammed.add(at)
     }
     :flash => @monitor.order_flash()
-    :reset => {
+    :reset(seen) => {
+      if seen is some(tick) and @monitor.is_stale(tick) { fail :stale }
       if not @monitor.reset() { fail :not_flashing }
       @jammed = Set()
     }

@@ -25,7 +25,7 @@ test "a flash that's ordered during a yellow doesn't shorten it" {
   cabinet.obey(:call(east))
   expect cabinet.chart(4) == ["GGGy", "...."]
   cabinet.obey(:flash)
-  expect cabinet.obey(:reset) fails :not_flashing
+  expect cabinet.obey(:reset(none)) fails :not_flashing
   expect cabinet.chart(7) == ["yycc.**", ".....**"]
 }
 
@@ -34,7 +34,7 @@ test "calls outlast a flash, including the one that it cut off" {
   cabinet.obey(:flash)
   expect cabinet.chart(8) == ["yyycc.**", "......**"]
   cabinet.obey(:call(east))
-  cabinet.obey(:reset)
+  cabinet.obey(:reset(none))
   expect cabinet.chart(13) == [
     "cc.GGGGyyycc.",
     "c...........G",
@@ -86,7 +86,7 @@ test "a jammed output trips the monitor when it would conflict, and a reset free
   expect cabinet.ends.entries.map(entry => entry.reason) == [:flash]
   expect cabinet.obey(:jam(east)) fails :not_running
 
-  cabinet.obey(:reset)
+  cabinet.obey(:reset(none))
   expect cabinet.chart(4) == ["cc..", "c..G"]
 }
 
@@ -96,6 +96,6 @@ test "a call isn't lost when the monitor refuses its green, however short that w
   cabinet.obey(:jam(north))
   cabinet.obey(:call(east))
   expect cabinet.chart(6) == ["******", "******"]
-  cabinet.obey(:reset)
+  cabinet.obey(:reset(none))
   expect cabinet.chart(4) == ["cc..", "c..G"]
 }

@@ -14,6 +14,9 @@ pub type Monitor {
   pub readonly now: Tick = 0,
   pub readonly mode: Mode = :starting,
   pub readonly shown: List<Signal>,
+
+  // The lights can't tell this, since they flash on if a reset and a flash come within one tick.
+  pub readonly flash_began: Tick = 0,
 }
   // Rivals are never shown green together, whatever the controller asks for.
   claim are_separated(@plan, @shown)
@@ -50,6 +53,17 @@ pub type Monitor {
     if (old @mode).trip() is some(trip) { @mode.trip() == trip }
   }
 
+  // A flash begins only as a tick passes, and `flash_began` is that tick for as long as it lasts.
+  claim every method {
+    if @mode is :flashing(_) {
+      if (old @mode) is :flashing(_) {
+        @flash_began == old @flash_began
+      } else {
+        @flash_began == @now and @now > old @now
+      }
+    }
+  }
+
   claim if @mode is :flashing(_) {
     every signal in @shown { signal.light is :flashing_red }
   }
@@ -84,6 +98,11 @@ pub fn Monitor.reset(edit self) -> Bool {
   true
 }
 
+// Whether it's flashing now, but hasn't been without a break since that tick.
+pub fn Monitor.is_stale(self, tick: Tick) -> Bool {
+  @mode is :flashing(_) and not (@flash_began <= tick <= @now)
+}
+
 // `wanted` has the light that the controller asks for on each movement.
 pub fn Monitor.tick(edit self, wanted: [Light]) {
   require wanted.size == @shown.size
@@ -101,6 +120,7 @@ pub fn Monitor.tick(edit self, wanted: [Light]) {
   if @mode is :running and @find_fault(wanted, now) is some(trip) { @mode = :stopping(trip) }
   if @mode is :stopping(trip) and @shown.all(signal => signal.light is :red | :flashing_red) {
     @mode = :flashing(trip)
+    @flash_began = now
   }
 
   @shown = List.filled_by(@shown.size, at => {

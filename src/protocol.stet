@@ -55,7 +55,8 @@ fn parse_order(plan: Plan, words: [Str]) -> Order fails BadRequest {
     }
     ["jam", name] => :jam(find_movement(plan, name))
     ["flash"] => :flash
-    ["reset"] => :reset
+    ["reset"] => :reset(none)
+    ["reset", tick] => :reset(parse_size(tick) else fail :bad_command)
     else => fail :bad_command
   }
 }

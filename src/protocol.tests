@@ -60,6 +60,9 @@ test "a bad request says what's wrong with it, and changes nothing" {
     ("release east é", "bad_command"),
     ("release nowhere v.1", "bad_command"),
     ("flash north", "bad_command"),
+    ("reset -1", "bad_command"),
+    ("reset {"9".repeat(18)}", "bad_command"),
+    ("reset 1 2", "bad_command"),
   )
 
   var cabinet = Cabinet(crossroads())
