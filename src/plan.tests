@@ -28,6 +28,15 @@ test "a plan's timings have to make sense" {
   expect read_changed(`"max_green":6`, `"max_green":2`) fails json.Error { .. }
 }
 
+// What was left of a longer one would call for green after green, with no car there.
+test "an extension can't be more than its max_green" {
+  east_timings = `"extension":2, "max_green":6`
+  expect read_changed(east_timings, `"extension":40, "max_green":4`) fails json.Error { .. }
+  expect read_changed(east_timings, `"extension":7, "max_green":6`) fails json.Error { .. }
+  expect read_changed(east_timings, `"extension":6, "max_green":6`).movements[east].kind
+    == :vehicle(6, 6)
+}
+
 test "a plan has at most 64 movements" {
   crossings =
     List.filled_by(65, i => Crossing { name: "m{i}", walk: 1, dont_walk: 1, clearance: 1 })
