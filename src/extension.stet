@@ -1,4 +1,5 @@
-// The proof that a green doesn't give up on a car that's still coming. No code runs this.
+// The proofs that a green neither gives up on a car that's still coming, nor runs to its maximum for
+// one that came before it. No code runs these.
 import ./controller { Controller }
 import ./orders { takes_call }
 import ./waits { is_run }
@@ -20,4 +21,21 @@ pub proof fn car_gets_its_extension(run: [Controller], at: Size, extension: Int)
   claim lane.needed_until >= run[0].now + extension
 
   if run.size > 2 { car_gets_its_extension(run[..run.size - 1], at, extension) }
+}
+
+// Take any run that begins while a movement isn't green, and in which it gets no more pulses. None of
+// its greens maxes out, and it calls again only if a rival's emergency cut its green off.
+pub proof fn one_car_gets_one_green(run: [Controller], at: Size, max_green: Int) {
+  require is_run(run) and every state in run { at < state.lanes.size }
+  require not run[0].lanes[at].is_green()
+  require run[0].plan.movements[at].kind is :vehicle(_, ticks) and ticks == max_green
+  require every step in 1..run.size { not takes_call(run[step - 1], run[step], at) }
+
+  spec last = run[run.size - 1]
+  spec lane = last.lanes[at]
+  claim if lane.last_end is some(end) and end.tick > run[0].now {
+    end.reason is :emergency or (end.reason is :gap_out and lane.waiting_since is none)
+  }
+
+  if run.size > 1 { one_car_gets_one_green(run[..run.size - 1], at, max_green) }
 }

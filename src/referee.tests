@@ -144,6 +144,11 @@ pub fn Referee.tick(edit self, lights: [Light], is_halted: Bool) -> List<EndReas
       expect light == if reasons[at] is none { :green } else { :yellow }
     }
 
+    // A green runs to its maximum only for a car that came during it.
+    if reasons[at] == :max_out {
+      expect @notes[at].since_pulse is some(ticks) and ticks <= @notes[at].length
+    }
+
     if reasons[at] is some(reason) and @cuts_off_traffic(at, reason) {
       @notes[at].waited = 0
       @notes[at].passed_by = Set()
