@@ -42,10 +42,9 @@
   past its minimum.
 - A walk has a fixed length. A press during the walk is answered by that walk.
 - If a green ends while its minimum or a car's extension is still running, its movement calls again
-  by itself, so an `extension` longer than `max_green` can bring one car several greens. The minimum
-  doesn't count for that if the green was only for an emergency. A flash takes back the green's last
-  tick too, since the monitor may have refused to show it. The new call goes to the back of the line,
-  even if none of the green was shown.
+  by itself. The minimum doesn't count for that if the green was only for an emergency. A flash takes
+  back the green's last tick too, since the monitor may have refused to show it. The new call goes to
+  the back of the line, even if none of the green was shown.
 - Rival emergencies go in the order that they were asked for. Compatible ones go together, unless a
   rival's came between them. A request lapses once it has had `emergency_hold` whole ticks of one
   green, counted from the tick after it was last sent, or `emergency_max` from the tick after it was

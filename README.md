@@ -28,7 +28,7 @@ a billion. A plan has up to 64 movements, each named by up to 32 letters, digits
 
 | Field | Meaning |
 |-|-|
-| `vehicles` | Each has a `name`, `min_green`, `extension`, `max_green`, `yellow` and `clearance` |
+| `vehicles` | Each has a `name`, `min_green`, `extension`, `max_green`, `yellow` and `clearance`. Neither `min_green` nor `extension` may be more than `max_green` |
 | `crossings` | Optional. Each has a `name`, `walk`, `dont_walk` and `clearance`. The walk is reported as green, and the flashing "don't walk" as yellow |
 | `together` | Groups of names. Two movements that share a group may run together. Any other two conflict, and are *rivals* |
 | `emergency_hold` | How much green one emergency request is good for. The default is 300 |
@@ -104,6 +104,8 @@ seconds.
 - A green, a yellow and a clearance each end at just the tick that they're due to, after an
   emergency or a flash as at any other time. Traffic that's cut off calls again.
 - For `extension` ticks after a pulse, its movement is green or waiting, and doesn't gap out.
+- If no car has come since a green began, it doesn't end as `max_out`, and its movement calls again
+  only if a rival's emergency cut it off.
 - An ordinary caller passes a rival that called earlier only while another green holds that rival up.
   A movement that has asked is at red only while a rival has the road, or the right to go first. The
   lights are never all red after a tick while someone waits.
@@ -118,7 +120,7 @@ seconds.
   that overstays bars its movement for exactly that many more.
 
 [src/rules.stet](src/rules.stet) has the exact rules for a tick, [src/waits.stet](src/waits.stet) has
-the three bounds, and [src/extension.stet](src/extension.stet) has the rule for a pulse.
+the three bounds, and [src/extension.stet](src/extension.stet) has the rules for a pulse.
 
 No index or sum in the server's own code can go out of range, apart from counts that would take
 centuries to overflow. Two lookups are checked at run time instead: a movement's name, and why its

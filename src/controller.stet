@@ -49,6 +49,11 @@ pub type Controller {
     if lane.emergency is some(request) { request.place <= @emergency_count }
   }
 
+  // No call is owed more than one full green.
+  claim every at, lane in @lanes {
+    if @plan.movements[at].kind is :vehicle(_, max_green) { lane.needed_until <= @now + max_green }
+  }
+
   // No two emergencies share a place in line, so of two rivals, one always yields.
   claim every a, first in @lanes {
     every b, second in @lanes {

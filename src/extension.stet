@@ -1,5 +1,5 @@
-// The proofs that a green neither gives up on a car that's still coming, nor runs to its maximum for
-// one that came before it. No code runs these.
+// The proofs that a green neither gives up on a car that's still coming, nor maxes out for one that
+// came before it. No code runs these.
 import ./controller { Controller }
 import ./orders { takes_call }
 import ./waits { is_run }
@@ -23,8 +23,8 @@ pub proof fn car_gets_its_extension(run: [Controller], at: Size, extension: Int)
   if run.size > 2 { car_gets_its_extension(run[..run.size - 1], at, extension) }
 }
 
-// Take any run that begins while a movement isn't green, and in which it gets no more pulses. None of
-// its greens maxes out, and it calls again only if a rival's emergency cut its green off.
+// Take any run that begins while a movement isn't green, and in which it gets no more pulses. None
+// of its greens maxes out, and it calls again only if a rival's emergency cut its green off.
 pub proof fn one_car_gets_one_green(run: [Controller], at: Size, max_green: Int) {
   require is_run(run) and every state in run { at < state.lanes.size }
   require not run[0].lanes[at].is_green()
@@ -36,6 +36,10 @@ pub proof fn one_car_gets_one_green(run: [Controller], at: Size, max_green: Int)
   claim if lane.last_end is some(end) and end.tick > run[0].now {
     end.reason is :emergency or (end.reason is :gap_out and lane.waiting_since is none)
   }
+
+  // These two carry the induction.
+  claim identical(last.plan, run[0].plan) and last.now >= run[0].now
+  claim if lane.is_green() { lane.needed_until < lane.signal.since + max_green }
 
   if run.size > 1 { one_car_gets_one_green(run[..run.size - 1], at, max_green) }
 }

@@ -3,7 +3,7 @@ import tasks
 import server/scenarios {
   becomes_true, checkpoint, run_command, send_sigterm, udp_connect_to, wait, write_bytes,
 }
-import ./samples { crossroads_json }
+import ./samples { crossroads_json, two_rivals_json }
 
 with scenarios
 
@@ -15,6 +15,8 @@ fn with_server(scenario: fn()) {
       ("plan.json", crossroads_json),
       ("bad.json", crossroads_json.replace(`k"]`, `"]`)),
       ("typo.json", crossroads_json.replace("emergency_hold", "emergency_hld")),
+      ("extension.json", two_rivals_json.replace(`"extension":2`, `"extension":7`)),
+      ("max.json", two_rivals_json.replace(`"emergency_max": 12`, `"emergency_max": 5`)),
     ],
     () => {
       udp_connect_to("caller", 8090)
@@ -184,6 +186,8 @@ test "a bad plan stops the server from starting" {
     expect result.exit_code == 2 and result.stderr.contains("isn't a movement")
     expect run_command("--listen 127.0.0.1:8091 --plan missing.json").exit_code == 2
     expect run_command("--listen 127.0.0.1:8091 --plan typo.json").exit_code == 2
+    expect run_command("--listen 127.0.0.1:8091 --plan extension.json").exit_code == 2
+    expect run_command("--listen 127.0.0.1:8091 --plan max.json").exit_code == 2
   })
 }
 

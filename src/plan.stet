@@ -36,12 +36,15 @@ pub data Vehicle {
   max_green: Ticks,
   yellow: Ticks,
   clearance: Ticks,
-} where min_green <= max_green, "min_green can't be more than max_green"
+}
+  where min_green <= max_green, "min_green can't be more than max_green",
+    extension <= max_green, "extension can't be more than max_green"
 
 pub data Crossing { name: Name, walk: Ticks, dont_walk: Ticks, clearance: Ticks }
 
 // A crossing's walk is its green, and its flashing "don't walk" is its yellow.
 pub data Movement { name: Name, kind: Kind, min_green: Ticks, yellow: Ticks, clearance: Ticks }
+  where kind is not :vehicle(extension, max_green) or max(min_green, extension) <= max_green
 
 pub type Kind = vehicle(extension: Ticks, max_green: Ticks) | crossing
 

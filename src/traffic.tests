@@ -23,8 +23,8 @@ fn random_file(edit rng: Rng) -> PlanFile {
     yellow = 1 + rng.below(4)
     clearance = 1 + rng.below(3)
     if at < vehicle_count {
-      extension = 1 + rng.below(4)
       max_green = green + rng.below(6)
+      extension = 1 + rng.below(max_green)
       file.vehicles.push(Vehicle {
         name,
         min_green: green,
