@@ -127,6 +127,26 @@ test "callers that pulse at the same time are all answered, and all served" {
   })
 }
 
+test "of ten vehicles that ask at the same time, eight share the green until the last has gone" {
+  with_server(() => {
+    names = List.filled_by(10, i => "v{i}")
+    for name in names { udp_connect_to(name, 8090) }
+    replies =
+      simulate(only: [], () => tasks.map(names, name => ask("1 emergency east {name}", name)))
+    expect replies.count(reply => reply == "ok 1\n") == 8
+    expect replies.count(reply => reply == "error 1 too_many\n") == 2
+
+    last = names[replies.find("ok 1\n") else panic("none was taken")]
+    others = names.filter(name => name != last)
+    releases =
+      simulate(only: [], () => tasks.map(others, name => ask("2 release east {name}", name)))
+    expect releases.all(reply => reply == "ok 2\n")
+    wait(150ms)
+    expect shows("east green emergency")
+    expect ask("3 release east {last}") == "ok 3\n" and shows("east green")
+  })
+}
+
 test "the server doesn't hurry through a yellow to make up for a stall" {
   with_server(() => {
     expect ask("1 pulse north") == "ok 1\n"

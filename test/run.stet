@@ -91,6 +91,16 @@ fn time_emergency(port: net.Port) {
   if not all_ends(port).contains("{name(0)} emergency") { panic("the end wasn't reported") }
 }
 
+// Gives that order on every movement for 8 vehicles, whose names are as long as they can be.
+// Returns how many movements then have a request.
+fn order_for_full_fleets(port: net.Port, command: Str) -> Int {
+  for at in 0..movement_count {
+    for vehicle in 0..8 { _ = ask(port, "{command} {name(at)} {name(vehicle)}") }
+  }
+
+  ask(port, "lights").count(" emergency\n")
+}
+
 fn main() {
   program = Env.get("PROGRAM") else panic("PROGRAM isn't set")
   port = settings.port("PORT") else panic("PORT isn't set")
@@ -99,6 +109,9 @@ fn main() {
   :started(server) = exec.start(command, exec.Start { output: :pipe, error: :inherit })
     else panic("the server didn't start")
   if Exec.stream(server, :output)?.next() is none { panic("the server didn't start") }
+
+  if order_for_full_fleets(port, "emergency") != movement_count { panic("a request was lost") }
+  if order_for_full_fleets(port, "release") != 0 { panic("a request wasn't released") }
 
   stopped = tasks.cancel_when(
     () => {
