@@ -1,19 +1,16 @@
 # Notes
 
 ## Open questions
-- **Should a movement that may run beside an emergency give way to a rival that can't go?** It does
-  here: with an emergency on `north` and a car waiting on `east`, `south` has one green and then
-  stays red until `east` has been served. An emergency on `south` waits behind one on `east`, too.
-  The alternative is to set fairness aside until the first emergency is over.
-- **Should the monitor flash at once?** A real one does, but that would cut a yellow short, which
-  the spec forbids to any order. So this one takes the lights from the controller at once, ends
-  every green, lets each yellow and clearance run out, and then flashes.
-- **Does a green that's already showing count as a rival's first serving?** It does here, which is
-  the stricter reading.
-- **May an emergency cut a minimum green or a walk short?** It may here, since the spec protects
-  only yellows and clearances. A crossing's flashing "don't walk" counts as its yellow.
-- **Who may give orders?** The spec names no sign-in, so anyone who can reach the port may. A forged
-  sender can also aim the replies, of up to about 4 KB each, at someone else.
+- **Should an ordinary caller get a turn between one emergency request and the next?** It doesn't
+  here. `emergency_max` limits each request, and a rival's emergency goes before the next one. But a
+  car or a pedestrian still waits for good if a new request always comes before the road has cleared:
+  - A sender repeats a little more slowly than `emergency_hold`, or releases before it asks again.
+    Neither ever overstays.
+  - `emergency_max` is less than the movement's yellow and clearance, so the refusals end too soon.
+  - Two stuck senders on rival movements take turns, and a third movement conflicts with both.
+
+  The alternative is to serve those who waited through a request before the same movement's next one,
+  which would delay some real emergencies.
 
 ## Rules that must always hold
 1. Conflicting movements are never green together, and nobody gets a green until every rival has
@@ -38,25 +35,30 @@
 - Among rivals, the one that has waited longest goes first, and a tie within one tick goes by the
   plan's order, vehicles first. A later caller may go ahead only while some green is holding the
   earlier one up anyway.
+- A green that's already showing when a rival calls counts as a first serving.
 - A car's extension runs from its pulse, at any light. So the car that called for a green can hold it
   past its minimum.
 - A walk has a fixed length. A press during the walk is answered by that walk.
 - If a green ends while its minimum or a car's extension is still running, its movement calls again
   by itself. The minimum doesn't count for that if the green was only for an emergency. A flash takes
   back the green's last tick too, since the monitor may have refused to show it. The new call goes to
-  the back of the line, even if none of the green was shown.
+  the back of the line, even if the monitor refused all of the green.
 - Rival emergencies go in the order that they were asked for. Compatible ones go together, unless a
   rival's came between them. A request lapses once it has had `emergency_hold` whole ticks of one
   green, counted from the tick after it was last sent, or `emergency_max` from the tick after it was
   first made. So a flash starts both counts again.
-- Movements that don't conflict with any request keep their usual rules, so they still give way to a
-  rival that's waiting.
+- An emergency may cut a minimum green or a walk short, but never a flashing "don't walk".
+- Movements beside an emergency keep their usual rules, so they still give way to a rival that's
+  waiting, even one that the emergency holds up.
 - The refusals after an overstay run on through a flash, and neither a reset nor a release ends them.
   Pulses are still taken.
 - A misspelled VEHICLE is `bad_command`, even if the movement is wrong too.
+- A tripped monitor ends every green at once, but lets each yellow and clearance run out before it
+  flashes. That includes the long clearances that the server starts with.
 - Calls are taken during a flash. They outlast it, and so do emergency requests that came before it.
 - After a restart, the server counts ticks and ended greens afresh.
 - Each tick is timed from the one before, so the count of ticks falls slightly behind the clock, and
   a stall is never made up for.
 - A request's number only matches it to its reply. A repeated request is carried out again, so a
   late `release` withdraws the same vehicle's newer request.
+- There's no sign-in, so anyone who can reach the port may give any order.

@@ -13,7 +13,7 @@ Then, in bash:
     exec 3<>/dev/udp/127.0.0.1/9000
     ask() { echo "$*" >&3; timeout 1 dd bs=64k count=1 status=none <&3; }
     ask 1 pulse north; ask 2 press cross_main
-    sleep 13; ask 3 lights; ask 4 ends
+    sleep 25; ask 3 lights; ask 4 ends
 
 Anyone who can reach the port can give any order, and a reply can be much larger than its request.
 So listen only on loopback or on a network that you trust.
@@ -70,7 +70,8 @@ one run of the server from another, as each counts its ticks from 0. Lights chan
 
 A request that reaches `emergency_max` lapses, whoever has renewed it. For `emergency_max` ticks,
 beginning with the tick of that lapse, `emergency` on that movement is refused with `overstayed`,
-unless it's `tripped`. If the hold runs out on the same tick, nothing is refused.
+unless it's `tripped`. If the hold runs out on the same tick, nothing is refused. This limits each
+request, but new ones can still keep an ordinary caller waiting, as NOTES.md describes.
 
 [NOTES.md](NOTES.md) has the finer rules.
 
@@ -130,6 +131,7 @@ green ended.
 - That a jam reaches the monitor, that a tripped monitor goes on to flash and names the right cause,
   and that a reset brings the controller back.
 - That a call is still served if the monitor refused to show its green.
+- Which reason a refusal gives.
 - Reading the plan's file, parsing requests and writing replies.
 - That the work of a tick comes to an end, that ticks keep coming, and that each lasts at least
   100 ms, even after a stall or under a flood of requests.
