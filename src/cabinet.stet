@@ -167,6 +167,9 @@ pub fn Cabinet.tick(edit self) {
 
   @monitor.tick(outputs)
 
+  // Settling this before the loop keeps its proof short.
+  prove if (old @monitor.mode) is :running and @jammed.is_empty() { @monitor.mode is :running }
+
   // The log is of what the road saw, which after a fault isn't what the controller meant.
   tick = @monitor.now
   for at, signal in before {
