@@ -245,9 +245,13 @@ fn Bystander.check_everyone_is_served(edit self) {
 // The orders that a run has besides its calls.
 type Trouble = nothing | emergencies | everything
 
-fn random_order(edit rng: Rng, trouble: Trouble, fleet_size: Int, now: Int) -> Order {
+fn random_vehicle(edit rng: Rng, fleet_size: Int) -> Text {
   number = rng.below(fleet_size)
-  vehicle = if number == 0 { "" } else { "v{number}" }
+  if number == 0 { "" } else { "v{number}" }
+}
+
+fn random_order(edit rng: Rng, trouble: Trouble, fleet_size: Int, now: Int) -> Order {
+  vehicle = random_vehicle(edit rng, fleet_size)
   match rng.below(if trouble is :everything { 20 } else { 12 }) {
     0..=4 => :emergency(rng.below(vehicle_count), vehicle)
     5..=11 => :release(rng.below(vehicle_count), vehicle)
@@ -260,14 +264,14 @@ fn random_order(edit rng: Rng, trouble: Trouble, fleet_size: Int, now: Int) -> O
 }
 
 // Some movements are empty and some are jammed with cars. Half of the runs with emergencies have a
-// sender that's stuck.
+// movement that's asked for at every tick.
 fn Bystander.run_traffic(edit self, edit rng: Rng, trouble: Trouble) {
   percents = List.filled_by(movement_count, _ => [0, 2, 10, 40, 100][rng.below(5)])
   order_percent = if trouble is :nothing { 0 } else { [10, 33, 60][rng.below(3)] }
   fleet_size = [1, 3, 30][rng.below(3)]
   stuck = if trouble is :nothing or rng.below(2) == 0 { none } else { rng.below(vehicle_count) }
   for _ in 0..run_length {
-    if stuck is some(at) { @give(:emergency(at, "stuck")) }
+    if stuck is some(at) { @give(:emergency(at, random_vehicle(edit rng, fleet_size))) }
     for at, percent in percents {
       if rng.below(100) < percent { @give(:call(at)) }
     }
