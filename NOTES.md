@@ -1,16 +1,15 @@
 # Notes
 
 ## Open questions
-- **Should an ordinary caller get a turn between one emergency request and the next?** It doesn't
-  here. `emergency_max` limits each request, and a rival's emergency goes before the next one. But a
-  car or a pedestrian still waits for good if a new request always comes before the road has cleared:
-  - A sender repeats a little more slowly than `emergency_hold`, or releases before it asks again.
-    Neither ever overstays.
-  - `emergency_max` is less than the movement's yellow and clearance, so the refusals end too soon.
-  - Two stuck senders on rival movements take turns, and a third movement conflicts with both.
+- **Should the limit of twice CYCLE wait for the end of a band?** It doesn't here. The ticket ends a
+  main's green once a rival has waited through that much of it, and also says that in step, under an
+  unchanged timing, only an emergency or a flash ends it during a band. Those clash if the green got
+  past the ends of bands while its own emergency held it, or while the junction was out of step. The
+  limit can then fall within a band, and the green ends there as `force_off`. So rule 12 is about a
+  green that has been in step all along, and counts such a late end as the emergency's doing.
 
-  The alternative is to serve those who waited through a request before the same movement's next one,
-  which would delay some real emergencies.
+  The alternative is to finish the band. Someone who has waited two cycles would wait up to BAND
+  ticks more, and a main's green could outlast what rule 7 allows for it.
 
 ## Rules that must always hold
 1. Conflicting movements are never green together, and nobody gets a green until every rival has
@@ -22,19 +21,24 @@
 6. Whatever the controller asks for, the monitor lets no conflict reach the lights. Once it has
    tripped, nothing turns green until it's reset.
 7. In normal running, no wait outlasts the longest yellow and clearance plus one full turn of every
-   movement, however much traffic comes.
+   movement, however much traffic comes and however often the timing changes. A main's turn counts
+   twice the longest CYCLE as its green, if that's more than its `max_green`.
 8. While the monitor is running, an emergency that no rival's is ahead of gets its green as soon as
    the road has cleared, and keeps it until it's released or lapses.
 9. After the server starts, nothing is green until every yellow and clearance could have run out.
 10. No vehicle's release withdraws another's request.
 11. However often it's renewed, no request holds one green for more than `emergency_max` ticks.
+12. In step, under an unchanged timing, only an emergency or a flash ends a main's green during a band.
+13. In step, and without an emergency, no rival of a main stays green past its minimum when that would
+    run its clearance into a band.
+14. A main that isn't green is always waiting.
 
 ## Other rules
 - With no rival waiting, a vehicle green rests for as long as it likes. Its maximum is timed from
   the start of the green or from a rival's call, whichever is later.
 - Among rivals, the one that has waited longest goes first, and a tie within one tick goes by the
   plan's order, vehicles first. A later caller may go ahead only while some green is holding the
-  earlier one up anyway.
+  earlier one up anyway. In step, it passes a main only if its shortest turn fits before the band.
 - A green that's already showing when a rival calls counts as a first serving.
 - A car's extension runs from its pulse, at any light. So the car that called for a green can hold it
   past its minimum.
@@ -47,12 +51,24 @@
   rival's came between them. A request lapses once it has had `emergency_hold` whole ticks of one
   green, counted from the tick after it was last sent, or `emergency_max` from the tick after it was
   first made. So a flash starts both counts again.
+- An emergency request always goes before an ordinary caller. So a car or a pedestrian waits for good
+  if a new request always comes before the road has cleared, as when a sender repeats a little more
+  slowly than `emergency_hold`, or two stuck senders on rival movements take turns.
 - An emergency may cut a minimum green or a walk short, but never a flashing "don't walk".
 - Movements beside an emergency keep their usual rules, so they still give way to a rival that's
   waiting, even one that the emergency holds up.
 - The refusals after an overstay run on through a flash, and neither a reset nor a release ends them.
   Pulses are still taken.
 - A misspelled VEHICLE is `bad_command`, even if the movement is wrong too.
+- A timing counts from the tick after it's sent, so a band that has already begun isn't counted.
+- A main that's already waiting when a timing is set keeps its place in line. Its call also stands
+  when a new timing leaves it out.
+- Twice CYCLE is timed like a maximum, from the start of the green or from a rival's call. It goes by
+  the present CYCLE, and includes the ticks before that timing was set.
+- A main that its own emergency holds past the end of a band stays for another cycle, or until the
+  limit of twice CYCLE.
+- Late bands and being out of step go by the lights on the road. So a jammed main counts as green,
+  and a band during a flash or the start is late, and puts the junction out of step.
 - A tripped monitor ends every green at once, but lets each yellow and clearance run out before it
   flashes. That includes the long clearances that the server starts with.
 - Calls are taken during a flash. They outlast it, and so do emergency requests that came before it.
