@@ -3,10 +3,13 @@ import ./controller { Controller, EmergencyRefusal, EndReason }
 import ./end_log { EndLog, Entry }
 import ./fairness { is_fair_change }
 import ./monitor { Monitor }
-import ./orders { is_denied, takes_call, takes_emergency, takes_release }
+import ./orders {
+  is_denied, takes_call, takes_emergency, takes_release, takes_timing, is_good_timing,
+}
 import ./plan { Name, Plan }
 import ./rules { is_proper_tick, is_true_reason }
 import ./signal { Light, Tick }
+import ./timing { Timing, TimingRefusal }
 
 pub type Cabinet {
   pub readonly controller: Controller,
@@ -66,16 +69,20 @@ pub type Order =
   | jam(Size)
   | flash
   | reset(seen: Tick?)  // a tick at which the caller saw the flash
+  | coordinate(Timing)
+  | free
 
 pub type Refusal = not_flashing | not_running | stale | tripped
 
-pub fn Cabinet.obey(edit self, order: Order) fails Refusal | EmergencyRefusal {
+pub fn Cabinet.obey(edit self, order: Order) fails Refusal | EmergencyRefusal | TimingRefusal {
   require if order is :call(at) | :emergency(at, _) | :release(at, _) | :jam(at) {
     at < @plan().size()
   }
 
-  // An order is refused only in the wrong mode or flash, or by a limit on emergencies, and then it
-  // changes nothing.
+  require if order is :coordinate(timing) { timing.mains.all(main => main < @plan().size()) }
+
+  // An order is refused only in the wrong mode or flash, by a limit on emergencies or as a bad
+  // timing, and then it changes nothing.
   spec mode = old @monitor.mode
   claim fails == match order {
     :emergency(at, vehicle) =>
@@ -83,7 +90,8 @@ pub fn Cabinet.obey(edit self, order: Order) fails Refusal | EmergencyRefusal {
     :jam(_) => mode is not :running
     :reset(seen) => mode is not :flashing(_)
       or (seen is some(tick) and (tick < old @monitor.flash_began or tick > old @monitor.now))
-    :call(_) | :release(_, _) | :flash => false
+    :coordinate(timing) => not is_good_timing(old @controller.plan, timing)
+    :call(_) | :release(_, _) | :flash | :free => false
   }
 
   claim if fails { identical(self, old self) }
@@ -94,6 +102,8 @@ pub fn Cabinet.obey(edit self, order: Order) fails Refusal | EmergencyRefusal {
       :call(at) => takes_call(old @controller, @controller, at)
       :emergency(at, vehicle) => takes_emergency(old @controller, @controller, at, vehicle)
       :release(at, vehicle) => takes_release(old @controller, @controller, at, vehicle)
+      :coordinate(timing) => takes_timing(old @controller, @controller, timing)
+      :free => takes_timing(old @controller, @controller, none)
       :jam(_) | :flash | :reset(_) => identical(@controller, old @controller)
     }
   }
@@ -135,6 +145,8 @@ pub fn Cabinet.obey(edit self, order: Order) fails Refusal | EmergencyRefusal {
       if not @monitor.reset() { fail :not_flashing }
       @jammed = Set()
     }
+    :coordinate(timing) => @controller.coordinate(timing)
+    :free => @controller.drop_timing()
   }
 }
 

@@ -9,6 +9,7 @@ import ./rules {
 }
 import ./safety { are_separated, keeps_time }
 import ./signal { Signal, Tick, next_tick }
+import ./timing { Timing, TimingRefusal }
 
 pub type EndReason = gap_out | max_out | walk_done | emergency | flash
 
@@ -41,6 +42,7 @@ pub type Controller {
   pub readonly plan: Plan,
   pub readonly now: Tick = 0,
   pub readonly lanes: List<Lane>,
+  pub readonly timing: Timing? = none,
   emergency_count: Int = 0,
 }
   claim @lanes.size == @plan.size()
@@ -99,7 +101,12 @@ pub fn Controller.call(edit self, at: Size) {
 
   edit lane = @lanes[at]
   if @plan.movements[at].kind is :vehicle(extension, _) { lane.need_until(@now + extension) }
-  if lane.signal.light is not :green and lane.waiting_since is none { lane.waiting_since = @now }
+  lane.join_line(@now)
+}
+
+// A second call doesn't lose the first's place.
+fn Lane.join_line(edit self, now: Tick) {
+  if @signal.light is not :green and @waiting_since is none { @waiting_since = now }
 }
 
 pub fn Controller.request_emergency(edit self, at: Size, vehicle: Name? = none)
@@ -137,6 +144,21 @@ pub fn Controller.release_emergency(edit self, at: Size, vehicle: Name? = none) 
   request.vehicles.retain(other => other != vehicle)
   if request.vehicles.is_empty() { @lanes[at].emergency = none }
 }
+
+// Replaces any other timing. Each main calls, with no extension.
+pub fn Controller.coordinate(edit self, timing: Timing) fails TimingRefusal {
+  require timing.mains.all(main => main < @lanes.size)
+
+  if not timing.suits(@plan) { fail :bad_timing }
+  @timing = timing
+  for at, edit lane in @lanes {
+    if timing.mains.has(at) { lane.join_line(@now) }
+  }
+}
+
+pub fn Controller.drop_timing(edit self) { @timing = none }
+
+fn Controller.is_main(self, at: Size) -> Bool { @timing is some(timing) and timing.mains.has(at) }
 
 // While it's halted, it ends every green and starts none, but still remembers calls.
 pub fn Controller.tick(edit self, is_halted: Bool = false) {
@@ -198,6 +220,7 @@ fn Controller.lane_at_tick(self, at: Size, now: Tick, is_halted: Bool) -> Lane {
     :red | :flashing_red => {}
   }
 
+  if @is_main(at) { lane.join_line(now) }
   lane
 }
 

@@ -1,6 +1,7 @@
 // What each order does to the controller, as claims state it. No code runs these.
 import ./controller { Controller, Emergency, Lane }
-import ./plan { Name }
+import ./plan { Name, Plan }
+import ./timing { Timing }
 
 // A call starts a wait unless it finds a green, and a second call doesn't lose the first's place.
 // A car starts its extension at any light.
@@ -68,8 +69,41 @@ pub spec fn takes_release(before: Controller, after: Controller, at: Int, vehicl
     }
 }
 
+// Its mains can be green together, and each has room for its minimum in a band, and for any one
+// rival's shortest turn between two.
+pub spec fn is_good_timing(plan: Plan, timing: Timing) -> Bool {
+  timing.band < timing.cycle <= 3000 and every place, at in timing.mains {
+    at < plan.size()
+      and not timing.mains[..place].has(at)
+      and plan.movements[at].min_green <= timing.band
+      and every other, rival in plan.movements {
+        main = plan.movements[at]
+        if plan.are_rivals(at, other) {
+          not timing.mains.has(other)
+            and timing.cycle - timing.band
+              >= main.yellow + main.clearance + rival.min_green + rival.yellow + rival.clearance
+        }
+      }
+  }
+}
+
+// Each new main that isn't green calls, with no extension. No call is dropped or loses its place.
+pub spec fn takes_timing(before: Controller, after: Controller, timing: Timing?) -> Bool {
+  after.timing == timing
+    and after.now == before.now
+    and after.lanes.size == before.lanes.size
+    and every at, was in before.lanes {
+      lane = after.lanes[at]
+      calls = timing is some(new) and new.mains.has(at) and not was.is_green()
+      lane == Lane { ..was, waiting_since: lane.waiting_since }
+        and lane.waiting_since
+          == if calls and was.waiting_since is none { before.now } else { was.waiting_since }
+    }
+}
+
 spec fn changes_only(before: Controller, after: Controller, at: Int) -> Bool {
   after.now == before.now
+    and after.timing == before.timing
     and after.lanes.size == before.lanes.size
     and every other, was in before.lanes { other == at or after.lanes[other] == was }
 }

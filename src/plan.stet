@@ -48,6 +48,8 @@ pub data Movement { name: Name, kind: Kind, min_green: Ticks, yellow: Ticks, cle
 
 pub type Kind = vehicle(extension: Ticks, max_green: Ticks) | crossing
 
+pub fn Movement.shortest_turn(self) -> Int { @min_green + @yellow + @clearance }
+
 fn Vehicle.movement(self) -> Movement {
   kind = Kind.vehicle(@extension, @max_green)
   Movement { name: @name, kind, min_green: @min_green, yellow: @yellow, clearance: @clearance }

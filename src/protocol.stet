@@ -4,6 +4,7 @@ import ./cabinet { Cabinet, Order, Refusal }
 import ./controller { EmergencyRefusal }
 import ./monitor { Mode, Trip }
 import ./plan { Name, Plan }
+import ./timing { Timing, TimingRefusal }
 
 pub const max_request_size = 512
 const max_ends_per_reply = 16
@@ -20,6 +21,7 @@ pub fn answer(edit cabinet: Cabinet, datagram: [u8]) -> Text? {
       BadRequest(reason) => "error {id} {reason.name}\n"
       Refusal(reason) => "error {id} {reason.name}\n"
       EmergencyRefusal(reason) => "error {id} {reason.name}\n"
+      TimingRefusal(reason) => "error {id} {reason.name}\n"
     }
   }
 
@@ -57,6 +59,13 @@ fn parse_order(plan: Plan, words: [Str]) -> Order fails BadRequest {
     ["flash"] => :flash
     ["reset"] => :reset(none)
     ["reset", tick] => :reset(parse_size(tick) else fail :bad_command)
+    ["coordinate", cycle, start, band, _, ..] => :coordinate(Timing {
+      cycle: parse_size(cycle) else fail :bad_command,
+      start: parse_size(start) else fail :bad_command,
+      band: parse_size(band) else fail :bad_command,
+      mains: words[4..].map(name => find_vehicle(plan, name)),
+    })
+    ["free"] => :free
     else => fail :bad_command
   }
 }

@@ -1,4 +1,4 @@
-import ./samples { crossroads, example_json, read_plan, two_rivals_json }
+import ./samples { crossroads, example_json, main_street_json, read_plan, two_rivals_json }
 
 fn Cabinet.ask(edit self, command: Str) -> Text {
   answer(edit self, "1 {command}") else panic("there's no reply")
@@ -212,4 +212,66 @@ test "a flash is a new one even if it's ordered before the lights have stopped f
   cabinet.give("flash", ticks: 1)
   for tick in [11, 12] { expect cabinet.ask("reset {tick}") == "error 1 stale\n" }
   cabinet.give("reset 13")
+}
+
+fn main_street_at_tick_10(plan_json: Str = main_street_json) -> Cabinet {
+  var cabinet = Cabinet(read_plan(plan_json))
+  cabinet.run_to(10)
+  cabinet
+}
+
+// Returns a cabinet at tick 12. Its bands are ticks 20 to 27, 50 to 57, and so on.
+fn coordinated(plan_json: Str = main_street_json) -> Cabinet {
+  var cabinet = main_street_at_tick_10(plan_json)
+  cabinet.give("coordinate 30 20 8 b a", ticks: 1)
+  expect cabinet.shows("a green") and cabinet.shows("b green")
+  cabinet.run_to(12)
+  cabinet
+}
+
+test "a bad timing says what's wrong with it, and changes nothing" {
+  (arguments, reason) = each(
+    ("30 20 8", "bad_command"),
+    ("30 -1 8 a", "bad_command"),
+    ("30 20 x z", "bad_command"),
+    ("{"9".repeat(18)} 20 8 a", "bad_command"),
+    ("0 0 0 x z", "wrong_kind"),
+    ("30 20 8 z x", "unknown_movement"),
+    ("30 20 8 a a z", "unknown_movement"),
+    ("3001 20 8 a", "bad_timing"),
+    ("0 0 0 a", "bad_timing"),
+    ("30 20 30 a", "bad_timing"),
+    ("30 20 8 a a", "bad_timing"),
+    ("30 20 8 a c", "bad_timing"),
+    ("30 20 2 a", "bad_timing"),
+    ("22 20 8 a", "bad_timing"),
+  )
+
+  var cabinet = if each(false, true) { coordinated() } else { main_street_at_tick_10() }
+  var untouched = copy cabinet
+  expect cabinet.ask("coordinate {arguments}") == "error 1 {reason}\n"
+  expect cabinet.controller.timing == untouched.controller.timing
+  expect cabinet.ask("lights") == untouched.ask("lights")
+}
+
+test "a timing that only just fits is taken, and its main calls" {
+  var cabinet = main_street_at_tick_10()
+  cabinet.give("coordinate {each("23 20 8", "3000 20 3", "30 {1 << 56} 8")} a")
+  expect cabinet.shows("a red waiting") and cabinet.shows("b red")
+}
+
+test "a main with no rival needs no room between its bands" {
+  var cabinet = two_rivals_at_tick_10(two_rivals_json.replace("[],", `[["a", "b"]],`))
+  expect cabinet.ask("coordinate 3 0 3 a") == "error 1 bad_timing\n"
+  cabinet.give("coordinate 4 0 3 a")
+}
+
+test "a main calls when a flash ends its green, and that call outlasts the timing" {
+  var cabinet = coordinated()
+  cabinet.run_to(16)
+  cabinet.give("flash", ticks: 8)
+  expect cabinet.shows("a flashing_red waiting")
+  cabinet.give(each("free", "coordinate 30 20 8 c"))
+  cabinet.give("reset", ticks: 4)
+  expect cabinet.shows("a green") and cabinet.shows("b green")
 }

@@ -49,6 +49,9 @@ pub fn timings_of(file: PlanFile) -> List<Timing> {
   timings
 }
 
+// What a `coordinate` command says.
+pub data Bands { cycle: Int, start: Int, length: Int, mains: List<Int> }
+
 // What the referee has noted about one movement.
 type Notes {
   light: Light = :red,
@@ -69,6 +72,7 @@ pub type Referee {
   emergency_max: Int,
   notes: List<Notes>,
   emergencies: List<Int> = [],  // in the order that they were asked for
+  bands: Bands? = none,
 }
 
 pub fn Referee.new(file: PlanFile) -> Referee {
@@ -84,6 +88,10 @@ pub fn Referee.has_emergency(self, at: Int) -> Bool { @emergencies.has(at) }
 
 pub fn Referee.call(edit self, at: Int) {
   @notes[at].since_pulse = 0
+  @start_wait(at)
+}
+
+fn Referee.start_wait(edit self, at: Int) {
   if @notes[at].light is not :green and not @is_waiting(at) {
     @notes[at].waited = 0
     @notes[at].passed_by = Set.of(@green_rivals(at))
@@ -119,6 +127,32 @@ fn Referee.forget_emergency(edit self, at: Int) {
   @notes[at].vehicles = Set()
 }
 
+pub fn Referee.allows(self, bands: Bands) -> Bool {
+  mains = bands.mains.map(at => @timings[at])
+  longest_minimum = mains.map(main => main.min_green).max() else 0
+  gaps = mains.flat_map(main => {
+    main.rivals.map(rival => main.yellow + main.clearance + @shortest_turn(rival))
+  })
+
+  bands.cycle <= 3000
+    and Set.of(bands.mains).size == mains.size
+    and not mains.any(main => main.rivals.any(rival => bands.mains.has(rival)))
+    and longest_minimum <= bands.length <= bands.cycle - (gaps.max() else 1)
+}
+
+fn Referee.shortest_turn(self, at: Int) -> Int {
+  @timings[at].min_green + @timings[at].yellow + @timings[at].clearance
+}
+
+pub fn Referee.set_bands(edit self, bands: Bands?) {
+  @bands = bands
+  for at in 0..@notes.size {
+    if @is_main(at) { @start_wait(at) }
+  }
+}
+
+fn Referee.is_main(self, at: Int) -> Bool { @bands is some(bands) and bands.mains.has(at) }
+
 // Checks one tick's lights. Returns, for each movement, why its green ended, if it did.
 pub fn Referee.tick(edit self, lights: [Light], is_halted: Bool) -> List<EndReason?> {
   for edit notes in @notes {
@@ -149,7 +183,7 @@ pub fn Referee.tick(edit self, lights: [Light], is_halted: Bool) -> List<EndReas
       expect @notes[at].since_pulse is some(ticks) and ticks <= @notes[at].length
     }
 
-    if reasons[at] is some(reason) and @cuts_off_traffic(at, reason) {
+    if reasons[at] is some(reason) and (@is_main(at) or @cuts_off_traffic(at, reason)) {
       @notes[at].waited = 0
       @notes[at].passed_by = Set()
     }

@@ -35,6 +35,20 @@ pub const two_rivals_json = """
   }
   """
 
+pub const main_street_json = """
+  \{
+    "vehicles": [
+      \{"name":"a", "min_green":3, "extension":2, "max_green":20, "yellow":3, "clearance":2},
+      \{"name":"b", "min_green":3, "extension":2, "max_green":20, "yellow":3, "clearance":2},
+      \{"name":"c", "min_green":3, "extension":2, "max_green":20, "yellow":3, "clearance":2},
+      \{"name":"d", "min_green":3, "extension":2, "max_green":20, "yellow":3, "clearance":2}
+    ],
+    "crossings": [\{"name":"x", "walk":4, "dont_walk":4, "clearance":2}],
+    "together": [["a", "b"], ["c", "d"]],
+    "emergency_hold": 5
+  }
+  """
+
 pub const example_json: [u8] = embed "../plans/crossroads.json"
 
 pub fn read_plan(text: Str) -> Plan { Plan(json.decode_strict<PlanFile>(text)) }

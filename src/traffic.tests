@@ -6,7 +6,7 @@ import ./cabinet { Cabinet }
 import ./controller { EndReason }
 import ./plan { Crossing, Plan, PlanFile, Ticks, Vehicle }
 import ./protocol
-import ./referee { Referee, Timing, timings_of }
+import ./referee { Bands, Referee, Timing, timings_of }
 import ./signal { Light }
 
 const vehicle_count = 5
@@ -63,6 +63,8 @@ type Order =
   | jam(Int)
   | flash
   | reset(tick: Int?)
+  | coordinate(Bands)
+  | free
 
 type Bystander {
   timings: List<Timing>,
@@ -102,7 +104,13 @@ fn Bystander.command(self, order: Order) -> Text {
     :flash => "flash"
     :reset(none) => "reset"
     :reset(some(tick)) => "reset {tick}"
+    :coordinate(bands) => "coordinate {@describe(bands, bands.mains)}"
+    :free => "free"
   }
+}
+
+fn Bystander.describe(self, bands: Bands, mains: [Int]) -> Text {
+  "{bands.cycle} {bands.start} {bands.length} {mains.map(at => copy @timings[at].name).join(" ")}"
 }
 
 fn Bystander.refusal(self, order: Order) -> Text? {
@@ -112,6 +120,7 @@ fn Bystander.refusal(self, order: Order) -> Text? {
     :jam(_) if @mode is not :running => "not_running"
     :reset(_) if @mode is not :flashing => "not_flashing"
     :reset(some(tick)) if not @flashing_ticks.has(tick) => "stale"
+    :coordinate(bands) if not @referee.allows(bands) => "bad_timing"
     else => none
   }
 }
@@ -138,6 +147,8 @@ fn Bystander.give(edit self, order: Order) {
       @flashing_ticks = Set()
       @jammed = Set()
     }
+    :coordinate(bands) => @referee.set_bands(bands)
+    :free => @referee.set_bands(none)
   }
 }
 
@@ -263,9 +274,23 @@ fn random_order(edit rng: Rng, trouble: Trouble, fleet_size: Int, now: Int) -> O
   }
 }
 
+// Most of the mains may run together. Many of these are still refused, and some only just.
+fn Bystander.random_bands(self, edit rng: Rng) -> Bands {
+  var mains: List<Int> = [rng.below(vehicle_count)]
+  for _ in 0..rng.below(8) {
+    at = rng.below(vehicle_count)
+    can_join = mains.all(main => main != at and not @timings[main].rivals.has(at))
+    if can_join or rng.below(20) == 0 { mains.push(at) }
+  }
+
+  length = rng.below(10)
+  Bands { cycle: length + 8 + rng.below(16), start: rng.below(1000), length, mains }
+}
+
 // Some movements are empty and some are jammed with cars. Half of the runs with emergencies have a
-// movement that's asked for at every tick.
-fn Bystander.run_traffic(edit self, edit rng: Rng, trouble: Trouble) {
+// movement that's asked for at every tick. `timing_percent` is how often a tick has an order about
+// the timing.
+fn Bystander.run_traffic(edit self, edit rng: Rng, trouble: Trouble, timing_percent: Int = 0) {
   percents = List.filled_by(movement_count, _ => [0, 2, 10, 40, 100][rng.below(5)])
   order_percent = if trouble is :nothing { 0 } else { [10, 33, 60][rng.below(3)] }
   fleet_size = [1, 3, 30][rng.below(3)]
@@ -274,6 +299,10 @@ fn Bystander.run_traffic(edit self, edit rng: Rng, trouble: Trouble) {
     if stuck is some(at) { @give(:emergency(at, random_vehicle(edit rng, fleet_size))) }
     for at, percent in percents {
       if rng.below(100) < percent { @give(:call(at)) }
+    }
+
+    if rng.below(100) < timing_percent {
+      @give(if rng.below(8) == 0 { :free } else { :coordinate(@random_bands(edit rng)) })
     }
 
     while rng.below(100) < order_percent {
@@ -320,6 +349,23 @@ test "no mix of orders and faults breaks a rule, and running is normal after a r
   quiet.check_everyone_is_served()
 
   bystander.run_traffic(edit rng, :nothing)
+  bystander.check_everyone_is_served()
+  expect bystander.cabinet.monitor.mode is :running
+}
+
+test "every rule holds however often the timing changes, and running is normal after" (seed: u64) {
+  var rng = random.new(seed)
+  var bystander = Bystander(random_file(edit rng))
+  trouble = Trouble.all[rng.below(3)]
+  bystander.run_traffic(edit rng, trouble, timing_percent: [3, 15, 100][rng.below(3)])
+
+  bystander.give(:flash)
+  for _ in 0..10 { bystander.tick() }
+  bystander.give(:reset(none))
+
+  // The last timing stays as it is.
+  bystander.run_traffic(edit rng, :nothing)
+  bystander.give(:free)
   bystander.check_everyone_is_served()
   expect bystander.cabinet.monitor.mode is :running
 }

@@ -1,0 +1,31 @@
+// A timing lines the junction up with its neighbors, by keeping a band of green for the main street
+// in every cycle.
+import ./plan { Plan }
+import ./signal { Tick }
+
+const max_cycle = 3000
+
+// A band lasts `band` ticks. One begins at `start`, and every `cycle` ticks before and after.
+pub data Timing { cycle: Size, start: Tick, band: Size, mains: List<Size> }
+
+pub type TimingRefusal = bad_timing
+
+// Whether the mains can all be green for a band, with room for any one rival between two bands.
+pub fn Timing.suits(self, plan: Plan) -> Bool {
+  require @mains.all(main => main < plan.size())
+
+  if @cycle > max_cycle or @cycle <= @band { return false }
+  for place, main in @mains {
+    movement = plan.movements[main]
+    if @mains[..place].has(main) or @band < movement.min_green { return false }
+
+    room = @cycle - @band - movement.yellow - movement.clearance
+    for other, rival in plan.movements {
+      if plan.are_rivals(main, other) and (@mains.has(other) or room < rival.shortest_turn()) {
+        return false
+      }
+    }
+  }
+
+  true
+}
