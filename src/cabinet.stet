@@ -1,4 +1,5 @@
 // Wires the controller to the monitor. The road sees only what the monitor shows.
+import ./band_watch { BandWatch }
 import ./controller { Controller, EmergencyRefusal, EndReason }
 import ./end_log { EndLog, Entry }
 import ./fairness { is_fair_change }
@@ -15,6 +16,7 @@ pub type Cabinet {
   pub readonly controller: Controller,
   pub readonly monitor: Monitor,
   pub readonly ends: EndLog = EndLog(),
+  pub readonly watch: BandWatch = BandWatch(),
   jammed: Set<Size> = Set(),  // the controller's outputs that are stuck on green
 }
   claim identical(@monitor.plan, @controller.plan) and @monitor.now == @controller.now
@@ -146,7 +148,10 @@ pub fn Cabinet.obey(edit self, order: Order) fails Refusal | EmergencyRefusal | 
       @jammed = Set()
     }
     :coordinate(timing) => @controller.coordinate(timing)
-    :free => @controller.drop_timing()
+    :free => {
+      @controller.drop_timing()
+      @watch.put_in_step()
+    }
   }
 }
 
@@ -178,6 +183,7 @@ pub fn Cabinet.tick(edit self) {
   })
 
   @monitor.tick(outputs)
+  if @controller.timing is some(timing) { @watch.tick(timing, @monitor.now, @monitor.shown) }
 
   // Settling this before the loop keeps its proof short.
   prove if (old @monitor.mode) is :running and @jammed.is_empty() { @monitor.mode is :running }

@@ -32,6 +32,8 @@ pub fn answer(edit cabinet: Cabinet, datagram: [u8]) -> Text? {
 fn run_command(edit cabinet: Cabinet, words: [Str]) -> Text {
   match words {
     ["lights"] => describe_lights(cabinet)
+    ["timing"] =>
+      "{describe_timing(cabinet)}\nbands {cabinet.watch.bands} late {cabinet.watch.late}\n"
     ["ends"] => describe_ends(cabinet, after: 0)
     ["ends", after] => describe_ends(cabinet, parse_size(after) else fail BadRequest.bad_command)
     else => {
@@ -123,6 +125,15 @@ fn describe_trip(plan: Plan, trip: Trip) -> Text {
     :conflict(a, b) => "conflict {plan.name(a)} {plan.name(b)}"
     :bad_sequence(at) => "bad_sequence {plan.name(at)}"
   }
+}
+
+fn describe_timing(cabinet: Cabinet) -> Text {
+  timing = cabinet.controller.timing else return "free"
+  state = if cabinet.watch.is_in_step { "in_step" } else { "out_of_step" }
+  var text = "{state} {timing.cycle} {timing.start} {timing.band}"
+  for main in timing.mains.sorted() { text.add(" {cabinet.plan().name(main)}") }
+
+  text
 }
 
 fn describe_ends(cabinet: Cabinet, after: Size) -> Text {

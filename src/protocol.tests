@@ -63,6 +63,8 @@ test "a bad request says what's wrong with it, and changes nothing" {
     ("reset -1", "bad_command"),
     ("reset {"9".repeat(18)}", "bad_command"),
     ("reset 1 2", "bad_command"),
+    ("free north", "bad_command"),
+    ("timing 1", "bad_command"),
   )
 
   var cabinet = Cabinet(crossroads())
@@ -250,7 +252,7 @@ test "a bad timing says what's wrong with it, and changes nothing" {
   var cabinet = if each(false, true) { coordinated() } else { main_street_at_tick_10() }
   var untouched = copy cabinet
   expect cabinet.ask("coordinate {arguments}") == "error 1 {reason}\n"
-  expect cabinet.controller.timing == untouched.controller.timing
+  expect cabinet.ask("timing") == untouched.ask("timing")
   expect cabinet.ask("lights") == untouched.ask("lights")
 }
 
@@ -274,4 +276,44 @@ test "a main calls when a flash ends its green, and that call outlasts the timin
   cabinet.give(each("free", "coordinate 30 20 8 c"))
   cabinet.give("reset", ticks: 4)
   expect cabinet.shows("a green") and cabinet.shows("b green")
+}
+
+fn Cabinet.reports(edit self, state: Str, counts: Str) -> Bool {
+  @ask("timing") == "ok 1\n{state}\n{counts}\n"
+}
+
+test "a timing is reported with its mains in the plan's order, and the counts outlast it" {
+  var cabinet = main_street_at_tick_10()
+  expect cabinet.reports("free", "bands 0 late 0")
+  cabinet.give("coordinate 30 20 8 b a")
+  cabinet.run_to(19)
+  expect cabinet.reports("in_step 30 20 8 a b", "bands 0 late 0")
+  cabinet.run_to(20)
+  expect cabinet.reports("in_step 30 20 8 a b", "bands 1 late 0")
+  cabinet.give("free", ticks: 40)
+  expect cabinet.reports("free", "bands 1 late 0")
+
+  // This band's first tick came before its timing.
+  cabinet.give("coordinate 30 60 8 a", ticks: 29)
+  expect cabinet.reports("in_step 30 60 8 a", "bands 1 late 0")
+}
+
+test "a timing outlasts a flash that puts it out of step, which free ends and a new one doesn't" {
+  var cabinet = coordinated()
+  cabinet.give("flash")
+  cabinet.run_to(26)
+  expect cabinet.reports("in_step 30 20 8 a b", "bands 1 late 1")
+  cabinet.run_to(27)
+  expect cabinet.reports("out_of_step 30 20 8 a b", "bands 1 late 1")
+
+  var freed = copy cabinet
+  freed.give("free")
+  freed.give("coordinate 40 0 8 a")
+  expect freed.reports("in_step 40 0 8 a", "bands 1 late 1")
+
+  cabinet.give("coordinate 40 0 8 a")
+  cabinet.give("reset", ticks: 3)
+  expect cabinet.reports("out_of_step 40 0 8 a", "bands 1 late 1")
+  cabinet.tick()
+  expect cabinet.shows("a green") and cabinet.reports("in_step 40 0 8 a", "bands 1 late 1")
 }

@@ -52,6 +52,8 @@ pub fn timings_of(file: PlanFile) -> List<Timing> {
 // What a `coordinate` command says.
 pub data Bands { cycle: Int, start: Int, length: Int, mains: List<Int> }
 
+pub fn Bands.begins_at(self, tick: Int) -> Bool { (tick - @start) % @cycle == 0 }
+
 // What the referee has noted about one movement.
 type Notes {
   light: Light = :red,

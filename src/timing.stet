@@ -29,3 +29,10 @@ pub fn Timing.suits(self, plan: Plan) -> Bool {
 
   true
 }
+
+// How many ticks before this one the latest band began.
+pub fn Timing.phase(self, now: Tick) -> Int {
+  require @cycle > 0
+
+  (now - @start).floor_mod(@cycle)
+}

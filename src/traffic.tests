@@ -77,6 +77,10 @@ type Bystander {
   jammed: Set<Int> = Set(),
   end_count: Int = 0,
   flashing_ticks: Set<Int> = Set(),  // those whose poll showed a flash that hasn't been reset
+  bands: Bands? = none,
+  is_in_step: Bool = true,
+  band_count: Int = 0,
+  late_count: Int = 0,
 }
 
 fn Bystander.new(file: PlanFile) -> Bystander {
@@ -147,8 +151,15 @@ fn Bystander.give(edit self, order: Order) {
       @flashing_ticks = Set()
       @jammed = Set()
     }
-    :coordinate(bands) => @referee.set_bands(bands)
-    :free => @referee.set_bands(none)
+    :coordinate(bands) => {
+      @bands = bands
+      @referee.set_bands(bands)
+    }
+    :free => {
+      @bands = none
+      @is_in_step = true
+      @referee.set_bands(none)
+    }
   }
 }
 
@@ -165,6 +176,8 @@ fn Bystander.tick(edit self) {
   @follow_monitor(meant, lights)
   @check_ends(lights, reasons)
   @check_poll(lights)
+  @follow_bands(lights)
+  @check_timing()
   if @mode is :flashing { @flashing_ticks.add(@now) }
   for at, light in lights {
     @check_safety(at, lights)
@@ -228,6 +241,20 @@ fn Bystander.check_poll(edit self, lights: [Light]) {
   reply = @ask("lights")
   expect reply.starts_with("ok 1\ntick {@now} {@mode.name}") and reply.ends_with("\n{lines}")
   expect reply.count("\n") == 2 + lights.size
+}
+
+fn Bystander.follow_bands(edit self, lights: [Light]) {
+  bands = @bands else return
+  is_late = bands.mains.any(main => lights[main] is not :green)
+  if bands.begins_at(@now) { @band_count += 1 }
+  if bands.begins_at(@now) and is_late { @late_count += 1 }
+  if not @is_in_step or bands.begins_at(@now + 1 - bands.length) { @is_in_step = not is_late }
+}
+
+fn Bystander.check_timing(edit self) {
+  state = if @is_in_step { "in_step" } else { "out_of_step" }
+  line = @bands.map(bands => "{state} {@describe(bands, bands.mains.sorted())}") else "free"
+  expect @ask("timing") == "ok 1\n{line}\nbands {@band_count} late {@late_count}\n"
 }
 
 fn Bystander.check_safety(self, at: Int, lights: [Light]) {
