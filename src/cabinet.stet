@@ -51,7 +51,9 @@ spec fn is_true_entry(before: Cabinet, after: Cabinet, entry: Entry) -> Bool {
   entry.tick == after.monitor.now
     and entry.length == entry.tick - before.monitor.shown[entry.movement].since
     and if after.monitor.mode is :running {
-      is_true_reason(before.controller, after.controller, entry.movement, entry.reason)
+      is_true_reason(
+        before.controller, after.controller, entry.movement, entry.reason, before.watch.is_in_step,
+      )
     } else {
       entry.reason is :flash and after.monitor.mode.trip() is not none
     }
@@ -157,7 +159,12 @@ pub fn Cabinet.obey(edit self, order: Order) fails Refusal | EmergencyRefusal | 
 
 pub fn Cabinet.tick(edit self) {
   claim @monitor.now == old @monitor.now + 1
-  claim is_proper_tick(old @controller, @controller, (old @monitor.mode) is not :running)
+  claim is_proper_tick(
+    old @controller,
+    @controller,
+    (old @monitor.mode) is not :running,
+    old @watch.is_in_step,
+  )
 
   // The monitor raises no false alarms.
   claim if (old @monitor.mode) is :running and @jammed.is_empty() { @monitor.mode is :running }
@@ -177,7 +184,7 @@ pub fn Cabinet.tick(edit self) {
   }
 
   before = @monitor.shown
-  @controller.tick(is_halted: @monitor.mode is not :running)
+  @controller.tick(is_halted: @monitor.mode is not :running, is_in_step: @watch.is_in_step)
   outputs = List.filled_by(before.size, at => {
     if @jammed.has(at) { Light.green } else { @controller.lanes[at].signal.light }
   })

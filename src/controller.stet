@@ -11,7 +11,7 @@ import ./safety { are_separated, keeps_time }
 import ./signal { Signal, Tick, next_tick }
 import ./timing { Timing, TimingRefusal }
 
-pub type EndReason = gap_out | max_out | walk_done | emergency | flash
+pub type EndReason = gap_out | max_out | force_off | walk_done | emergency | flash
 
 pub data GreenEnd { tick: Tick, reason: EndReason }
 
@@ -160,9 +160,10 @@ pub fn Controller.drop_timing(edit self) { @timing = none }
 
 fn Controller.is_main(self, at: Size) -> Bool { @timing is some(timing) and timing.mains.has(at) }
 
-// While it's halted, it ends every green and starts none, but still remembers calls.
-pub fn Controller.tick(edit self, is_halted: Bool = false) {
-  claim is_proper_tick(old self, self, is_halted)
+// While it's halted, it ends every green and starts none, but still remembers calls. It keeps
+// a timing's bands only while it's in step.
+pub fn Controller.tick(edit self, is_halted: Bool = false, is_in_step: Bool = true) {
+  claim is_proper_tick(old self, self, is_halted, is_in_step)
 
   // The intersection never locks up: it isn't all red while someone waits.
   claim if not is_halted and every lane in @lanes { lane.signal.light is :red } {
@@ -170,7 +171,7 @@ pub fn Controller.tick(edit self, is_halted: Bool = false) {
   }
 
   if not is_halted { @expire_emergencies() }
-  @run_timers(is_halted)
+  @run_timers(is_halted, is_in_step)
   if not is_halted { @start_greens() }
 }
 
@@ -199,14 +200,14 @@ fn Controller.expire_emergencies(edit self) {
 // during which it was sent was already partly over, and doesn't count.
 fn Lane.ticks_held(self, sent: Tick, now: Tick) -> Int { now + 1 - max(sent + 1, @signal.since) }
 
-fn Controller.run_timers(edit self, is_halted: Bool) {
+fn Controller.run_timers(edit self, is_halted: Bool, is_in_step: Bool) {
   now = next_tick(@now)
-  @lanes = List.filled_by(@lanes.size, at => @lane_at_tick(at, now, is_halted))
+  @lanes = List.filled_by(@lanes.size, at => @lane_at_tick(at, now, is_halted, is_in_step))
   @now = now
 }
 
 // Returns a lane as it will be at the tick `now`, before any green starts.
-fn Controller.lane_at_tick(self, at: Size, now: Tick, is_halted: Bool) -> Lane {
+fn Controller.lane_at_tick(self, at: Size, now: Tick, is_halted: Bool, is_in_step: Bool) -> Lane {
   require at < @lanes.size
 
   var lane = @lanes[at]
@@ -214,7 +215,7 @@ fn Controller.lane_at_tick(self, at: Size, now: Tick, is_halted: Bool) -> Lane {
   age = now - lane.signal.since
   match lane.signal.light {
     :green if is_halted => lane.end_green(:flash, now)
-    :green => if @reason_to_end(at, now) is some(reason) { lane.end_green(reason, now) }
+    :green => if @reason_to_end(at, now, is_in_step) is some(reason) { lane.end_green(reason, now) }
     :yellow => if age >= movement.yellow { lane.signal = Signal { light: :clearance, since: now } }
     :clearance => if age >= movement.clearance { lane.signal = Signal { light: :red, since: now } }
     :red | :flashing_red => {}
@@ -225,8 +226,8 @@ fn Controller.lane_at_tick(self, at: Size, now: Tick, is_halted: Bool) -> Lane {
 }
 
 // A vehicle's green rests until a rival wants the road. Its maximum is timed from that rival's
-// call.
-fn Controller.reason_to_end(self, at: Size, now: Tick) -> EndReason? {
+// call. In step, a main's goes on to the end of a band instead.
+fn Controller.reason_to_end(self, at: Size, now: Tick, is_in_step: Bool) -> EndReason? {
   require at < @lanes.size
 
   lane = @lanes[at]
@@ -236,9 +237,22 @@ fn Controller.reason_to_end(self, at: Size, now: Tick) -> EndReason? {
   if lane.emergency is not none or age < movement.min_green { return none }
   :vehicle(_, max_green) = movement.kind else return :walk_done
   if not @has_rival_waiting(at, since: now) { return none }
+  if is_in_step and @timing is some(timing) and timing.mains.has(at) {
+    // If the timing keeps changing, its band may never end.
+    is_due = timing.phase(now) == timing.band or @has_kept_waiting(at, now, 2 * timing.cycle)
+    return if is_due { :force_off } else { none }
+  }
+
   if now > lane.needed_until { return :gap_out }
-  if age >= max_green and @has_rival_waiting(at, since: now - max_green) { return :max_out }
+  if @has_kept_waiting(at, now, max_green) { return :max_out }
   none
+}
+
+// Whether a rival has waited through that many ticks of this green.
+fn Controller.has_kept_waiting(self, at: Size, now: Tick, ticks: Size) -> Bool {
+  require at < @lanes.size
+
+  now - @lanes[at].signal.since >= ticks and @has_rival_waiting(at, since: now - ticks)
 }
 
 fn Lane.need_until(edit self, tick: Int) { @needed_until = max(@needed_until, tick) }

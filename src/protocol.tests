@@ -317,3 +317,77 @@ test "a timing outlasts a flash that puts it out of step, which free ends and a 
   cabinet.tick()
   expect cabinet.shows("a green") and cabinet.reports("in_step 40 0 8 a", "bands 1 late 1")
 }
+
+// The greens that have ended, as the log has them.
+fn Cabinet.log(edit self) -> List<Text> { @ask("ends").lines()[2..].map(line => copy line) }
+
+// Runs to that tick, and expects it to be the first of a green for those movements.
+fn Cabinet.turns_green(edit self, tick: Int, names: [Str]) {
+  @run_to(tick - 1)
+  expect names.all(name => not @shows("{name} green"))
+  @tick()
+  expect names.all(name => @shows("{name} green"))
+}
+
+test "the mains give way after their band, and come back by themselves" {
+  var cabinet = coordinated()
+  cabinet.give("pulse c")
+  cabinet.run_to(28)
+  expect cabinet.shows("a yellow waiting")
+  cabinet.turns_green(41, ["a", "b"])
+  cabinet.run_to(60)
+  expect cabinet.log() == [
+    "1 a force_off tick 28 length 17",
+    "2 b force_off tick 28 length 17",
+    "3 c gap_out tick 36 length 3",
+  ]
+  expect cabinet.reports("in_step 30 20 8 a b", "bands 2 late 0")
+}
+
+test "a call in a band's last tick is served after that band" {
+  var cabinet = coordinated()
+  cabinet.run_to(27)
+  cabinet.give("pulse c")
+  cabinet.turns_green(33, ["c"])
+}
+
+test "a call just after a band waits for the next one to end, unless the timing is dropped" {
+  var cabinet = coordinated()
+  cabinet.run_to(28)
+  cabinet.give("pulse c", ticks: 7)
+
+  var freed = copy cabinet
+  freed.give("free")
+  expect freed.reports("free", "bands 1 late 0")
+  freed.turns_green(41, ["c"])
+  expect freed.log()[0] == "1 a gap_out tick 36 length 25" and freed.shows("a red")
+
+  cabinet.turns_green(63, ["c"])
+  expect cabinet.log()[0] == "1 a force_off tick 58 length 47"
+}
+
+test "a band that never ends keeps a rival waiting for only two cycles" {
+  var cabinet = main_street_at_tick_10()
+  for tick in 10..72 {
+    if tick == 12 { cabinet.give("pulse c") }
+    cabinet.give("coordinate 30 {tick} 8 a b", ticks: 1)
+  }
+
+  expect cabinet.log()[0] == "1 a force_off tick 72 length 61"
+}
+
+test "a main that's short of its minimum at the end of a band stays for another cycle" {
+  var cabinet = main_street_at_tick_10()
+  cabinet.give("coordinate 30 4 8 a", ticks: 1)
+  cabinet.give("pulse c", ticks: 31)
+  expect cabinet.log() == ["1 a force_off tick 42 length 31"]
+}
+
+// This is the open question in NOTES.md.
+test "once its emergency has held a main for two cycles, its green ends even during a band" {
+  var cabinet = main_street_at_tick_10(main_street_json.replace(`hold": 5`, `hold": 100`))
+  for command in ["coordinate 30 20 8 a", "emergency a", "pulse c"] { cabinet.give(command) }
+  cabinet.run_to(82)
+  cabinet.give("release a", ticks: 1)
+  expect cabinet.log() == ["1 a force_off tick 83 length 72"]
+}

@@ -74,7 +74,9 @@ pub type Referee {
   emergency_max: Int,
   notes: List<Notes>,
   emergencies: List<Int> = [],  // in the order that they were asked for
+  now: Int = 0,
   bands: Bands? = none,
+  kept_bands: Bands? = none,  // the same at this tick, unless it's out of step
 }
 
 pub fn Referee.new(file: PlanFile) -> Referee {
@@ -156,7 +158,14 @@ pub fn Referee.set_bands(edit self, bands: Bands?) {
 fn Referee.is_main(self, at: Int) -> Bool { @bands is some(bands) and bands.mains.has(at) }
 
 // Checks one tick's lights. Returns, for each movement, why its green ended, if it did.
-pub fn Referee.tick(edit self, lights: [Light], is_halted: Bool) -> List<EndReason?> {
+pub fn Referee.tick(
+  edit self,
+  lights: [Light],
+  is_halted: Bool,
+  is_in_step: Bool,
+) -> List<EndReason?> {
+  @now += 1
+  @kept_bands = if is_in_step { @bands } else { none }
   for edit notes in @notes {
     notes.waited = notes.waited.map(ticks => ticks + 1)
     notes.since_pulse = notes.since_pulse.map(ticks => ticks + 1)
@@ -254,6 +263,11 @@ fn Referee.due_reason(self, at: Int, is_halted: Bool) -> EndReason? {
   if @has_emergency(at) or notes.length < timing.min_green { return none }
   if timing.extension is none { return :walk_done }
   longest_wait = try timing.rivals.filter_map(rival => @notes[rival].waited).max()
+  if @kept_bands is some(bands) and @is_main(at) {
+    is_starved = min(longest_wait, notes.length) >= 2 * bands.cycle
+    return if is_starved or bands.begins_at(@now - bands.length) { :force_off } else { none }
+  }
+
   if not @is_extended(at, ticks_ago: 0) { return :gap_out }
   if min(longest_wait, notes.length) >= timing.max_green { :max_out } else { none }
 }

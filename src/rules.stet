@@ -3,13 +3,20 @@
 import ./controller { Controller, EndReason }
 import ./fairness { was_green_after }
 import ./safety { keeps_time }
+import ./timing { Timing }
 
-pub spec fn is_proper_tick(before: Controller, after: Controller, is_halted: Bool) -> Bool {
+pub spec fn is_proper_tick(
+  before: Controller,
+  after: Controller,
+  is_halted: Bool,
+  is_in_step: Bool,
+) -> Bool {
   identical(after.plan, before.plan)
+    and after.timing == before.timing
     and after.now == before.now + 1
     and every at, lane in after.lanes {
       keeps_time(after.plan.movements[at], before.lanes[at].signal, lane.signal, after.now)
-        and ends_on_time(before, after, at, is_halted)
+        and ends_on_time(before, after, at, is_halted, is_in_step)
         and clears_on_time(before, after, at)
         and starts_in_turn(before, after, at)
         and lapses_on_time(before, after, at, is_halted)
@@ -19,42 +26,83 @@ pub spec fn is_proper_tick(before: Controller, after: Controller, is_halted: Boo
 }
 
 // A green goes on only while it may, and otherwise ends for a reason that's true.
-spec fn ends_on_time(before: Controller, after: Controller, at: Int, is_halted: Bool) -> Bool {
+spec fn ends_on_time(
+  before: Controller,
+  after: Controller,
+  at: Int,
+  is_halted: Bool,
+  is_in_step: Bool,
+) -> Bool {
   lane = after.lanes[at]
   if not before.lanes[at].is_green() { return true }
-  if lane.is_green() { return not is_halted and may_stay_green(before, after, at) }
+  if lane.is_green() {
+    return not is_halted and may_stay_green(before, after, at, is_in_step)
+  }
+
   lane.last_end is some(end)
     and end.tick == after.now
-    and if is_halted { end.reason is :flash } else { is_true_reason(before, after, at, end.reason) }
-}
-
-spec fn may_stay_green(before: Controller, after: Controller, at: Int) -> Bool {
-  if is_outranked(after, at) { return false }
-  if is_protected(before, after, at) { return true }
-  before.plan.movements[at].kind is :vehicle(_, max_green)
-    and if has_rival_caller(before, at, after.now) {
-      after.now <= before.lanes[at].needed_until and not is_maxed_out(before, after, at, max_green)
+    and if is_halted {
+      end.reason is :flash
+    } else {
+      is_true_reason(before, after, at, end.reason, is_in_step)
     }
 }
 
+spec fn may_stay_green(before: Controller, after: Controller, at: Int, is_in_step: Bool) -> Bool {
+  if is_outranked(after, at) { return false }
+  if is_protected(before, after, at) { return true }
+  :vehicle(_, max_green) = before.plan.movements[at].kind else return false
+  if is_in_step and is_main(before, at) { return not has_had_band(before, after, at) }
+  if has_rival_caller(before, at, after.now) {
+    after.now <= before.lanes[at].needed_until and not is_maxed_out(before, after, at, max_green)
+  }
+}
+
 // These are the reasons in a tick that isn't halted.
-pub spec fn is_true_reason(before: Controller, after: Controller, at: Int, why: EndReason) -> Bool {
+pub spec fn is_true_reason(
+  before: Controller,
+  after: Controller,
+  at: Int,
+  why: EndReason,
+  is_in_step: Bool,
+) -> Bool {
   kind = before.plan.movements[at].kind
   is_free = not is_outranked(after, at) and not is_protected(before, after, at)
   has_traffic = after.now <= before.lanes[at].needed_until
+  keeps_band = is_in_step and is_main(before, at)
   match why {
     :flash => false
     :emergency => is_outranked(after, at)
     :walk_done => is_free and kind is :crossing
     :gap_out => is_free
+      and not keeps_band
       and kind is :vehicle(_, _)
       and not has_traffic
       and has_rival_caller(before, at, after.now)
     :max_out => is_free
+      and not keeps_band
       and kind is :vehicle(_, max_green)
       and has_traffic
       and is_maxed_out(before, after, at, max_green)
+    :force_off =>
+      is_free and kind is :vehicle(_, _) and keeps_band and has_had_band(before, after, at)
   }
+}
+
+pub spec fn is_main(controller: Controller, at: Int) -> Bool {
+  controller.timing is some(timing) and any main in timing.mains { main == at }
+}
+
+pub spec fn begins_band(timing: Timing, tick: Int) -> Bool {
+  timing.cycle > 0 and (tick - timing.start).floor_mod(timing.cycle) == 0
+}
+
+// A rival is waiting on the first tick after a band, or has waited through two cycles of this
+// green.
+spec fn has_had_band(before: Controller, after: Controller, at: Int) -> Bool {
+  timing = before.timing else return false
+  (begins_band(timing, after.now - timing.band) and has_rival_caller(before, at, after.now))
+    or is_maxed_out(before, after, at, 2 * timing.cycle)
 }
 
 // No ordinary call can end a green that has an emergency request, or is short of its minimum.
@@ -166,8 +214,8 @@ spec fn has_had_max(controller: Controller, at: Int) -> Bool {
 }
 
 // A green answers a call with its minimum, or with what's left of a car's extension if that's
-// longer. A tick makes no call but for traffic that it cuts off, and a flash cuts off the green's
-// last tick too.
+// longer. A tick makes no call but for a main whose green it ends, or for traffic that it cuts off.
+// A flash cuts off the green's last tick too.
 spec fn tracks_traffic(before: Controller, after: Controller, at: Int, is_halted: Bool) -> Bool {
   was = before.lanes[at]
   lane = after.lanes[at]
@@ -177,11 +225,11 @@ spec fn tracks_traffic(before: Controller, after: Controller, at: Int, is_halted
         == max(was.needed_until, before.now + before.plan.movements[at].min_green)
   }
 
-  is_cut_off = was.is_green()
+  calls_again = was.is_green()
     and not lane.is_green()
-    and was.needed_until >= if is_halted { before.now } else { after.now }
+    and (is_main(before, at) or was.needed_until >= if is_halted { before.now } else { after.now })
   lane.needed_until == was.needed_until
-    and lane.waiting_since == if is_cut_off { after.now } else { was.waiting_since }
+    and lane.waiting_since == if calls_again { after.now } else { was.waiting_since }
 }
 
 // Whether a rival that called at that tick, or earlier, is still waiting.

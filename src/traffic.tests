@@ -68,7 +68,7 @@ type Order =
 
 type Bystander {
   timings: List<Timing>,
-  longest_wait: Int,
+  longest_greens: List<Int>,
   cabinet: Cabinet,
   referee: Referee,
   notes: List<Notes>,
@@ -86,12 +86,14 @@ type Bystander {
 fn Bystander.new(file: PlanFile) -> Bystander {
   timings = timings_of(file)
   notes = timings.map(_ => Notes {})
+  longest_greens = timings.map(timing => timing.max_green)
+  Bystander { timings, longest_greens, cabinet: Cabinet(Plan(file)), referee: Referee(file), notes }
+}
 
-  // A yellow and a clearance may be under way, and then every movement may have one full turn.
-  longest_stop = timings.map(timing => timing.yellow + timing.clearance).max() else 0
-  cycle = timings.sum(timing => timing.max_green + timing.yellow + timing.clearance)
-  longest_wait = longest_stop + cycle
-  Bystander { timings, longest_wait, cabinet: Cabinet(Plan(file)), referee: Referee(file), notes }
+// A yellow and a clearance may be under way, and then every movement may have one full turn.
+fn Bystander.longest_wait(self) -> Int {
+  stops = @timings.map(timing => timing.yellow + timing.clearance)
+  (stops.max() else 0) + stops.sum() + @longest_greens.sum()
 }
 
 fn Bystander.ask(edit self, command: Str) -> Text {
@@ -154,6 +156,9 @@ fn Bystander.give(edit self, order: Order) {
     :coordinate(bands) => {
       @bands = bands
       @referee.set_bands(bands)
+      for at in bands.mains {
+        @longest_greens[at] = max(@longest_greens[at], 2 * bands.cycle)
+      }
     }
     :free => {
       @bands = none
@@ -172,20 +177,21 @@ fn Bystander.tick(edit self) {
   @now += 1
   meant = @cabinet.controller.lanes.map(lane => lane.signal.light)
   lights = @cabinet.monitor.shown.map(signal => signal.light)
-  reasons = @referee.tick(meant, is_halted: @mode is not :running)
+  reasons = @referee.tick(meant, is_halted: @mode is not :running, is_in_step: @is_in_step)
   @follow_monitor(meant, lights)
   @check_ends(lights, reasons)
   @check_poll(lights)
   @follow_bands(lights)
   @check_timing()
   if @mode is :flashing { @flashing_ticks.add(@now) }
+  longest_wait = @longest_wait()
   for at, light in lights {
     @check_safety(at, lights)
     edit notes = @notes[at]
     if light is :green { notes.is_waiting = false }
     is_waiting = notes.is_waiting or @referee.is_waiting(at)
     notes.waited = if is_waiting and is_normal { notes.waited + 1 } else { 0 }
-    expect notes.waited <= @longest_wait
+    expect notes.waited <= longest_wait
     notes.length = if light == notes.light { notes.length + 1 } else { 1 }
     notes.light = light
   }

@@ -2,7 +2,7 @@
 // code runs these. They take the rules for one tick or one order to a run of any length.
 import ./controller { Controller, find_least }
 import ./fairness { is_fair_change, was_green_after }
-import ./orders { takes_call, takes_emergency, takes_release }
+import ./orders { takes_call, takes_emergency, takes_release, takes_timing }
 import ./plan { Movement, Name, Plan }
 import ./rules { has_reason_to_wait, has_rival_caller, is_outranked, is_proper_tick }
 
@@ -12,12 +12,17 @@ pub spec fn is_run(run: [Controller]) -> Bool {
 }
 
 spec fn is_step(before: Controller, after: Controller) -> Bool {
-  is_fair_change(before, after)
-    and (is_proper_tick(before, after, is_halted: false) or is_order(before, after))
+  is_fair_change(before, after) and (is_tick(before, after) or is_order(before, after))
+}
+
+// The junction may go in and out of step at any tick.
+spec fn is_tick(before: Controller, after: Controller) -> Bool {
+  is_proper_tick(before, after, is_halted: false, is_in_step: true)
+    or is_proper_tick(before, after, is_halted: false, is_in_step: false)
 }
 
 spec fn is_order(before: Controller, after: Controller) -> Bool {
-  any at in 0..before.lanes.size {
+  takes_timing(before, after, after.timing) or any at in 0..before.lanes.size {
     takes_call(before, after, at) or any vehicle: Name? {
       takes_emergency(before, after, at, vehicle) or takes_release(before, after, at, vehicle)
     }
@@ -212,7 +217,7 @@ proof fn tick_keeps_schedule(
   start: Int,
   longest_stop: Int,
 ) {
-  require is_fair_change(before, after) and is_proper_tick(before, after, is_halted: false)
+  require is_fair_change(before, after) and is_tick(before, after)
   require waits_normally(before, waiter) and waits_normally(after, waiter)
   require after.lanes[waiter].waiting_since is some(called) and called <= start
   require is_on_schedule(before, start, longest_stop)
