@@ -226,7 +226,8 @@ fn Controller.lane_at_tick(self, at: Size, now: Tick, is_halted: Bool, is_in_ste
 }
 
 // A vehicle's green rests until a rival wants the road. Its maximum is timed from that rival's
-// call. In step, a main's goes on to the end of a band instead.
+// call. In step, a main's goes on to the end of a band instead, and its rival's ends in time for
+// one.
 fn Controller.reason_to_end(self, at: Size, now: Tick, is_in_step: Bool) -> EndReason? {
   require at < @lanes.size
 
@@ -245,7 +246,18 @@ fn Controller.reason_to_end(self, at: Size, now: Tick, is_in_step: Bool) -> EndR
 
   if now > lane.needed_until { return :gap_out }
   if @has_kept_waiting(at, now, max_green) { return :max_out }
+  if is_in_step and @must_clear_for_band(at, now) { return :force_off }
   none
+}
+
+// Whether one more tick of green would run its clearance into a rival main's band.
+fn Controller.must_clear_for_band(self, at: Size, now: Tick) -> Bool {
+  require at < @lanes.size
+
+  movement = @plan.movements[at]
+  @timing is some(timing)
+    and timing.time_left(now) <= movement.yellow + movement.clearance
+    and @any_rival(at, rival => @is_main(rival))
 }
 
 // Whether a rival has waited through that many ticks of this green.

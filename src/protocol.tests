@@ -391,3 +391,61 @@ test "once its emergency has held a main for two cycles, its green ends even dur
   cabinet.give("release a", ticks: 1)
   expect cabinet.log() == ["1 a force_off tick 83 length 72"]
 }
+
+// Runs to that tick, with a pulse on `c` before each one.
+fn Cabinet.run_busy_to(edit self, tick: Int) {
+  while @monitor.now < tick { @give("pulse c", ticks: 1) }
+}
+
+// As `turns_green`, with a pulse on `c` before each tick.
+fn Cabinet.turns_green_busy(edit self, tick: Int, names: [Str]) {
+  @run_busy_to(tick - 1)
+  @give("pulse c")
+  @turns_green(tick, names)
+}
+
+test "a busy side street is forced off just in time for the band, and calls again" {
+  var cabinet = coordinated()
+  cabinet.turns_green_busy(33, ["c"])
+  cabinet.run_busy_to(45)
+  expect cabinet.log()[2..] == ["3 c force_off tick 45 length 12"]
+  expect cabinet.shows("c yellow waiting")
+  cabinet.turns_green_busy(50, ["a", "b"])
+  cabinet.run_busy_to(58)
+  expect cabinet.log()[3] == "4 a force_off tick 58 length 8"
+}
+
+test "a max_out comes before a force_off on the same tick" {
+  var cabinet = coordinated(main_street_json.replace(`"max_green":20`, `"max_green":12`))
+  cabinet.run_busy_to(45)
+  expect cabinet.log()[2..] == ["3 c max_out tick 45 length 12"]
+}
+
+test "a walk that's ahead of the mains makes them late, and puts the junction out of step" {
+  var cabinet = coordinated()
+  cabinet.run_busy_to(13)
+  cabinet.give("press x")
+  cabinet.turns_green_busy(50, ["x"])
+  expect cabinet.log()[2..] == ["3 c force_off tick 45 length 12"]
+  for tick in 56..=60 {
+    cabinet.run_busy_to(tick)
+    state = if 57 <= tick <= 59 { "out_of_step" } else { "in_step" }
+    expect cabinet.reports("{state} 30 20 8 a b", "bands 2 late 1")
+    for main in ["a", "b"] { expect cabinet.shows("{main} green") == (tick == 60) }
+  }
+}
+
+test "an emergency breaks a band, and nothing is forced off until the mains are back" {
+  var cabinet = coordinated()
+  cabinet.run_busy_to(21)
+  cabinet.give("emergency c")
+  cabinet.run_busy_to(26)
+  expect cabinet.shows("c red waiting emergency")
+  cabinet.run_busy_to(27)
+  expect cabinet.shows("c green emergency")
+  expect cabinet.log()[0] == "1 a emergency tick 22 length 11"
+  expect cabinet.reports("out_of_step 30 20 8 a b", "bands 1 late 0")
+  cabinet.turns_green_busy(52, ["a", "b"])
+  cabinet.run_busy_to(58)
+  expect cabinet.log()[2..4] == ["3 c max_out tick 47 length 20", "4 a force_off tick 58 length 6"]
+}

@@ -54,6 +54,15 @@ pub data Bands { cycle: Int, start: Int, length: Int, mains: List<Int> }
 
 pub fn Bands.begins_at(self, tick: Int) -> Bool { (tick - @start) % @cycle == 0 }
 
+fn Bands.covers(self, tick: Int) -> Bool {
+  any ago in 0..@length { @begins_at(tick - ago) }
+}
+
+// Whether a band has any of that many ticks, beginning with this one.
+fn Bands.overlaps(self, tick: Int, count: Int) -> Bool {
+  any later in 0..count { @covers(tick + later) }
+}
+
 // What the referee has noted about one movement.
 type Notes {
   light: Light = :red,
@@ -269,7 +278,11 @@ fn Referee.due_reason(self, at: Int, is_halted: Bool) -> EndReason? {
   }
 
   if not @is_extended(at, ticks_ago: 0) { return :gap_out }
-  if min(longest_wait, notes.length) >= timing.max_green { :max_out } else { none }
+  if min(longest_wait, notes.length) >= timing.max_green { return :max_out }
+  is_in_the_way = timing.rivals.any(rival => @is_main(rival))
+    and @kept_bands is some(bands)
+    and bands.overlaps(@now, 1 + timing.yellow + timing.clearance)
+  if is_in_the_way { :force_off } else { none }
 }
 
 // A flash takes back the green's last tick too, since the monitor may have refused to show it.

@@ -53,6 +53,7 @@ spec fn may_stay_green(before: Controller, after: Controller, at: Int, is_in_ste
   if is_protected(before, after, at) { return true }
   :vehicle(_, max_green) = before.plan.movements[at].kind else return false
   if is_in_step and is_main(before, at) { return not has_had_band(before, after, at) }
+  if is_in_step and is_near_band(before, after, at) { return false }
   if has_rival_caller(before, at, after.now) {
     after.now <= before.lanes[at].needed_until and not is_maxed_out(before, after, at, max_green)
   }
@@ -84,8 +85,14 @@ pub spec fn is_true_reason(
       and kind is :vehicle(_, max_green)
       and has_traffic
       and is_maxed_out(before, after, at, max_green)
-    :force_off =>
-      is_free and kind is :vehicle(_, _) and keeps_band and has_had_band(before, after, at)
+    :force_off if keeps_band =>
+      is_free and kind is :vehicle(_, _) and has_had_band(before, after, at)
+    :force_off => is_free
+      and is_in_step
+      and kind is :vehicle(_, max_green)
+      and has_traffic
+      and not is_maxed_out(before, after, at, max_green)
+      and is_near_band(before, after, at)
   }
 }
 
@@ -95,6 +102,25 @@ pub spec fn is_main(controller: Controller, at: Int) -> Bool {
 
 pub spec fn begins_band(timing: Timing, tick: Int) -> Bool {
   timing.cycle > 0 and (tick - timing.start).floor_mod(timing.cycle) == 0
+}
+
+pub spec fn is_in_band(timing: Timing, tick: Int) -> Bool {
+  timing.cycle > 0 and (tick - timing.start).floor_mod(timing.cycle) < timing.band
+}
+
+pub spec fn time_left(timing: Timing, tick: Int) -> Int {
+  if timing.cycle == 0 or is_in_band(timing, tick) { return 0 }
+  (timing.start - tick).floor_mod(timing.cycle)
+}
+
+// It rivals a main, and the time left is no more than its yellow and its clearance.
+spec fn is_near_band(before: Controller, after: Controller, at: Int) -> Bool {
+  movement = before.plan.movements[at]
+  before.timing is some(timing)
+    and time_left(timing, after.now) <= movement.yellow + movement.clearance
+    and any other in 0..before.lanes.size {
+      before.plan.are_rivals(at, other) and is_main(before, other)
+    }
 }
 
 // A rival is waiting on the first tick after a band, or has waited through two cycles of this

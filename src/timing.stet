@@ -36,3 +36,11 @@ pub fn Timing.phase(self, now: Tick) -> Int {
 
   (now - @start).floor_mod(@cycle)
 }
+
+// The ticks until the next band begins, or 0 during a band.
+pub fn Timing.time_left(self, now: Tick) -> Int {
+  require @cycle > 0
+
+  phase = @phase(now)
+  if phase < @band { 0 } else { @cycle - phase }
+}
