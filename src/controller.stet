@@ -172,7 +172,7 @@ pub fn Controller.tick(edit self, is_halted: Bool = false, is_in_step: Bool = tr
 
   if not is_halted { @expire_emergencies() }
   @run_timers(is_halted, is_in_step)
-  if not is_halted { @start_greens() }
+  if not is_halted { @start_greens(is_in_step) }
 }
 
 // A release can be lost on the way, so a request lapses once it has had its share of green. A
@@ -285,69 +285,76 @@ fn Lane.end_green(edit self, reason: EndReason, now: Tick) {
   if first_lost_tick <= @needed_until { @waiting_since = now }
 }
 
-fn Controller.start_greens(edit self) {
+fn Controller.start_greens(edit self, is_in_step: Bool) {
   claim only_starts(old self, self) and is_fair_change(old self, self)
-  claim every at in 0..@lanes.size { starts_in_turn(old self, self, at) }
-  claim every at in 0..@lanes.size { has_reason_to_wait(self, at) }
+  claim every at in 0..@lanes.size { starts_in_turn(old self, self, at, is_in_step) }
+  claim every at in 0..@lanes.size { has_reason_to_wait(self, at, is_in_step) }
   claim if every lane in @lanes { lane.signal.light is :red } {
     every lane in @lanes { lane.waiting_since is none and lane.emergency is none }
   }
 
-  while @next_to_start() is some(at) {
+  while @next_to_start(is_in_step) is some(at) {
     invariant only_starts(old self, self) and is_fair_change(old self, self)
-    invariant every other in 0..@lanes.size { starts_in_turn(old self, self, other) }
+    invariant every other in 0..@lanes.size { starts_in_turn(old self, self, other, is_in_step) }
 
     @lanes[at].start_green(@plan.movements[at], @now)
   }
 
-  proof if every lane in @lanes { lane.signal.light is :red } { nobody_is_stuck(self) }
+  proof if every lane in @lanes { lane.signal.light is :red } { nobody_is_stuck(self, is_in_step) }
 }
 
 // Nothing has changed, except that some red lanes have turned green.
 spec fn only_starts(before: Controller, after: Controller) -> Bool {
-  identical(after.plan, before.plan) and after.now == before.now and every at, was in before.lanes {
-    lane = after.lanes[at]
-    lane == was
-      or (was.signal.light is :red
-        and lane.signal == Signal { light: :green, since: after.now }
-        and lane.waiting_since is none
-        and lane.needed_until
-          == if was.waiting_since is none {
-            was.needed_until
-          } else {
-            max(was.needed_until, after.now + after.plan.movements[at].min_green - 1)
-          }
-        and lane.last_end == was.last_end
-        and lane.emergency == was.emergency
-        and lane.barred_until == was.barred_until)
-  }
+  identical(after.plan, before.plan)
+    and after.timing == before.timing
+    and after.now == before.now
+    and every at, was in before.lanes {
+      lane = after.lanes[at]
+      lane == was
+        or (was.signal.light is :red
+          and lane.signal == Signal { light: :green, since: after.now }
+          and lane.waiting_since is none
+          and lane.needed_until
+            == if was.waiting_since is none {
+              was.needed_until
+            } else {
+              max(was.needed_until, after.now + after.plan.movements[at].min_green - 1)
+            }
+          and lane.last_end == was.last_end
+          and lane.emergency == was.emergency
+          and lane.barred_until == was.barred_until)
+    }
 }
 
-fn Controller.next_to_start(self) -> Size? {
+fn Controller.next_to_start(self, is_in_step: Bool) -> Size? {
   claim if result is some(at) { at < @lanes.size }
 
   claim if result is none {
-    every at in 0..@lanes.size { @may_start(at) returns _ and not @may_start(at) }
+    every at in 0..@lanes.size {
+      @may_start(at, is_in_step) returns _ and not @may_start(at, is_in_step)
+    }
   }
 
   for at in 0..@lanes.size {
-    invariant every done in 0..at { @may_start(done) returns _ and not @may_start(done) }
+    invariant every done in 0..at {
+      @may_start(done, is_in_step) returns _ and not @may_start(done, is_in_step)
+    }
 
-    if @may_start(at) { return at }
+    if @may_start(at, is_in_step) { return at }
   }
 
   none
 }
 
-fn Controller.may_start(self, at: Size) -> Bool {
+fn Controller.may_start(self, at: Size, is_in_step: Bool) -> Bool {
   require at < @lanes.size
 
-  claim result or has_reason_to_wait(self, at)
+  claim result or has_reason_to_wait(self, at, is_in_step)
 
   if not @is_road_clear(at) or @must_yield(at) { return false }
   if @lanes[at].emergency is not none { return true }
   since = @lanes[at].waiting_since else return false
-  not @owes_turn(at) and not @would_cut_in(at, since)
+  not @owes_turn(at) and not @would_cut_in(at, since, is_in_step)
 }
 
 // Whether a rival has asked for emergency passage, and this movement didn't ask first.
@@ -374,12 +381,17 @@ fn Controller.owes_turn(self, at: Size) -> Bool {
 
 // A movement may pass a rival that called earlier, but only while some green holds that rival up
 // anyway. That's how southbound joins northbound's green while the side street waits. Calls in
-// the same tick go by the plan's order.
-fn Controller.would_cut_in(self, at: Size, since: Tick) -> Bool {
+// the same tick go by the plan's order. In step, it passes a main only if its turn can be over
+// before the band.
+fn Controller.would_cut_in(self, at: Size, since: Tick, is_in_step: Bool) -> Bool {
   require at < @lanes.size
 
+  is_too_late = is_in_step
+    and @timing is some(timing)
+    and timing.time_left(@now) < @plan.movements[at].shortest_turn()
   @any_rival(at, rival => {
-    @lanes[rival].has_waited(if rival < at { since } else { since - 1 }) and not @faces_green(rival)
+    @lanes[rival].has_waited(if rival < at { since } else { since - 1 })
+      and (not @faces_green(rival) or (is_too_late and @is_main(rival)))
   })
 }
 
@@ -421,21 +433,23 @@ fn Controller.any_rival(self, at: Size, matches: fn(Size) -> Bool) -> Bool {
 
 // On an empty road, the earliest emergency may start, or if there's none, the earliest call. So if
 // nobody may, nobody has asked.
-proof fn nobody_is_stuck(controller: Controller) {
+proof fn nobody_is_stuck(controller: Controller, is_in_step: Bool) {
   require every lane in controller.lanes { lane.signal.light is :red }
   require every at in 0..controller.lanes.size {
-    controller.may_start(at) returns _ and not controller.may_start(at)
+    controller.may_start(at, is_in_step) returns _ and not controller.may_start(at, is_in_step)
   }
 
   claim every lane in controller.lanes { lane.waiting_since is none and lane.emergency is none }
 
   lanes = controller.lanes
   if find_least(lanes.map(lane => lane.emergency?.place)) is some(first) {
-    prove controller.may_start(first) returns _ and not controller.may_start(first)
+    prove controller.may_start(first, is_in_step) returns _
+      and not controller.may_start(first, is_in_step)
   }
 
   if find_least(lanes.map(lane => lane.waiting_since)) is some(first) {
-    prove controller.may_start(first) returns _ and not controller.may_start(first)
+    prove controller.may_start(first, is_in_step) returns _
+      and not controller.may_start(first, is_in_step)
   }
 }
 

@@ -449,3 +449,30 @@ test "an emergency breaks a band, and nothing is forced off until the mains are 
   cabinet.run_busy_to(58)
   expect cabinet.log()[2..4] == ["3 c max_out tick 47 length 20", "4 a force_off tick 58 length 6"]
 }
+
+test "a movement passes the mains if its shortest turn just fits before the band" {
+  var cabinet = coordinated()
+  cabinet.run_busy_to(41)
+  cabinet.give("pulse d")
+  cabinet.turns_green_busy(42, ["d"])
+  cabinet.turns_green_busy(50, ["a", "b"])
+  expect cabinet.log()[3] == "4 d gap_out tick 45 length 3"
+}
+
+test "a movement that calls one tick too late to fit waits until after the band" {
+  var cabinet = coordinated()
+  cabinet.run_busy_to(42)
+  cabinet.give("pulse d")
+  cabinet.turns_green_busy(50, ["a", "b"])
+  expect cabinet.shows("d red waiting")
+  cabinet.turns_green_busy(63, ["d"])
+}
+
+test "out of step, a movement passes the mains however little time is left" {
+  var cabinet = coordinated()
+  cabinet.run_busy_to(21)
+  cabinet.give("emergency c")
+  cabinet.run_busy_to(45)
+  cabinet.give("pulse d")
+  cabinet.turns_green_busy(46, ["d"])
+}

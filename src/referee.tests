@@ -258,7 +258,9 @@ fn Referee.has_right_of_way(self, at: Int, unexplained: [Int]) -> Bool {
     rival_waited = @notes[rival].waited else return true
     is_ahead = rival_waited > waited or (rival_waited == waited and rival < at)
     is_held_up = @green_rivals(rival).any(green => not unexplained.has(green))
-    not @notes[rival].passed_by.has(at) and (is_held_up or not is_ahead)
+    delays_band =
+      @is_main(rival) and @kept_bands is some(bands) and bands.overlaps(@now, @shortest_turn(at))
+    not @notes[rival].passed_by.has(at) and ((is_held_up and not delays_band) or not is_ahead)
   })
 }
 

@@ -18,10 +18,10 @@ pub spec fn is_proper_tick(
       keeps_time(after.plan.movements[at], before.lanes[at].signal, lane.signal, after.now)
         and ends_on_time(before, after, at, is_halted, is_in_step)
         and clears_on_time(before, after, at)
-        and starts_in_turn(before, after, at)
+        and starts_in_turn(before, after, at, is_in_step)
         and lapses_on_time(before, after, at, is_halted)
         and tracks_traffic(before, after, at, is_halted)
-        and if is_halted { not lane.is_green() } else { has_reason_to_wait(after, at) }
+        and if is_halted { not lane.is_green() } else { has_reason_to_wait(after, at, is_in_step) }
     }
 }
 
@@ -154,14 +154,21 @@ spec fn clears_on_time(before: Controller, after: Controller, at: Int) -> Bool {
 }
 
 // A green passes no rival's emergency but a later one. Without an emergency of its own, it passes
-// an earlier caller only if some other green is holding that caller up.
-pub spec fn starts_in_turn(before: Controller, after: Controller, at: Int) -> Bool {
+// an earlier caller only if some other green is holding that caller up, and it leaves time for that
+// caller's band.
+pub spec fn starts_in_turn(
+  before: Controller,
+  after: Controller,
+  at: Int,
+  is_in_step: Bool,
+) -> Bool {
   if before.lanes[at].is_green() or not after.lanes[at].is_green() { return true }
   not is_outranked(after, at)
     and if after.lanes[at].emergency is none {
       before.lanes[at].waiting_since is not none and every other in 0..before.lanes.size {
         if before.plan.are_rivals(at, other) and is_ahead(before, other, at) {
           is_held_up(after, other, besides: at)
+            and not (is_in_step and would_delay_band(after, at, other))
         }
       }
     }
@@ -169,22 +176,34 @@ pub spec fn starts_in_turn(before: Controller, after: Controller, at: Int) -> Bo
 
 // A movement that has asked for a green is at red only while a rival has the road or the right to
 // it.
-pub spec fn has_reason_to_wait(controller: Controller, at: Int) -> Bool {
+pub spec fn has_reason_to_wait(controller: Controller, at: Int, is_in_step: Bool) -> Bool {
   lane = controller.lanes[at]
   if lane.signal.light is not :red { return true }
   if lane.waiting_since is none and lane.emergency is none { return true }
   is_outranked(controller, at) or any other in 0..controller.lanes.size {
     controller.plan.are_rivals(at, other)
       and (controller.lanes[other].signal.light is not :red
-        or (lane.emergency is none and goes_first(controller, other, at)))
+        or (lane.emergency is none and goes_first(controller, other, at, is_in_step)))
   }
 }
 
-// The rival has waited through this movement's last green, or it's ahead and no green holds it up.
-spec fn goes_first(controller: Controller, rival: Int, at: Int) -> Bool {
+// The rival has waited through this movement's last green, or it's ahead and can't be passed.
+spec fn goes_first(controller: Controller, rival: Int, at: Int, is_in_step: Bool) -> Bool {
   controller.lanes[rival].waiting_since is some(called)
     and (was_green_after(controller.lanes[at], called)
-      or (is_ahead(controller, rival, at) and not is_held_up(controller, rival, besides: at)))
+      or (is_ahead(controller, rival, at) and not is_held_up(controller, rival, besides: at))
+      or (is_ahead(controller, rival, at)
+        and is_in_step
+        and would_delay_band(controller, at, rival)))
+}
+
+// The rival is a main, and the time left is less than this movement's shortest turn.
+spec fn would_delay_band(controller: Controller, at: Int, rival: Int) -> Bool {
+  movement = controller.plan.movements[at]
+  is_main(controller, rival)
+    and controller.timing is some(timing)
+    and time_left(timing, controller.now)
+      < movement.min_green + movement.yellow + movement.clearance
 }
 
 // Both are waiting, and `first` called earlier, or in the same tick and comes earlier in the plan.

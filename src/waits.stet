@@ -228,7 +228,7 @@ proof fn tick_keeps_schedule(
 
   // The earliest caller gives way to nobody, so it's kept waiting by a light that isn't red.
   if find_least(after.lanes.map(lane => lane.waiting_since)) is some(first) {
-    prove has_reason_to_wait(after, first)
+    prove has_reason_to_wait(after, first, is_in_step: false)
   }
 
   prove any at in 0..after.lanes.size { is_in_the_way(after, at, start) }
