@@ -1,11 +1,13 @@
 // Decides who gets a green and for how long. Calls arrive between ticks, and lights change only at
 // a tick.
 import ./fairness { is_fair_change, was_green_after }
-import ./orders { is_denied, takes_call, takes_emergency, takes_release }
+import ./orders {
+  is_denied, is_good_timing, takes_call, takes_emergency, takes_release, takes_timing,
+}
 import ./plan { Movement, Name, Plan }
 import ./rules {
-  has_reason_to_wait, has_rival_caller, is_outranked, is_proper_tick, lapses_on_time,
-  starts_in_turn,
+  ends_on_time, tracks_traffic, has_reason_to_wait, has_rival_caller, is_outranked, is_proper_tick,
+  lapses_on_time, starts_in_turn,
 }
 import ./safety { are_separated, keeps_time }
 import ./signal { Signal, Tick, next_tick }
@@ -67,6 +69,15 @@ pub type Controller {
 
   // It never asks for a conflict, so it doesn't lean on the monitor.
   claim are_separated(@plan, @lanes.map(lane => lane.signal))
+
+  claim if @timing is some(timing) { is_good_timing(@plan, timing) }
+
+  // A main that isn't green is always waiting.
+  claim every at, lane in @lanes {
+    if @timing is some(timing) and timing.mains.has(at) {
+      lane.is_green() or lane.waiting_since is not none
+    }
+  }
 
   claim every method { is_fair_change(old self, self) }
 
@@ -149,6 +160,9 @@ pub fn Controller.release_emergency(edit self, at: Size, vehicle: Name? = none) 
 pub fn Controller.coordinate(edit self, timing: Timing) fails TimingRefusal {
   require timing.mains.all(main => main < @lanes.size)
 
+  claim fails == not is_good_timing(old @plan, timing)
+  claim if fails { identical(self, old self) } else { takes_timing(old self, self, timing) }
+
   if not timing.suits(@plan) { fail :bad_timing }
   @timing = timing
   for at, edit lane in @lanes {
@@ -156,7 +170,11 @@ pub fn Controller.coordinate(edit self, timing: Timing) fails TimingRefusal {
   }
 }
 
-pub fn Controller.drop_timing(edit self) { @timing = none }
+pub fn Controller.drop_timing(edit self) {
+  claim takes_timing(old self, self, none)
+
+  @timing = none
+}
 
 fn Controller.is_main(self, at: Size) -> Bool { @timing is some(timing) and timing.mains.has(at) }
 
@@ -172,12 +190,18 @@ pub fn Controller.tick(edit self, is_halted: Bool = false, is_in_step: Bool = tr
 
   if not is_halted { @expire_emergencies() }
   @run_timers(is_halted, is_in_step)
+  prove every at in 0..@lanes.size { ends_on_time(old self, self, at, is_halted, is_in_step) }
   if not is_halted { @start_greens(is_in_step) }
+
+  prove every at in 0..@lanes.size { ends_on_time(old self, self, at, is_halted, is_in_step) }
+  prove every at in 0..@lanes.size { starts_in_turn(old self, self, at, is_in_step) }
+  prove every at in 0..@lanes.size { tracks_traffic(old self, self, at, is_halted) }
 }
 
 // A release can be lost on the way, so a request lapses once it has had its share of green. A
 // sender can be stuck too, so one that's renewed up to the maximum is barred for a while.
 fn Controller.expire_emergencies(edit self) {
+  claim @timing == old @timing
   claim every at, was in old @lanes {
     lane = @lanes[at]
     lane == Lane { ..was, emergency: lane.emergency, barred_until: lane.barred_until }
@@ -201,6 +225,9 @@ fn Controller.expire_emergencies(edit self) {
 fn Lane.ticks_held(self, sent: Tick, now: Tick) -> Int { now + 1 - max(sent + 1, @signal.since) }
 
 fn Controller.run_timers(edit self, is_halted: Bool, is_in_step: Bool) {
+  claim every at in 0..@lanes.size { ends_on_time(old self, self, at, is_halted, is_in_step) }
+  claim every at in 0..@lanes.size { tracks_traffic(old self, self, at, is_halted) }
+
   now = next_tick(@now)
   @lanes = List.filled_by(@lanes.size, at => @lane_at_tick(at, now, is_halted, is_in_step))
   @now = now

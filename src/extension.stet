@@ -2,6 +2,7 @@
 // came before it. No code runs these.
 import ./controller { Controller }
 import ./orders { takes_call }
+import ./rules { is_main }
 import ./waits { is_run }
 
 // Take any run that begins with a pulse, at any light, and lasts no longer than the extension. At
@@ -24,7 +25,8 @@ pub proof fn car_gets_its_extension(run: [Controller], at: Size, extension: Int)
 }
 
 // Take any run that begins while a movement isn't green, and in which it gets no more pulses. None
-// of its greens maxes out, and it calls again only if a rival's emergency cut its green off.
+// of its greens maxes out. Unless it's a main, it calls again only if a rival's emergency or a band
+// cut its green off.
 pub proof fn one_car_gets_one_green(run: [Controller], at: Size, max_green: Int) {
   require is_run(run) and every state in run { at < state.lanes.size }
   require not run[0].lanes[at].is_green()
@@ -34,7 +36,10 @@ pub proof fn one_car_gets_one_green(run: [Controller], at: Size, max_green: Int)
   spec last = run[run.size - 1]
   spec lane = last.lanes[at]
   claim if lane.last_end is some(end) and end.tick > run[0].now {
-    end.reason is :emergency or (end.reason is :gap_out and lane.waiting_since is none)
+    end.reason is :emergency
+      or (end.reason is :force_off and any state in run { state.timing is not none })
+      or (end.reason is :gap_out
+        and (lane.waiting_since is none or any state in run { is_main(state, at) }))
   }
 
   // These two carry the induction.

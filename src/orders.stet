@@ -72,7 +72,7 @@ pub spec fn takes_release(before: Controller, after: Controller, at: Int, vehicl
 // Its mains can be green together, and each has room for its minimum in a band, and for any one
 // rival's shortest turn between two.
 pub spec fn is_good_timing(plan: Plan, timing: Timing) -> Bool {
-  timing.band < timing.cycle <= 3000 and every place, at in timing.mains {
+  0 < timing.band < timing.cycle <= 3000 and every place, at in timing.mains {
     at < plan.size()
       and not timing.mains[..place].has(at)
       and plan.movements[at].min_green <= timing.band

@@ -26,7 +26,7 @@ pub spec fn is_proper_tick(
 }
 
 // A green goes on only while it may, and otherwise ends for a reason that's true.
-spec fn ends_on_time(
+pub spec fn ends_on_time(
   before: Controller,
   after: Controller,
   at: Int,
@@ -101,6 +101,7 @@ pub spec fn is_main(controller: Controller, at: Int) -> Bool {
 }
 
 pub spec fn begins_band(timing: Timing, tick: Int) -> Bool {
+  opaque
   timing.cycle > 0 and (tick - timing.start).floor_mod(timing.cycle) == 0
 }
 
@@ -109,6 +110,7 @@ pub spec fn is_in_band(timing: Timing, tick: Int) -> Bool {
 }
 
 pub spec fn time_left(timing: Timing, tick: Int) -> Int {
+  opaque
   if timing.cycle == 0 or is_in_band(timing, tick) { return 0 }
   (timing.start - tick).floor_mod(timing.cycle)
 }
@@ -261,7 +263,12 @@ spec fn has_had_max(controller: Controller, at: Int) -> Bool {
 // A green answers a call with its minimum, or with what's left of a car's extension if that's
 // longer. A tick makes no call but for a main whose green it ends, or for traffic that it cuts off.
 // A flash cuts off the green's last tick too.
-spec fn tracks_traffic(before: Controller, after: Controller, at: Int, is_halted: Bool) -> Bool {
+pub spec fn tracks_traffic(
+  before: Controller,
+  after: Controller,
+  at: Int,
+  is_halted: Bool,
+) -> Bool {
   was = before.lanes[at]
   lane = after.lanes[at]
   if lane.is_green() and was.waiting_since is not none {

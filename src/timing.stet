@@ -1,6 +1,8 @@
 // A timing lines the junction up with its neighbors, by keeping a band of green for the main street
 // in every cycle.
+import ./orders { is_good_timing }
 import ./plan { Plan }
+import ./rules
 import ./signal { Tick }
 
 const max_cycle = 3000
@@ -14,7 +16,9 @@ pub type TimingRefusal = bad_timing
 pub fn Timing.suits(self, plan: Plan) -> Bool {
   require @mains.all(main => main < plan.size())
 
-  if @cycle > max_cycle or @cycle <= @band { return false }
+  claim result == is_good_timing(plan, self)
+
+  if not (0 < @band < @cycle <= max_cycle) { return false }
   for place, main in @mains {
     movement = plan.movements[main]
     if @mains[..place].has(main) or @band < movement.min_green { return false }
@@ -34,12 +38,17 @@ pub fn Timing.suits(self, plan: Plan) -> Bool {
 pub fn Timing.phase(self, now: Tick) -> Int {
   require @cycle > 0
 
+  claim 0 <= result < @cycle
+  claim every ticks in 0..@cycle { (result == ticks) == rules.begins_band(self, now - ticks) }
+
   (now - @start).floor_mod(@cycle)
 }
 
 // The ticks until the next band begins, or 0 during a band.
 pub fn Timing.time_left(self, now: Tick) -> Int {
-  require @cycle > 0
+  require @cycle > 0 and @band > 0
+
+  claim result == rules.time_left(self, now)
 
   phase = @phase(now)
   if phase < @band { 0 } else { @cycle - phase }
