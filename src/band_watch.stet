@@ -1,5 +1,6 @@
 // Watches whether the mains are green for their bands. It goes by what the road sees.
-import ./signal { Signal, Tick }
+import ./bands { watches_tick }
+import ./monitor { Monitor }
 import ./timing { Timing }
 
 pub type BandWatch {
@@ -10,12 +11,13 @@ pub type BandWatch {
 
 pub fn BandWatch.new() -> BandWatch { BandWatch {} }
 
-// `shown` has the lights of the tick `now`.
-pub fn BandWatch.tick(edit self, timing: Timing, now: Tick, shown: [Signal]) {
-  require timing.cycle > 0 and timing.mains.all(main => main < shown.size)
+pub fn BandWatch.tick(edit self, timing: Timing, road: Monitor) {
+  require 0 < timing.band < timing.cycle and timing.mains.all(main => main < road.shown.size)
 
-  are_all_green = timing.mains.all(main => shown[main].light is :green)
-  phase = timing.phase(now)
+  claim watches_tick(old self, self, timing, road)
+
+  are_all_green = timing.mains.all(main => road.shown[main].light is :green)
+  phase = timing.phase(road.now)
   if phase == 0 {
     @bands += 1
     if not are_all_green { @late += 1 }

@@ -1,5 +1,6 @@
 // Wires the controller to the monitor. The road sees only what the monitor shows.
 import ./band_watch { BandWatch }
+import ./bands { watches_tick }
 import ./controller { Controller, EmergencyRefusal, EndReason }
 import ./end_log { EndLog, Entry }
 import ./fairness { is_fair_change }
@@ -122,6 +123,10 @@ pub fn Cabinet.obey(edit self, order: Order) fails Refusal | EmergencyRefusal | 
 
   claim if order is not :jam(_) | :reset(_) { identical(@jammed, old @jammed) }
 
+  // No order changes the counts of bands, and only `free` puts the junction back in step.
+  claim @watch.bands == old @watch.bands and @watch.late == old @watch.late
+  claim @watch.is_in_step == (old @watch.is_in_step or order is :free)
+
   // No order withdraws a vehicle's request but its own release.
   claim every at, was in old @controller.lanes {
     every vehicle: Name? {
@@ -166,6 +171,12 @@ pub fn Cabinet.tick(edit self) {
     old @watch.is_in_step,
   )
 
+  claim if @controller.timing is some(timing) {
+    watches_tick(old @watch, @watch, timing, @monitor)
+  } else {
+    @watch == old @watch
+  }
+
   // The monitor raises no false alarms.
   claim if (old @monitor.mode) is :running and @jammed.is_empty() { @monitor.mode is :running }
 
@@ -190,7 +201,7 @@ pub fn Cabinet.tick(edit self) {
   })
 
   @monitor.tick(outputs)
-  if @controller.timing is some(timing) { @watch.tick(timing, @monitor.now, @monitor.shown) }
+  if @controller.timing is some(timing) { @watch.tick(timing, @monitor) }
 
   // Settling this before the loop keeps its proof short.
   prove if (old @monitor.mode) is :running and @jammed.is_empty() { @monitor.mode is :running }

@@ -21,7 +21,7 @@ spec fn is_tick(before: Controller, after: Controller) -> Bool {
     or is_proper_tick(before, after, is_halted: false, is_in_step: false)
 }
 
-spec fn is_order(before: Controller, after: Controller) -> Bool {
+pub spec fn is_order(before: Controller, after: Controller) -> Bool {
   takes_timing(before, after, after.timing) or any at in 0..before.lanes.size {
     takes_call(before, after, at) or any vehicle: Name? {
       takes_emergency(before, after, at, vehicle) or takes_release(before, after, at, vehicle)
