@@ -147,6 +147,22 @@ test "of ten vehicles that ask at the same time, eight share the green until the
   })
 }
 
+test "of timings that are set at the same time, one stands whole and its band is kept" {
+  with_server(() => {
+    timings = ["30 0 8 north south", "31 1 9 east west", "32 2 10 north"]
+    for i in 0..3 { udp_connect_to("manager{i}", 8090) }
+    replies = simulate(only: [], () => {
+      tasks.map_index(3, i => ask("1 coordinate {timings[i]}", "manager{i}"))
+    })
+
+    expect replies.all(reply => reply == "ok 1\n")
+    wait(10s)
+    reply = ask("2 timing")
+    expect timings.any(timing => reply.starts_with("ok 2\nin_step {timing}\nbands 3 late 0\n"))
+    expect ask("3 free") == "ok 3\n" and ask("4 timing") == "ok 4\nfree\nbands 3 late 0\n"
+  })
+}
+
 test "the server doesn't hurry through a yellow to make up for a stall" {
   with_server(() => {
     expect ask("1 pulse north") == "ok 1\n"

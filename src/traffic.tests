@@ -4,7 +4,7 @@
 import random { Rng }
 import ./cabinet { Cabinet }
 import ./controller { EndReason }
-import ./plan { Crossing, Plan, PlanFile, Ticks, Vehicle }
+import ./plan { Crossing, Name, Plan, PlanFile, Ticks, Vehicle }
 import ./protocol
 import ./referee { Bands, Referee, Timing, timings_of }
 import ./signal { Light }
@@ -307,8 +307,13 @@ fn random_order(edit rng: Rng, trouble: Trouble, fleet_size: Int, now: Int) -> O
   }
 }
 
-// Most of the mains may run together. Many of these are still refused, and some only just.
+// Most often it's the present timing with a new start, so that a main can miss the end of its band
+// again and again. Most other mains may run together. Many are still refused, and some only just.
 fn Bystander.random_bands(self, edit rng: Rng) -> Bands {
+  if @bands is some(bands) and rng.below(20) > 0 {
+    return Bands { ..bands, start: @now + rng.below(bands.cycle - bands.length) }
+  }
+
   var mains: List<Int> = [rng.below(vehicle_count)]
   for _ in 0..rng.below(8) {
     at = rng.below(vehicle_count)
@@ -335,7 +340,7 @@ fn Bystander.run_traffic(edit self, edit rng: Rng, trouble: Trouble, timing_perc
     }
 
     if rng.below(100) < timing_percent {
-      @give(if rng.below(8) == 0 { :free } else { :coordinate(@random_bands(edit rng)) })
+      @give(if rng.below(40) == 0 { :free } else { :coordinate(@random_bands(edit rng)) })
     }
 
     while rng.below(100) < order_percent {
@@ -401,6 +406,17 @@ test "every rule holds however often the timing changes, and running is normal a
   bystander.give(:free)
   bystander.check_everyone_is_served()
   expect bystander.cabinet.monitor.mode is :running
+}
+
+// Here a side street often has a chance to join another's green as the band comes near.
+test "light and heavy traffic keep to the rules of one timing on a main street" (seed: u64) {
+  var rng = random.new(seed)
+  together: List<List<Name>> = [["m0", "m1", "m5"], ["m2", "m3", "m4", "m6"]]
+  var bystander = Bystander(PlanFile { ..random_file(edit rng), together })
+  cycle = 26 + rng.below(10)
+  bystander.give(:coordinate(Bands { cycle, start: 0, length: 4 + rng.below(5), mains: [0, 1] }))
+  for _ in 0..2 { bystander.run_traffic(edit rng, :nothing) }
+  expect bystander.band_count == 2 * run_length / cycle
 }
 
 test "in endless traffic on 64 rival movements, each waits for one turn of every other" {

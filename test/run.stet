@@ -91,6 +91,22 @@ fn time_emergency(port: net.Port) {
   if not all_ends(port).contains("{name(0)} emergency") { panic("the end wasn't reported") }
 }
 
+// Sets the shortest cycle that the plan allows, with as many mains as fit in one request. The flood
+// would keep them green until they maxed out, and only the end of a band forces one off.
+fn keep_band(port: net.Port) {
+  _ = ask(port, "release {name(1)}")
+  mains = List.filled_by(14, at => name(2 * at)).join(" ")
+  timing = "{2 * (yellow_ticks + clearance_ticks) + 2} 0 1 {mains}"
+  _ = ask(port, "coordinate {timing}")
+  if not ask(port, "timing").contains("_step {timing}\n") { panic("the timing wasn't reported") }
+
+  deadline = Clock.monotonic() + 30s
+  while not all_ends(port).contains("{name(0)} force_off") {
+    if Clock.monotonic() > deadline { panic("the main was never forced off") }
+    _ = tasks.sleep(100ms)
+  }
+}
+
 // Gives that order on every movement for 8 vehicles, whose names are as long as they can be.
 // Returns how many movements then have a request.
 fn order_for_full_fleets(port: net.Port, command: Str) -> Int {
@@ -116,6 +132,7 @@ fn main() {
   stopped = tasks.cancel_when(
     () => {
       time_emergency(port)
+      keep_band(port)
       exec.stop(server, :term, 10s)
     },
     () => flood(port),
