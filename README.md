@@ -2,8 +2,9 @@
 
 A UDP server that plays the signal cabinet of one intersection. Callers pulse detectors, press
 crossing buttons, ask for emergency passage and poll the lights. The controller extends a green while
-cars keep coming, skips empty movements, and reports why each green ended. A separate monitor checks
-every light before it's shown, and can force the intersection into flashing red.
+cars keep coming, skips empty movements, and reports why each green ended. Given a timing, it keeps a
+band of green for the main street, in line with its neighbors. A separate monitor checks every light
+before it's shown, and can force the intersection into flashing red.
 
     stet build
     tmp/main --listen 127.0.0.1:9000 --plan plans/crossroads.json
@@ -52,6 +53,9 @@ one run of the server from another, as each counts its ticks from 0. Lights chan
 | `flash` | Trips the monitor |
 | `jam NAME` | Sticks the controller's output for that movement on green until the next reset, to give the monitor a fault to catch |
 | `reset [TICK]` | Ends a flash. Every movement gets a clearance, and then the controller takes over. Take TICK from a `lights` reply whose mode was `flashing`. The reset is then carried out only if the mode has been `flashing` without a break from that tick until now |
+| `coordinate CYCLE START BAND NAME...` | Sets the timing, in any mode, and replaces any other. See [Coordination](#coordination) |
+| `free` | Drops the timing, in any mode, and leaves calls standing |
+| `timing` | Replies with `free` or `STATE CYCLE START BAND NAME...`, with names in the plan's order, and then `bands N late N` |
 | `lights` | Replies with `tick N MODE`, and then `NAME LIGHT [waiting] [emergency]` for each movement |
 | `ends [AFTER]` | Replies with `latest N`, and then `N NAME WHY tick N length N` for up to 16 greens that ended, starting after number AFTER. The last 10,000 are kept |
 
@@ -62,16 +66,48 @@ one run of the server from another, as each counts its ticks from 0. Lights chan
 - **MODE** is `starting`, `running`, `stopping CAUSE` (yellows and clearances are running out) or
   `flashing CAUSE`. The cause is `ordered`, `conflict NAME NAME` or `bad_sequence NAME`.
 - **WHY** is `gap_out` (no car came within the extension), `max_out` (cars kept coming until the
-  maximum), `walk_done`, `emergency` or `flash`.
+  maximum), `force_off` (a timing ended it), `walk_done`, `emergency` or `flash`.
 - **REASON** is `bad_command`, `unknown_movement`, `wrong_kind` (such as a pulse on a crossing),
   `tripped` (an emergency while stopping or flashing), `overstayed` (see below), `too_many` (a ninth
-  vehicle), `not_running` (a jam in any other mode), `not_flashing` (a reset in any other mode) or
-  `stale` (a reset during a flash, with a TICK from before it or from the future).
+  vehicle), `not_running` (a jam in any other mode), `not_flashing` (a reset in any other mode),
+  `stale` (a reset during a flash, with a TICK from before it or from the future) or `bad_timing`.
+- **STATE** is `in_step` or `out_of_step`, as it will be for the next tick. `bands` counts, since the
+  server started, the bands whose first tick came under a timing, and `late` counts those whose first
+  tick showed some main not green.
 
 A request that reaches `emergency_max` lapses, whoever has renewed it. For `emergency_max` ticks,
 beginning with the tick of that lapse, `emergency` on that movement is refused with `overstayed`,
 unless it's `tripped`. If the hold runs out on the same tick, nothing is refused. This limits each
 request, but new ones can still keep an ordinary caller waiting, as NOTES.md describes.
+
+## Coordination
+The vehicle movements that `coordinate` names are the *mains*. A *band* lasts BAND ticks. One begins at
+tick START, and every CYCLE ticks before and after. A timing outlasts a flash, but not a restart. The
+names have to fit in one request, which has room for 14 of the longest.
+
+After `bad_command`, the first bad name gives `unknown_movement` or `wrong_kind`. Then it's
+`bad_timing` if:
+- CYCLE is over 3000, or isn't more than BAND;
+- a name is repeated, two mains are rivals, or BAND is less than a main's `min_green`; or
+- CYCLE minus BAND is less than a main's yellow and clearance plus any one rival's *shortest turn*,
+  which is its minimum green or walk, with its yellow and clearance.
+
+A main that isn't green is always waiting. It calls, with no extension, when the timing is set and
+whenever its green ends. Three rules keep the band, and emergencies outrank them all. The *time left*
+is the ticks until the next band begins, or 0 during a band.
+1. A main neither gaps out nor maxes out. It's forced off on the first tick after a band, if it has had
+   its minimum and a rival is waiting, and otherwise stays for another cycle. It's also forced off once
+   a rival has waited through twice CYCLE ticks of its green.
+2. A vehicle green that rivals a main, and has had its minimum, is forced off once the time left is no
+   more than its yellow plus clearance, unless it gaps out or maxes out on that tick. Traffic that's
+   cut off calls again. A walk keeps its length.
+3. A movement passes a rival main that's ahead in line only if the time left is at least its shortest
+   turn. One that's ahead of the main goes as usual, even if that makes the main late.
+
+The junction goes *out of step* when a band's last tick shows some main not green, and is back in step
+when a tick shows all mains green. Each counts from the next tick. Meanwhile those three rules are off.
+`free` ends that state too, but a new timing doesn't. Heavy traffic can prolong it, since side streets
+then run to their maximums, and the mains may not all be green together.
 
 [NOTES.md](NOTES.md) has the finer rules.
 
@@ -90,9 +126,10 @@ seconds.
 - From the tick after the monitor trips, nothing is green until it's reset.
 - The log gains one entry for each green that ends, with its tick, its length and its true reason,
   and gains nothing else. A page of it skips and repeats none of the last 10,000.
-- An order is refused only in the wrong mode, as a ninth vehicle, after an overstay or as a stale
-  reset, and then it changes nothing. Otherwise a call, an emergency request, a release, a flash or a
-  reset is carried out.
+- An order is refused only in the wrong mode, as a ninth vehicle, after an overstay, as a stale
+  reset or as a bad timing, and then it changes nothing. Otherwise a call, an emergency request, a
+  release, a flash, a reset, a timing or a `free` is carried out.
+- The counts of bands and late bands, and being in or out of step, follow the lights exactly as above.
 - A reset that names a tick ends only a flash that has gone on without a break since that tick.
 - No order withdraws a vehicle's request but its own release.
 - While the monitor is running and nothing is jammed, it doesn't trip by itself, and it shows the
@@ -106,13 +143,21 @@ seconds.
   emergency or a flash as at any other time. Traffic that's cut off calls again.
 - For `extension` ticks after a pulse, its movement is green or waiting, and doesn't gap out.
 - If no car has come since a green began, it doesn't end as `max_out`, and its movement calls again
-  only if a rival's emergency cut it off.
+  only if it's a main, or if a rival's emergency or a `force_off` cut it off.
 - An ordinary caller passes a rival that called earlier only while another green holds that rival up.
   A movement that has asked is at red only while a rival has the road, or the right to go first. The
   lights are never all red after a tick while someone waits.
 - While there's no emergency request, a wait lasts for at most the longest yellow and clearance, plus
-  one full turn of every movement, however much traffic comes. A full turn is a `max_green` or a
-  `walk`, with its yellow and its clearance.
+  one full turn of every movement, however much traffic comes and however often the timing changes. A
+  full turn is a `max_green` or a `walk`, with its yellow and its clearance. A main's counts twice its
+  longest CYCLE as its green, if that's more.
+- A main that isn't green is waiting. In step, greens start and end by the three rules above.
+- In step, under an unchanged timing, only a rival's emergency ends a main's green during a band. This
+  leaves out a green that its own emergency held past the end of a band, and one that a rival had
+  already waited through for more than a cycle when the timing was set or the junction got back in
+  step. Either can reach the limit of twice CYCLE during a band, which is the open question in NOTES.md.
+- In step, a main's rival with no emergency of its own stays green past its minimum only while its
+  yellow and its clearance could still be over before the next band.
 - Rival emergencies go in the order that they were asked for. Once no rival's is ahead of it, a
   request waits for at most the longest yellow and clearance. It keeps its green until it's released,
   or lapses after exactly `emergency_hold` ticks of it since it was last sent, or `emergency_max`
@@ -121,7 +166,8 @@ seconds.
   that overstays bars its movement for exactly that many more.
 
 [src/rules.stet](src/rules.stet) has the exact rules for a tick, [src/waits.stet](src/waits.stet) has
-the three bounds, and [src/extension.stet](src/extension.stet) has the rules for a pulse.
+the three bounds, [src/extension.stet](src/extension.stet) has the rules for a pulse, and
+[src/bands.stet](src/bands.stet) has those for a band.
 
 No index or sum in the server's own code can go out of range, apart from counts that would take
 centuries to overflow. Two lookups are checked at run time instead: a movement's name, and why its
@@ -136,5 +182,6 @@ green ended.
 - That the work of a tick comes to an end, that ticks keep coming, and that each lasts at least
   100 ms, even after a stall or under a flood of requests.
 
-Random traffic on random plans is also sent through the protocol, with emergencies, flashes and jams,
-and then without. An independent observer checks every reply, light, reason and wait at every tick.
+Random traffic on random plans is also sent through the protocol, with emergencies, flashes, jams and
+changing timings, and then without. An independent observer checks every reply, light, reason and wait
+at every tick.
