@@ -1,15 +1,13 @@
 # Notes
 
 ## Open questions
-- **Should the limit of twice CYCLE wait for the end of a band?** It doesn't here. The ticket ends a
-  main's green once a rival has waited through that much of it, and also says that in step, under an
-  unchanged timing, only an emergency or a flash ends it during a band. Those clash if the green got
-  past the ends of bands while its own emergency held it, or while the junction was out of step. The
-  limit can then fall within a band, and the green ends there as `force_off`. So rule 12 is about a
-  green that has been in step all along, and counts such a late end as the emergency's doing.
+- **Should a split be refused if it's less than its movement's shortest turn?** It's taken here. The
+  ticket refuses only a split over 3000, and gives each green its minimum, but also says that nobody
+  keeps a rival waiting for longer than its split. Those clash if the split is less than `min_green`
+  plus `yellow` plus `clearance`. The minimum and rule 2 win, so the turn is as short as it can be,
+  and outlasts the split. Rule 15 says so.
 
-  The alternative is to finish the band. Someone who has waited two cycles would wait up to BAND
-  ticks more, and a main's green could outlast what rule 7 allows for it.
+  The alternative is `bad_timing`, which would tell management software that its shares don't fit.
 
 ## Rules that must always hold
 1. Conflicting movements are never green together, and nobody gets a green until every rival has
@@ -28,10 +26,15 @@
 9. After the server starts, nothing is green until every yellow and clearance could have run out.
 10. No vehicle's release withdraws another's request.
 11. However often it's renewed, no request holds one green for more than `emergency_max` ticks.
-12. In step, under an unchanged timing, only an emergency or a flash ends a main's green during a band.
+12. In step, under an unchanged timing, only an emergency, a flash or the limit of twice CYCLE ends a
+    main's green during a band. That limit doesn't wait for a band's end.
 13. In step, and without an emergency, no rival of a main stays green past its minimum when that would
     run its clearance into a band.
 14. A main that isn't green is always waiting.
+15. Apart from emergencies and mains in step, no movement keeps a rival waiting in one turn for longer
+    than its split, or its shortest turn if that's more. If a split comes into force partway through
+    a turn, this holds from then on.
+16. A split never ends a green while no rival is waiting.
 
 ## Other rules
 - With no rival waiting, a vehicle green rests for as long as it likes. Its maximum is timed from
@@ -67,6 +70,9 @@
   the present CYCLE, and includes the ticks before that timing was set.
 - A main that its own emergency holds past the end of a band stays for another cycle, or until the
   limit of twice CYCLE.
+- A split includes the ticks before it was set, and those in which an emergency or being a main in
+  step set it aside. So a green that's already past its split ends at the next tick, if it has had its
+  minimum. Its yellow and its clearance still run in full.
 - Late bands and being out of step go by the lights on the road. So a jammed main counts as green,
   and a band during a flash or the start is late, and puts the junction out of step.
 - A tripped monitor ends every green at once, but lets each yellow and clearance run out before it
