@@ -6,7 +6,7 @@ import ./end_log { EndLog, Entry }
 import ./fairness { is_fair_change }
 import ./monitor { Monitor }
 import ./orders {
-  is_denied, takes_call, takes_emergency, takes_release, takes_timing, is_good_timing,
+  is_denied, takes_call, takes_emergency, takes_release, takes_split, takes_timing, is_good_timing,
 }
 import ./plan { Name, Plan }
 import ./rules { is_proper_tick, is_true_reason }
@@ -76,18 +76,19 @@ pub type Order =
   | reset(seen: Tick?)  // a tick at which the caller saw the flash
   | coordinate(Timing)
   | free
+  | split(Size, ticks: Size)
 
 pub type Refusal = not_flashing | not_running | stale | tripped
 
 pub fn Cabinet.obey(edit self, order: Order) fails Refusal | EmergencyRefusal | TimingRefusal {
-  require if order is :call(at) | :emergency(at, _) | :release(at, _) | :jam(at) {
+  require if order is :call(at) | :emergency(at, _) | :release(at, _) | :jam(at) | :split(at, _) {
     at < @plan().size()
   }
 
   require if order is :coordinate(timing) { timing.mains.all(main => main < @plan().size()) }
 
   // An order is refused only in the wrong mode or flash, by a limit on emergencies or as a bad
-  // timing, and then it changes nothing.
+  // timing or split, and then it changes nothing.
   spec mode = old @monitor.mode
   claim fails == match order {
     :emergency(at, vehicle) =>
@@ -96,6 +97,7 @@ pub fn Cabinet.obey(edit self, order: Order) fails Refusal | EmergencyRefusal | 
     :reset(seen) => mode is not :flashing(_)
       or (seen is some(tick) and (tick < old @monitor.flash_began or tick > old @monitor.now))
     :coordinate(timing) => not is_good_timing(old @controller.plan, timing)
+    :split(_, ticks) => ticks > 3000
     :call(_) | :release(_, _) | :flash | :free => false
   }
 
@@ -109,6 +111,7 @@ pub fn Cabinet.obey(edit self, order: Order) fails Refusal | EmergencyRefusal | 
       :release(at, vehicle) => takes_release(old @controller, @controller, at, vehicle)
       :coordinate(timing) => takes_timing(old @controller, @controller, timing)
       :free => takes_timing(old @controller, @controller, none)
+      :split(at, ticks) => takes_split(old @controller, @controller, at, ticks)
       :jam(_) | :flash | :reset(_) => identical(@controller, old @controller)
     }
   }
@@ -159,6 +162,7 @@ pub fn Cabinet.obey(edit self, order: Order) fails Refusal | EmergencyRefusal | 
       @controller.drop_timing()
       @watch.put_in_step()
     }
+    :split(at, ticks) => @controller.set_split(at, ticks)
   }
 }
 

@@ -2,7 +2,7 @@
 // a tick.
 import ./fairness { is_fair_change, was_green_after }
 import ./orders {
-  is_denied, is_good_timing, takes_call, takes_emergency, takes_release, takes_timing,
+  is_denied, is_good_timing, takes_call, takes_emergency, takes_release, takes_split, takes_timing,
 }
 import ./plan { Movement, Name, Plan }
 import ./rules {
@@ -18,6 +18,7 @@ pub type EndReason = gap_out | max_out | force_off | walk_done | emergency | fla
 pub data GreenEnd { tick: Tick, reason: EndReason }
 
 const max_vehicles = 8
+const max_split = 3000
 
 // The one request that a movement's emergency vehicles share. It keeps its place in line when it's
 // renewed.
@@ -38,6 +39,7 @@ pub data Lane {
   last_end: GreenEnd? = none,
   emergency: Emergency? = none,
   barred_until: Int = 0,  // the first tick at which it may ask again, if a request overstayed
+  split: Size? = none,    // the most ticks that its turn may take, once a rival is waiting
 }
 
 pub type Controller {
@@ -174,6 +176,17 @@ pub fn Controller.drop_timing(edit self) {
   claim takes_timing(old self, self, none)
 
   @timing = none
+}
+
+// Replaces any other split. 0 drops it.
+pub fn Controller.set_split(edit self, at: Size, ticks: Size) fails TimingRefusal {
+  require at < @lanes.size
+
+  claim fails == (ticks > 3000)
+  claim if fails { identical(self, old self) } else { takes_split(old self, self, at, ticks) }
+
+  if ticks > max_split { fail :bad_timing }
+  @lanes[at].split = if ticks == 0 { none } else { ticks }
 }
 
 fn Controller.is_main(self, at: Size) -> Bool { @timing is some(timing) and timing.mains.has(at) }

@@ -163,6 +163,18 @@ test "of timings that are set at the same time, one stands whole and its band is
   })
 }
 
+test "splits that are set at the same time all stand, but only one for each movement" {
+  with_server(() => {
+    splits = ["west 9", "north 12", "east 8", "north 14"]
+    for i in 0..4 { udp_connect_to("manager{i}", 8090) }
+    replies =
+      simulate(only: [], () => tasks.map_index(4, i => ask("1 split {splits[i]}", "manager{i}")))
+    expect replies.all(reply => reply == "ok 1\n")
+    reply = ask("2 splits")
+    expect [12, 14].any(ticks => reply == "ok 2\nnorth {ticks}\neast 8\nwest 9\n")
+  })
+}
+
 test "the server doesn't hurry through a yellow to make up for a stall" {
   with_server(() => {
     expect ask("1 pulse north") == "ok 1\n"

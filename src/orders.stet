@@ -101,6 +101,12 @@ pub spec fn takes_timing(before: Controller, after: Controller, timing: Timing?)
     }
 }
 
+// A split replaces any other, and 0 drops it. No light changes until the next tick.
+pub spec fn takes_split(before: Controller, after: Controller, at: Int, ticks: Size) -> Bool {
+  changes_only(before, after, at)
+    and after.lanes[at] == Lane { ..before.lanes[at], split: if ticks > 0 { ticks } else { none } }
+}
+
 spec fn changes_only(before: Controller, after: Controller, at: Int) -> Bool {
   after.now == before.now
     and after.timing == before.timing

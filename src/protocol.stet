@@ -34,6 +34,7 @@ fn run_command(edit cabinet: Cabinet, words: [Str]) -> Text {
     ["lights"] => describe_lights(cabinet)
     ["timing"] =>
       "{describe_timing(cabinet)}\nbands {cabinet.watch.bands} late {cabinet.watch.late}\n"
+    ["splits"] => describe_splits(cabinet)
     ["ends"] => describe_ends(cabinet, after: 0)
     ["ends", after] => describe_ends(cabinet, parse_size(after) else fail BadRequest.bad_command)
     else => {
@@ -68,6 +69,10 @@ fn parse_order(plan: Plan, words: [Str]) -> Order fails BadRequest {
       mains: words[4..].map(name => find_vehicle(plan, name)),
     })
     ["free"] => :free
+    ["split", name, number] => {
+      ticks = parse_size(number) else fail :bad_command
+      :split(find_vehicle(plan, name), ticks)
+    }
     else => fail :bad_command
   }
 }
@@ -132,6 +137,15 @@ fn describe_timing(cabinet: Cabinet) -> Text {
   state = if cabinet.watch.is_in_step { "in_step" } else { "out_of_step" }
   var text = "{state} {timing.cycle} {timing.start} {timing.band}"
   for main in timing.mains.sorted() { text.add(" {cabinet.plan().name(main)}") }
+
+  text
+}
+
+fn describe_splits(cabinet: Cabinet) -> Text {
+  var text = ""
+  for at, lane in cabinet.controller.lanes {
+    if lane.split is some(ticks) { text.add("{cabinet.plan().name(at)} {ticks}\n") }
+  }
 
   text
 }

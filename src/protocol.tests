@@ -383,7 +383,6 @@ test "a main that's short of its minimum at the end of a band stays for another 
   expect cabinet.log() == ["1 a force_off tick 42 length 31"]
 }
 
-// This is the open question in NOTES.md.
 test "once its emergency has held a main for two cycles, its green ends even during a band" {
   var cabinet = main_street_at_tick_10(main_street_json.replace(`hold": 5`, `hold": 100`))
   for command in ["coordinate 30 20 8 a", "emergency a", "pulse c"] { cabinet.give(command) }
@@ -475,4 +474,46 @@ test "out of step, a movement passes the mains however little time is left" {
   cabinet.run_busy_to(45)
   cabinet.give("pulse d")
   cabinet.turns_green_busy(46, ["d"])
+}
+
+test "a bad split says what's wrong with it, and changes nothing" {
+  (command, reason) = each(
+    ("split a", "bad_command"),
+    ("split z -1", "bad_command"),
+    ("split a 12 13", "bad_command"),
+    ("split a {"9".repeat(18)}", "bad_command"),
+    ("splits a", "bad_command"),
+    ("split z 3001", "unknown_movement"),
+    ("split x 3001", "wrong_kind"),
+    ("split x 0", "wrong_kind"),
+    ("split a 3001", "bad_timing"),
+    ("split a {1 << 56}", "bad_timing"),
+  )
+
+  var cabinet = main_street_at_tick_10()
+  expect cabinet.ask(command) == "error 1 {reason}\n"
+  expect cabinet.ask("splits") == "ok 1\n"
+
+  cabinet.give("split a 12")
+  expect cabinet.ask(command) == "error 1 {reason}\n"
+  expect cabinet.ask("splits") == "ok 1\na 12\n"
+}
+
+test "a split replaces any other, and 0 drops it" {
+  var cabinet = Cabinet(read_plan(main_street_json))
+  for command in ["split a 12", "split b 1", "split a 015"] { cabinet.give(command) }
+  expect cabinet.ask("splits") == "ok 1\na 15\nb 1\n"
+  cabinet.give("split a 0")
+  expect cabinet.ask("splits") == "ok 1\nb 1\n"
+}
+
+test "splits are listed in the plan's order, and outlast a flash, a timing and free" {
+  var cabinet = main_street_at_tick_10()
+  cabinet.give("flash")
+  cabinet.give("split c 3000")
+  cabinet.give("split a 12")
+  for command in ["split b 0", "reset", "coordinate 30 20 8 a b", "free"] {
+    cabinet.give(command, ticks: 1)
+    expect cabinet.ask("splits") == "ok 1\na 12\nc 3000\n"
+  }
 }
