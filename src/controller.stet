@@ -266,8 +266,8 @@ fn Controller.lane_at_tick(self, at: Size, now: Tick, is_halted: Bool, is_in_ste
 }
 
 // A vehicle's green rests until a rival wants the road. Its maximum is timed from that rival's
-// call. In step, a main's goes on to the end of a band instead, and its rival's ends in time for
-// one.
+// call, and so is its split. In step, a main's goes on to the end of a band instead, and its
+// rival's ends in time for one.
 fn Controller.reason_to_end(self, at: Size, now: Tick, is_in_step: Bool) -> EndReason? {
   require at < @lanes.size
 
@@ -286,8 +286,18 @@ fn Controller.reason_to_end(self, at: Size, now: Tick, is_in_step: Bool) -> EndR
 
   if now > lane.needed_until { return :gap_out }
   if @has_kept_waiting(at, now, max_green) { return :max_out }
+  if @has_used_split(at, now) { return :force_off }
   if is_in_step and @must_clear_for_band(at, now) { return :force_off }
   none
+}
+
+// Whether one more tick of green would run its clearance past its split.
+fn Controller.has_used_split(self, at: Size, now: Tick) -> Bool {
+  require at < @lanes.size
+
+  movement = @plan.movements[at]
+  @lanes[at].split is some(split)
+    and @has_kept_waiting(at, now, max(split - movement.yellow - movement.clearance, 0))
 }
 
 // Whether one more tick of green would run its clearance into a rival main's band.
@@ -362,7 +372,8 @@ spec fn only_starts(before: Controller, after: Controller) -> Bool {
             }
           and lane.last_end == was.last_end
           and lane.emergency == was.emergency
-          and lane.barred_until == was.barred_until)
+          and lane.barred_until == was.barred_until
+          and lane.split == was.split)
     }
 }
 

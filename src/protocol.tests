@@ -391,15 +391,15 @@ test "once its emergency has held a main for two cycles, its green ends even dur
   expect cabinet.log() == ["1 a force_off tick 83 length 72"]
 }
 
-// Runs to that tick, with a pulse on `c` before each one.
-fn Cabinet.run_busy_to(edit self, tick: Int) {
-  while @monitor.now < tick { @give("pulse c", ticks: 1) }
+// Runs to that tick, with a pulse on `busy` before each one.
+fn Cabinet.run_busy_to(edit self, tick: Int, busy: Str = "c") {
+  while @monitor.now < tick { @give("pulse {busy}", ticks: 1) }
 }
 
-// As `turns_green`, with a pulse on `c` before each tick.
-fn Cabinet.turns_green_busy(edit self, tick: Int, names: [Str]) {
-  @run_busy_to(tick - 1)
-  @give("pulse c")
+// As `turns_green`, with a pulse on `busy` before each tick.
+fn Cabinet.turns_green_busy(edit self, tick: Int, names: [Str], busy: Str = "c") {
+  @run_busy_to(tick - 1, busy)
+  @give("pulse {busy}")
   @turns_green(tick, names)
 }
 
@@ -516,4 +516,123 @@ test "splits are listed in the plan's order, and outlast a flash, a timing and f
     cabinet.give(command, ticks: 1)
     expect cabinet.ask("splits") == "ok 1\na 12\nc 3000\n"
   }
+}
+
+// Returns a cabinet at tick 11, in which `a` has that split and has just turned green, and `c` is
+// waiting.
+fn with_split(ticks: Int) -> Cabinet {
+  var cabinet = main_street_at_tick_10()
+  cabinet.give("split a {ticks}")
+  cabinet.give("pulse c")
+  cabinet.turns_green_busy(11, ["a"], busy: "a")
+  cabinet
+}
+
+test "a busy movement's whole turn fits in its split, and it calls again" {
+  var cabinet = with_split(12)
+  cabinet.run_busy_to(18, busy: "a")
+  expect cabinet.log() == ["1 a force_off tick 18 length 7"]
+  expect cabinet.shows("a yellow waiting")
+  cabinet.turns_green_busy(23, ["c"], busy: "a")
+  cabinet.turns_green_busy(31, ["a"], busy: "a")
+}
+
+test "a split ends nothing until a rival calls, and is timed from that call" {
+  var cabinet = main_street_at_tick_10()
+  cabinet.give("split a 12")
+  cabinet.run_busy_to(30, busy: "a")
+  cabinet.give("pulse c")
+  cabinet.turns_green_busy(42, ["c"], busy: "a")
+  expect cabinet.log() == ["1 a force_off tick 37 length 26"]
+}
+
+test "a split never makes a green longer, and a max_out comes first on the same tick" {
+  (ticks, end) = each(
+    (24, "force_off tick 30 length 19"),
+    (25, "max_out tick 31 length 20"),
+    (40, "max_out tick 31 length 20"),
+  )
+
+  var cabinet = with_split(ticks)
+  cabinet.run_busy_to(31, busy: "a")
+  expect cabinet.log() == ["1 a {end}"]
+}
+
+test "a gap_out comes before a split on the same tick" {
+  var cabinet = with_split(12)
+  cabinet.run_busy_to(16, busy: "a")
+  cabinet.run_to(18)
+  expect cabinet.log() == ["1 a gap_out tick 18 length 7"] and cabinet.shows("a yellow")
+}
+
+// This is the open question in NOTES.md.
+test "a split that's too short for a turn cuts neither the minimum, the yellow nor the clearance" {
+  var cabinet = with_split(each(1..=8))
+  cabinet.turns_green_busy(19, ["c"], busy: "a")
+  expect cabinet.log() == ["1 a force_off tick 14 length 3"]
+}
+
+test "a new split counts from the next tick, even for a turn that's under way" {
+  (ticks, end, rival_starts) = each(
+    (15, "force_off tick 21 length 10", 26),
+    (0, "max_out tick 31 length 20", 36),
+    (8, "force_off tick 15 length 4", 20),
+  )
+
+  var cabinet = with_split(12)
+  cabinet.run_busy_to(14, busy: "a")
+  cabinet.give("split a {ticks}")
+  cabinet.turns_green_busy(rival_starts, ["c"], busy: "a")
+  expect cabinet.log() == ["1 a {end}"]
+}
+
+test "a green ignores its split until its own emergency is over" {
+  var cabinet = with_split(12)
+  cabinet.run_busy_to(15, busy: "a")
+  cabinet.give("emergency a")
+  cabinet.run_busy_to(21, busy: "a")
+  expect cabinet.log() == ["1 a force_off tick 21 length 10"]
+}
+
+// Returns a cabinet at tick 13, in which `c` and then `x` wait for the mains. Its bands are ticks
+// 20 to 27, 60 to 67, and so on.
+fn with_two_waiting_for_mains(orders: [Str]) -> Cabinet {
+  var cabinet = main_street_at_tick_10()
+  cabinet.give("coordinate 40 20 8 a b")
+  for order in orders { cabinet.give(order) }
+  cabinet.run_to(12)
+  cabinet.run_busy_to(13)
+  cabinet.give("press x")
+  cabinet
+}
+
+test "a side street's split leaves room for a walk before the band, and a main ignores its own" {
+  var cabinet = with_two_waiting_for_mains(["split c 17", "split a 10"])
+  cabinet.turns_green_busy(50, ["x"])
+  expect cabinet.log() == [
+    "1 a force_off tick 28 length 17",
+    "2 b force_off tick 28 length 17",
+    "3 c force_off tick 45 length 12",
+  ]
+  cabinet.turns_green_busy(60, ["a", "b"])
+  cabinet.run_busy_to(61)
+  expect cabinet.reports("in_step 40 20 8 a b", "bands 2 late 0")
+}
+
+test "without its split, the side street makes that band late" {
+  var cabinet = with_two_waiting_for_mains([])
+  cabinet.run_busy_to(61)
+  expect cabinet.log()[2] == "3 c max_out tick 53 length 20"
+  expect cabinet.reports("in_step 40 20 8 a b", "bands 2 late 1")
+}
+
+// Here `d` runs with `a`, and its emergency keeps `b` red past the end of a band.
+test "a main's split counts again once the junction is out of step" {
+  var cabinet = main_street_at_tick_10(main_street_json.replace(`["c", "d"]`, `["a", "d"]`))
+  for order in ["split a 10", "emergency d", "coordinate 30 7 8 a b"] { cabinet.give(order) }
+  cabinet.give("pulse c")
+  cabinet.run_busy_to(14, busy: "a")
+  expect cabinet.reports("out_of_step 30 7 8 a b", "bands 0 late 0")
+  cabinet.run_busy_to(16, busy: "a")
+  expect cabinet.log()[0] == "1 a force_off tick 16 length 5"
 }

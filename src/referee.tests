@@ -75,6 +75,7 @@ type Notes {
   held_in_all: Int = 0,         // the same, since the request was first made
   refused_for: Int = 0,         // for how many more ticks it may not ask, counting this one
   vehicles: Set<Text> = Set(),  // the emergency vehicles that have asked, and are still coming
+  split: Int = 0,
 }
 
 pub type Referee {
@@ -163,6 +164,10 @@ pub fn Referee.set_bands(edit self, bands: Bands?) {
     if @is_main(at) { @start_wait(at) }
   }
 }
+
+pub fn Referee.split(self, at: Int) -> Int { @notes[at].split }
+
+pub fn Referee.set_split(edit self, at: Int, ticks: Int) { @notes[at].split = ticks }
 
 fn Referee.is_main(self, at: Int) -> Bool { @bands is some(bands) and bands.mains.has(at) }
 
@@ -281,6 +286,8 @@ fn Referee.due_reason(self, at: Int, is_halted: Bool) -> EndReason? {
 
   if not @is_extended(at, ticks_ago: 0) { return :gap_out }
   if min(longest_wait, notes.length) >= timing.max_green { return :max_out }
+  turn_if_it_stays = min(longest_wait, notes.length) + 1 + timing.yellow + timing.clearance
+  if notes.split != 0 and turn_if_it_stays > notes.split { return :force_off }
   is_in_the_way = timing.rivals.any(rival => @is_main(rival))
     and @kept_bands is some(bands)
     and bands.overlaps(@now, 1 + timing.yellow + timing.clearance)

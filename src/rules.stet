@@ -21,6 +21,7 @@ pub spec fn is_proper_tick(
         and starts_in_turn(before, after, at, is_in_step)
         and lapses_on_time(before, after, at, is_halted)
         and tracks_traffic(before, after, at, is_halted)
+        and lane.split == before.lanes[at].split
         and if is_halted { not lane.is_green() } else { has_reason_to_wait(after, at, is_in_step) }
     }
 }
@@ -54,6 +55,7 @@ spec fn may_stay_green(before: Controller, after: Controller, at: Int, is_in_ste
   :vehicle(_, max_green) = before.plan.movements[at].kind else return false
   if is_in_step and is_main(before, at) { return not has_had_band(before, after, at) }
   if is_in_step and is_near_band(before, after, at) { return false }
+  if has_had_split(before, after, at) { return false }
   if has_rival_caller(before, at, after.now) {
     after.now <= before.lanes[at].needed_until and not is_maxed_out(before, after, at, max_green)
   }
@@ -88,11 +90,10 @@ pub spec fn is_true_reason(
     :force_off if keeps_band =>
       is_free and kind is :vehicle(_, _) and has_had_band(before, after, at)
     :force_off => is_free
-      and is_in_step
       and kind is :vehicle(_, max_green)
       and has_traffic
       and not is_maxed_out(before, after, at, max_green)
-      and is_near_band(before, after, at)
+      and ((is_in_step and is_near_band(before, after, at)) or has_had_split(before, after, at))
   }
 }
 
@@ -131,6 +132,13 @@ spec fn has_had_band(before: Controller, after: Controller, at: Int) -> Bool {
   timing = before.timing else return false
   (begins_band(timing, after.now - timing.band) and has_rival_caller(before, at, after.now))
     or is_maxed_out(before, after, at, 2 * timing.cycle)
+}
+
+// One rival has waited through all the green that the split leaves beside a yellow and a clearance.
+spec fn has_had_split(before: Controller, after: Controller, at: Int) -> Bool {
+  movement = before.plan.movements[at]
+  before.lanes[at].split is some(split)
+    and is_maxed_out(before, after, at, split - movement.yellow - movement.clearance)
 }
 
 // No ordinary call can end a green that has an emergency request, or is short of its minimum.

@@ -65,6 +65,7 @@ type Order =
   | reset(tick: Int?)
   | coordinate(Bands)
   | free
+  | split(Int, ticks: Int)
 
 type Bystander {
   timings: List<Timing>,
@@ -112,6 +113,7 @@ fn Bystander.command(self, order: Order) -> Text {
     :reset(some(tick)) => "reset {tick}"
     :coordinate(bands) => "coordinate {@describe(bands, bands.mains)}"
     :free => "free"
+    :split(at, ticks) => "split {@timings[at].name} {ticks}"
   }
 }
 
@@ -127,6 +129,8 @@ fn Bystander.refusal(self, order: Order) -> Text? {
     :reset(_) if @mode is not :flashing => "not_flashing"
     :reset(some(tick)) if not @flashing_ticks.has(tick) => "stale"
     :coordinate(bands) if not @referee.allows(bands) => "bad_timing"
+    :split(at, _) if @timings[at].extension is none => "wrong_kind"
+    :split(_, ticks) if ticks > 3000 => "bad_timing"
     else => none
   }
 }
@@ -165,6 +169,7 @@ fn Bystander.give(edit self, order: Order) {
       @is_in_step = true
       @referee.set_bands(none)
     }
+    :split(at, ticks) => @referee.set_split(at, ticks)
   }
 }
 
@@ -183,6 +188,7 @@ fn Bystander.tick(edit self) {
   @check_poll(lights)
   @follow_bands(lights)
   @check_timing()
+  @check_splits()
   if @mode is :flashing { @flashing_ticks.add(@now) }
   longest_wait = @longest_wait()
   for at, light in lights {
@@ -263,6 +269,15 @@ fn Bystander.check_timing(edit self) {
   expect @ask("timing") == "ok 1\n{line}\nbands {@band_count} late {@late_count}\n"
 }
 
+fn Bystander.check_splits(edit self) {
+  var lines = ""
+  for at, timing in @timings {
+    if @referee.split(at) != 0 { lines.add("{timing.name} {@referee.split(at)}\n") }
+  }
+
+  expect @ask("splits") == "ok 1\n{lines}"
+}
+
 fn Bystander.check_safety(self, at: Int, lights: [Light]) {
   notes = @notes[at]
   timing = @timings[at]
@@ -325,10 +340,22 @@ fn Bystander.random_bands(self, edit rng: Rng) -> Bands {
   Bands { cycle: length + 8 + rng.below(16), start: rng.below(1000), length, mains }
 }
 
+// A turn takes 3 to 16 ticks, so some splits are too short for one, and some too long to matter.
+fn random_split(edit rng: Rng) -> Order {
+  ticks = if rng.below(5) == 0 { [0, 0, 3000, 3001][rng.below(4)] } else { 1 + rng.below(16) }
+  :split(rng.below(movement_count), ticks)
+}
+
 // Some movements are empty and some are jammed with cars. Half of the runs with emergencies have a
 // movement that's asked for at every tick. `timing_percent` is how often a tick has an order about
-// the timing.
-fn Bystander.run_traffic(edit self, edit rng: Rng, trouble: Trouble, timing_percent: Int = 0) {
+// the timing, and `split_percent` is the same for a split.
+fn Bystander.run_traffic(
+  edit self,
+  edit rng: Rng,
+  trouble: Trouble,
+  timing_percent: Int = 0,
+  split_percent: Int = 0,
+) {
   percents = List.filled_by(movement_count, _ => [0, 2, 10, 40, 100][rng.below(5)])
   order_percent = if trouble is :nothing { 0 } else { [10, 33, 60][rng.below(3)] }
   fleet_size = [1, 3, 30][rng.below(3)]
@@ -342,6 +369,8 @@ fn Bystander.run_traffic(edit self, edit rng: Rng, trouble: Trouble, timing_perc
     if rng.below(100) < timing_percent {
       @give(if rng.below(40) == 0 { :free } else { :coordinate(@random_bands(edit rng)) })
     }
+
+    if rng.below(100) < split_percent { @give(random_split(edit rng)) }
 
     while rng.below(100) < order_percent {
       @give(random_order(edit rng, trouble, fleet_size, @now))
@@ -402,6 +431,24 @@ test "every rule holds however often the timing changes, and running is normal a
   bystander.give(:reset(none))
 
   // The last timing stays as it is.
+  bystander.run_traffic(edit rng, :nothing)
+  bystander.give(:free)
+  bystander.check_everyone_is_served()
+  expect bystander.cabinet.monitor.mode is :running
+}
+
+test "every rule holds however often the splits change, with or without a timing" (seed: u64) {
+  var rng = random.new(seed)
+  var bystander = Bystander(random_file(edit rng))
+  trouble = Trouble.all[rng.below(3)]
+  timing_percent = [0, 3, 15][rng.below(3)]
+  bystander.run_traffic(edit rng, trouble, timing_percent, split_percent: [5, 100][rng.below(2)])
+
+  bystander.give(:flash)
+  for _ in 0..10 { bystander.tick() }
+  bystander.give(:reset(none))
+
+  // The last splits stay as they are.
   bystander.run_traffic(edit rng, :nothing)
   bystander.give(:free)
   bystander.check_everyone_is_served()
