@@ -25,8 +25,8 @@ pub proof fn car_gets_its_extension(run: [Controller], at: Size, extension: Int)
 }
 
 // Take any run that begins while a movement isn't green, and in which it gets no more pulses. None
-// of its greens maxes out. Unless it's a main, it calls again only if a rival's emergency or a band
-// cut its green off.
+// of its greens maxes out. Unless it's a main, it calls again only if a rival's emergency, a band
+// or its split cut its green off.
 pub proof fn one_car_gets_one_green(run: [Controller], at: Size, max_green: Int) {
   require is_run(run) and every state in run { at < state.lanes.size }
   require not run[0].lanes[at].is_green()
@@ -37,7 +37,9 @@ pub proof fn one_car_gets_one_green(run: [Controller], at: Size, max_green: Int)
   spec lane = last.lanes[at]
   claim if lane.last_end is some(end) and end.tick > run[0].now {
     end.reason is :emergency
-      or (end.reason is :force_off and any state in run { state.timing is not none })
+      or (end.reason is :force_off and any state in run {
+        state.timing is not none or state.lanes[at].split is not none
+      })
       or (end.reason is :gap_out
         and (lane.waiting_since is none or any state in run { is_main(state, at) }))
   }

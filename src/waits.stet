@@ -2,7 +2,7 @@
 // code runs these. They take the rules for one tick or one order to a run of any length.
 import ./controller { Controller, find_least }
 import ./fairness { is_fair_change, was_green_after }
-import ./orders { takes_call, takes_emergency, takes_release, takes_timing }
+import ./orders { takes_call, takes_emergency, takes_release, takes_split, takes_timing }
 import ./plan { Name, Plan }
 import ./rules { has_reason_to_wait, has_rival_caller, is_main, is_outranked, is_proper_tick }
 
@@ -23,9 +23,11 @@ spec fn is_tick(before: Controller, after: Controller) -> Bool {
 
 pub spec fn is_order(before: Controller, after: Controller) -> Bool {
   takes_timing(before, after, after.timing) or any at in 0..before.lanes.size {
-    takes_call(before, after, at) or any vehicle: Name? {
-      takes_emergency(before, after, at, vehicle) or takes_release(before, after, at, vehicle)
-    }
+    takes_call(before, after, at)
+      or takes_split(before, after, at, after.lanes[at].split else 0)
+      or any vehicle: Name? {
+        takes_emergency(before, after, at, vehicle) or takes_release(before, after, at, vehicle)
+      }
   }
 }
 
