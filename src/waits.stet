@@ -37,7 +37,7 @@ spec fn stops_within(plan: Plan, ticks: Int) -> Bool {
 }
 
 // For how many ticks after this one it would show a yellow or a clearance, with no more green.
-spec fn stop_left(state: Controller, at: Int) -> Int {
+pub spec fn stop_left(state: Controller, at: Int) -> Int {
   movement = state.plan.movements[at]
   signal = state.lanes[at].signal
   shown = state.now - signal.since + 1
