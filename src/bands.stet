@@ -3,7 +3,9 @@ import ./band_watch { BandWatch }
 import ./controller { Controller }
 import ./fairness { is_fair_change }
 import ./monitor { Monitor }
-import ./rules { begins_band, has_rival_caller, is_in_band, is_main, is_proper_tick, time_left }
+import ./rules {
+  begins_band, has_rival_caller, is_in_band, is_main, is_outranked, is_proper_tick, time_left,
+}
 import ./timing { Timing }
 import ./waits { is_order }
 
@@ -44,6 +46,26 @@ spec fn since_band(timing: Timing, tick: Int) -> Int {
   claim if timing.cycle > 0 { 0 <= result < timing.cycle }
 
   if timing.cycle == 0 { 0 } else { (tick - timing.band - timing.start).floor_mod(timing.cycle) }
+}
+
+// In step, a main's green ends during a band only for a rival's emergency, or once a rival has
+// waited through two cycles of it.
+pub proof fn band_yields_only_to_limit(
+  before: Controller,
+  after: Controller,
+  timing: Timing,
+  at: Size,
+) {
+  require is_proper_tick(before, after, is_halted: false, is_in_step: true)
+  require before.timing == timing and at < before.lanes.size and is_in_band(timing, after.now)
+  require is_main(before, at) and before.plan.movements[at].kind is :vehicle(_, _)
+  require before.lanes[at].is_green() and not after.lanes[at].is_green()
+
+  spec start = after.now - 2 * timing.cycle
+  claim is_outranked(after, at)
+    or (before.lanes[at].signal.since <= start and has_rival_caller(before, at, start))
+
+  band_ends_each_cycle(timing, after.now)
 }
 
 // Take any run in step under one timing, in which no emergency of a main's own holds it past the
