@@ -107,6 +107,28 @@ fn keep_band(port: net.Port) {
   }
 }
 
+// With no timing, the flood would keep every green until it maxed out, and only a split forces one
+// off.
+fn keep_splits(port: net.Port) {
+  _ = ask(port, "free")
+  green_ticks = 7
+  splits = List.filled_by(
+    movement_count,
+    at => "{name(at)} {green_ticks + yellow_ticks + clearance_ticks}",
+  )
+  for split in splits { _ = ask(port, "split {split}") }
+  if ask(port, "splits") != "ok 1\n{splits.join("\n")}\n" { panic("the splits weren't reported") }
+
+  earlier = all_ends(port).size
+  deadline = Clock.monotonic() + 30s
+  while not all_ends(port)[earlier..]
+      .lines()
+      .any(end => end.contains(" force_off ") and end.ends_with(" length {green_ticks}")) {
+    if Clock.monotonic() > deadline { panic("no green was held to its split") }
+    _ = tasks.sleep(100ms)
+  }
+}
+
 // Gives that order on every movement for 8 vehicles, whose names are as long as they can be.
 // Returns how many movements then have a request.
 fn order_for_full_fleets(port: net.Port, command: Str) -> Int {
@@ -133,6 +155,7 @@ fn main() {
     () => {
       time_emergency(port)
       keep_band(port)
+      keep_splits(port)
       exec.stop(server, :term, 10s)
     },
     () => flood(port),
