@@ -3,8 +3,9 @@
 A UDP server that plays the signal cabinet of one intersection. Callers pulse detectors, press
 crossing buttons, ask for emergency passage and poll the lights. The controller extends a green while
 cars keep coming, skips empty movements, and reports why each green ended. Given a timing, it keeps a
-band of green for the main street, in line with its neighbors. A separate monitor checks every light
-before it's shown, and can force the intersection into flashing red.
+band of green for the main street, in line with its neighbors, and splits share the time out among the
+movements. A separate monitor checks every light before it's shown, and can force the intersection
+into flashing red.
 
     stet build
     tmp/main --listen 127.0.0.1:9000 --plan plans/crossroads.json
@@ -56,6 +57,8 @@ one run of the server from another, as each counts its ticks from 0. Lights chan
 | `coordinate CYCLE START BAND NAME...` | Sets the timing, in any mode, and replaces any other. See [Coordination](#coordination) |
 | `free` | Drops the timing, in any mode, and leaves calls standing |
 | `timing` | Replies with `free` or `STATE CYCLE START BAND NAME...`, with names in the plan's order, and then `bands N late N` |
+| `split NAME TICKS` | Sets that vehicle movement's split, in any mode, and replaces any other. 0 drops it. See [Splits](#splits) |
+| `splits` | Replies with `NAME TICKS` for each movement that has a split, in the plan's order |
 | `lights` | Replies with `tick N MODE`, and then `NAME LIGHT [waiting] [emergency]` for each movement |
 | `ends [AFTER]` | Replies with `latest N`, and then `N NAME WHY tick N length N` for up to 16 greens that ended, starting after number AFTER. The last 10,000 are kept |
 
@@ -66,7 +69,7 @@ one run of the server from another, as each counts its ticks from 0. Lights chan
 - **MODE** is `starting`, `running`, `stopping CAUSE` (yellows and clearances are running out) or
   `flashing CAUSE`. The cause is `ordered`, `conflict NAME NAME` or `bad_sequence NAME`.
 - **WHY** is `gap_out` (no car came within the extension), `max_out` (cars kept coming until the
-  maximum), `force_off` (a timing ended it), `walk_done`, `emergency` or `flash`.
+  maximum), `force_off` (a timing or a split ended it), `walk_done`, `emergency` or `flash`.
 - **REASON** is `bad_command`, `unknown_movement`, `wrong_kind` (such as a pulse on a crossing),
   `tripped` (an emergency while stopping or flashing), `overstayed` (see below), `too_many` (a ninth
   vehicle), `not_running` (a jam in any other mode), `not_flashing` (a reset in any other mode),
@@ -97,7 +100,7 @@ whenever its green ends. Three rules keep the band, and emergencies outrank them
 is the ticks until the next band begins, or 0 during a band.
 1. A main neither gaps out nor maxes out. It's forced off on the first tick after a band, if it has had
    its minimum and a rival is waiting, and otherwise stays for another cycle. It's also forced off once
-   a rival has waited through twice CYCLE ticks of its green.
+   a rival has waited through twice CYCLE ticks of its green, even during a band.
 2. A vehicle green that rivals a main, and has had its minimum, is forced off once the time left is no
    more than its yellow plus clearance, unless it gaps out or maxes out on that tick. Traffic that's
    cut off calls again. A walk keeps its length.
@@ -107,7 +110,21 @@ is the ticks until the next band begins, or 0 during a band.
 The junction goes *out of step* when a band's last tick shows some main not green, and is back in step
 when a tick shows all mains green. Each counts from the next tick. Meanwhile those three rules are off.
 `free` ends that state too, but a new timing doesn't. Heavy traffic can prolong it, since side streets
-then run to their maximums, and the mains may not all be green together.
+then run to their maximums or their splits, and the mains may not all be green together.
+
+## Splits
+A *turn* is a green with its yellow and clearance. Once a rival is waiting, a movement's whole turn
+takes at most its *split*, timed from the start of the green or the rival's call, whichever is later.
+The green has its minimum, and otherwise ends as late as the split allows, as `force_off`, unless it
+gaps out or maxes out by then. Traffic that's cut off calls again. A split never makes a green longer.
+One that's less than the movement's shortest turn is taken, but that turn still runs in full.
+
+A green with its own emergency request ignores its split until the request is over. So does a main,
+while the junction is in step.
+
+A split counts from the next tick, even for a turn that's under way, and works with or without a
+timing. It outlasts a flash, `free` and a new timing, but not a restart. After `bad_command`, a bad
+name gives `unknown_movement` or `wrong_kind`, and then TICKS over 3000 gives `bad_timing`.
 
 [NOTES.md](NOTES.md) has the finer rules.
 
@@ -127,8 +144,9 @@ seconds.
 - The log gains one entry for each green that ends, with its tick, its length and its true reason,
   and gains nothing else. A page of it skips and repeats none of the last 10,000.
 - An order is refused only in the wrong mode, as a ninth vehicle, after an overstay, as a stale
-  reset or as a bad timing, and then it changes nothing. Otherwise a call, an emergency request, a
-  release, a flash, a reset, a timing or a `free` is carried out.
+  reset or as a bad timing or split, and then it changes nothing. Otherwise a call, an emergency
+  request, a release, a flash, a reset, a timing, a `free` or a split is carried out.
+- Nothing changes a movement's split but a new one for that movement.
 - The counts of bands and late bands, and being in or out of step, follow the lights exactly as above.
 - A reset that names a tick ends only a flash that has gone on without a break since that tick.
 - No order withdraws a vehicle's request but its own release.
@@ -152,12 +170,16 @@ seconds.
   full turn is a `max_green` or a `walk`, with its yellow and its clearance. A main's counts twice its
   longest CYCLE as its green, if that's more.
 - A main that isn't green is waiting. In step, greens start and end by the three rules above.
-- In step, under an unchanged timing, only a rival's emergency ends a main's green during a band. This
-  leaves out a green that its own emergency held past the end of a band, and one that a rival had
-  already waited through for more than a cycle when the timing was set or the junction got back in
-  step. Either can reach the limit of twice CYCLE during a band, which is the open question in NOTES.md.
+- In step, only a rival's emergency or the limit of twice CYCLE ends a main's green during a band.
+  Under an unchanged timing, only two kinds of green can reach that limit there: one that its own
+  emergency held past the end of a band, and one that a rival had already waited through for more than
+  a cycle when the timing was set or the junction got back in step.
 - In step, a main's rival with no emergency of its own stays green past its minimum only while its
   yellow and its clearance could still be over before the next band.
+- While a movement has a split and no emergency request, and isn't a main in step, one turn of it keeps
+  a rival waiting for at most that split, or its shortest turn if that's more. If the split is lowered
+  or comes into force partway through a turn, this counts from then.
+- Whatever its split, a vehicle green goes on while no rival is waiting or has an emergency request.
 - Rival emergencies go in the order that they were asked for. Once no rival's is ahead of it, a
   request waits for at most the longest yellow and clearance. It keeps its green until it's released,
   or lapses after exactly `emergency_hold` ticks of it since it was last sent, or `emergency_max`
@@ -166,8 +188,9 @@ seconds.
   that overstays bars its movement for exactly that many more.
 
 [src/rules.stet](src/rules.stet) has the exact rules for a tick, [src/waits.stet](src/waits.stet) has
-the three bounds, [src/extension.stet](src/extension.stet) has the rules for a pulse, and
-[src/bands.stet](src/bands.stet) has those for a band.
+the three bounds, [src/extension.stet](src/extension.stet) has the rules for a pulse,
+[src/bands.stet](src/bands.stet) has those for a band, and [src/splits.stet](src/splits.stet) has
+those for a split.
 
 No index or sum in the server's own code can go out of range, apart from counts that would take
 centuries to overflow. Two lookups are checked at run time instead: a movement's name, and why its
@@ -183,5 +206,5 @@ green ended.
   100 ms, even after a stall or under a flood of requests.
 
 Random traffic on random plans is also sent through the protocol, with emergencies, flashes, jams and
-changing timings, and then without. An independent observer checks every reply, light, reason and wait
-at every tick.
+changing timings and splits, and then without. An independent observer checks every reply, light,
+reason and wait at every tick.
