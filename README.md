@@ -129,9 +129,8 @@ name gives `unknown_movement` or `wrong_kind`, and then TICKS over 3000 gives `b
 [NOTES.md](NOTES.md) has the finer rules.
 
 ## What's proved
-These hold for every plan and every sequence of orders, within one run of the server. The proofs begin
-at a parsed plan and a parsed order, end at the cabinet's lights and log, and count ticks and not
-seconds.
+These hold for every plan and every sequence of orders, within one run of the server. They count ticks
+and not seconds, and leave out the jobs under [What's only tested](#whats-only-tested).
 
 **On the road**
 - While a movement shows green or yellow, each of its rivals shows red and has finished its
@@ -140,65 +139,78 @@ seconds.
   gives it. This rule and the one above hold whatever the controller asks the monitor to show.
 - After the server starts, each movement shows a clearance for exactly its yellow plus its clearance,
   and nothing is green until all of those are over.
-- From the tick after the monitor trips, nothing is green until it's reset.
+- From the tick after the monitor trips, nothing is green until it's reset. A restart ends a trip too.
 - The log gains one entry for each green that ends, with its tick, its length and its true reason,
-  and gains nothing else. A page of it skips and repeats none of the last 10,000.
-- An order is refused only in the wrong mode, as a ninth vehicle, after an overstay, as a stale
-  reset or as a bad timing or split, and then it changes nothing. Otherwise a call, an emergency
-  request, a release, a flash, a reset, a timing, a `free` or a split is carried out.
+  and gains nothing else. Paging through it skips and repeats none of the last 10,000.
+- A well-formed order is refused only in the wrong mode, as a ninth vehicle, after an overstay, as a
+  stale reset or as a bad timing or split, and then it changes nothing. Otherwise it's carried out,
+  though for `jam` that's only tested.
 - Nothing changes a movement's split but a new one for that movement.
-- The counts of bands and late bands, and being in or out of step, follow the lights exactly as above.
+- The counts of bands and late bands, and being in or out of step, match what the lights showed.
 - A reset that names a tick ends only a flash that has gone on without a break since that tick.
-- No order withdraws a vehicle's request but its own release.
+- No order withdraws a vehicle's request but a release in its name. Vehicles with no name count as one.
 - While the monitor is running and nothing is jammed, it doesn't trip by itself, and it shows the
   controller's lights.
 
-**While the monitor is running,** of the controller's lights, which are the road's unless they're jammed
+The rest hold while the mode is `running` and nothing is jammed.
+
+**Taking turns**
 - A waiting movement stays waiting until it gets a green. In the meantime, no rival has a second
-  green unless that rival has an emergency request. A green goes only to a movement that's waiting
-  or has such a request.
-- A green, a yellow and a clearance each end at just the tick that they're due to, after an
-  emergency or a flash as at any other time. Traffic that's cut off calls again.
+  green unless that rival has an emergency request.
+- A green goes only to a movement that's waiting or has an emergency request.
+- Every green, yellow and clearance ends at just the tick that it's due to. Traffic that's cut off
+  calls again.
 - For `extension` ticks after a pulse, its movement is green or waiting, and doesn't gap out.
 - If no car has come since a green began, it doesn't end as `max_out`, and its movement calls again
   only if it's a main, or if a rival's emergency or a `force_off` cut it off.
 - An ordinary caller passes a rival that called earlier only while another green holds that rival up.
-  A movement that has asked is at red only while a rival has the road, or the right to go first. The
-  lights are never all red after a tick while someone waits.
-- While there's no emergency request, a wait lasts for at most the longest yellow and clearance, plus
-  one full turn of every movement, however much traffic comes and however often the timing changes. A
-  full turn is a `max_green` or a `walk`, with its yellow and its clearance. A main's counts twice its
-  longest CYCLE as its green, if that's more.
-- A main that isn't green is waiting. In step, greens start and end by the three rules above.
+- A movement that has asked is kept at red only while a rival has the road, or the right to go first.
+  The lights never stay all red while someone waits.
+- However much traffic comes and however often the timing changes, a wait lasts for at most the longest
+  yellow and clearance, plus one full turn of every movement. A full turn is a `max_green` or a `walk`,
+  with its yellow and its clearance. For a main, count twice its longest CYCLE as the green, if that's
+  more. An emergency request on any movement starts this count again, so one request after another can
+  keep a caller waiting for good.
+
+**Emergencies**
+- Rival emergencies go in the order that they were asked for. Once no rival's is ahead of it, a
+  request waits for at most the longest yellow and clearance.
+- It then keeps its green until it's released or lapses. It lapses after exactly `emergency_hold` ticks
+  of that green since it was last sent, or `emergency_max` since it was first made.
+- However often it's renewed, no request holds one green for more than `emergency_max` ticks. One
+  that overstays bars its movement for exactly that many more. But asking again after a release or an
+  ordinary lapse makes a new request, with a new count.
+
+**Bands**
+- A main that isn't green is waiting. In step, greens start and end by the three rules under
+  [Coordination](#coordination). Those don't promise that a main is green when its band begins, or
+  that the junction gets back in step.
 - In step, only a rival's emergency or the limit of twice CYCLE ends a main's green during a band.
-  Under an unchanged timing, only two kinds of green can reach that limit there: one that its own
-  emergency held past the end of a band, and one that a rival had already waited through for more than
-  a cycle when the timing was set or the junction got back in step.
+- Under an unchanged timing, that limit falls in a band only if:
+  - the main's own emergency held it past the end of a band; or
+  - it had already kept a rival waiting for more than a cycle when the timing was set, or when the
+    junction got back in step.
 - In step, a main's rival with no emergency of its own stays green past its minimum only while its
   yellow and its clearance could still be over before the next band.
-- While a movement has a split and no emergency request, and isn't a main in step, one turn of it keeps
-  a rival waiting for at most that split, or its shortest turn if that's more. If the split is lowered
-  or comes into force partway through a turn, this counts from then.
-- Whatever its split, a vehicle green goes on while no rival is waiting or has an emergency request.
-- Rival emergencies go in the order that they were asked for. Once no rival's is ahead of it, a
-  request waits for at most the longest yellow and clearance. It keeps its green until it's released,
-  or lapses after exactly `emergency_hold` ticks of it since it was last sent, or `emergency_max`
-  since it was first made.
-- However often it's renewed, no request holds one green for more than `emergency_max` ticks. One
-  that overstays bars its movement for exactly that many more.
+
+**Splits**
+- One turn of a movement keeps a rival waiting for at most its split, or its shortest turn if that's
+  more. This leaves out a movement with its own emergency request, and a main in step. If the split is
+  lowered or comes into force partway through a turn, the count starts then.
+- Whatever its split, a vehicle green goes on until some rival is waiting or has an emergency request.
 
 [src/rules.stet](src/rules.stet) has the exact rules for a tick, [src/waits.stet](src/waits.stet) has
-the three bounds, [src/extension.stet](src/extension.stet) has the rules for a pulse,
+the time limits, [src/extension.stet](src/extension.stet) has the rules for a pulse,
 [src/bands.stet](src/bands.stet) has those for a band, and [src/splits.stet](src/splits.stet) has
 those for a split.
 
 No index or sum in the server's own code can go out of range, apart from counts that would take
-centuries to overflow. Two lookups are checked at run time instead: a movement's name, and why its
-green ended.
+centuries to overflow. Two lookups are checked at run time instead, and would end the server if they
+failed: a movement's name, and why its green ended.
 
 ## What's only tested
-- That a jam reaches the monitor, that a tripped monitor goes on to flash and names the right cause,
-  and that a reset brings the controller back.
+- That the mode gets from `starting` to `running`, both when the server starts and after a reset.
+- That a jam reaches the monitor, and that a tripped monitor goes on to flash and names the right cause.
 - That a call is still served if the monitor refused to show its green.
 - Which reason a refusal gives.
 - Reading the plan's file, parsing requests and writing replies.
