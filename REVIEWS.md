@@ -55,3 +55,59 @@ and the worst is first. They use TICKET.md's plan C unless they say otherwise.
     tick 10, `a`'s turn takes 8 ticks. This is the open question in NOTES.md.
 11. **Anyone who can reach the port can stop the junction** with `flash`, or end a conflict flash with
     `reset`. The owner has already settled that there's no sign-in.
+
+## 2027-01-07, a second review, at d75d529
+**No bug found.** I looked where the review above didn't, again on the built server, over UDP.
+
+### What I tried
+- **The example plan in everyday use:** 48 servers for nearly 8 minutes each, with light to heavy
+  traffic, pedestrians, a timing and splits. From the replies alone, I checked for conflicts, the length
+  of each yellow and clearance, forgotten calls, a rival served twice, a turn over its split, and a log
+  that differs from the lights. None failed. The longest wait was 1,055 ticks, under a CYCLE of 900.
+- **Rules that meet:** a split with a long extension or with a partner that starts late, late mains,
+  a timing that moves as its band ends, three emergencies in a chain, a flash during the start, a reset
+  and a flash in one tick, and a jam on a crossing or in a yellow.
+- **Odd but allowed input:** a START of 2^56, times of a billion ticks, empty groups, a name twice in
+  a group, and movements named `tick`, `ok`, `waiting`, `5` and `-`.
+- **The plan's file:** through a link or a pipe, a folder, deleted while in use, with a byte order mark,
+  CRLF, UTF-16 or comments, and changed across a restart.
+- **The process:** floods of polls, junk, and empty or oversized datagrams from three senders. Ticks kept
+  time, and SIGTERM stopped it at once. Also other signals, closed standard streams, IPv6 and `localhost`.
+
+### For the owner to decide
+As above, a ticket, README.md or NOTES.md allows each of these, and the worst is first. They use plan C
+unless they say otherwise, and the numbers go on from the list above.
+
+12. **A restart with a changed plan can cut a crossing's time short.** The start waits only for the new
+    plan's yellows and clearances. On the example plan, kill the server during the walk on `cross_main`,
+    start it on a plan without the crossings, and pulse `north`. It's green at tick 51, though the
+    people in the road are owed 140 ticks.
+13. **A restart forgets emergencies and calls that were answered `ok`.** Send `emergency a medic` and
+    `press x`, and restart. Every light then rests at red, with nobody waiting. Only polling shows it.
+14. **No reply says which run of the server it's from.** A `reset 12` meant for one run's flash ended
+    the next run's. A caller that had read 4 ends sent `ends 4` after a restart, got numbers 5 to 7, and
+    missed the new run's first four, with no sign of a gap.
+15. **Only `reset` is safe against a late copy,** though README.md says to send any request again.
+    A copy of `flash` that comes after the reset stops the junction again. A copy of `emergency a medic`
+    after its release cut a walk to one tick, and held an empty green for the whole hold. A copy of
+    `coordinate` undoes `free`, and a copy of `split` undoes a newer one.
+16. **Splits bring back "one car gets several greens",** which an earlier ticket had mended. Take two
+    rivals with plan C's times, but give `a` an `extension` and a `max_green` of 40, and `b` a `max_green`
+    of 4. At tick 10, send `split a 8` and one `pulse a`, and pulse `b` at every tick. `a` gets four
+    greens, three of them logged as `force_off`, and `b` is stopped for each. With no split, it gets one.
+17. **A partner that starts late nearly doubles a side street's share.** In TICKET.md's case 6, also send
+    `split d 17`, and pulse `d` at every tick from 43. `d` turns green a tick before `c` is forced off,
+    and gets a split of its own. The mains aren't green until tick 70, and miss the whole band at 60 to 67.
+    A single `pulse d` at tick 43 is enough to make that band late.
+18. **One pedestrian can cost a main its next band, with no emergency.** Give `a` a `min_green` of 6.
+    Send `coordinate 30 20 13 a b` at tick 10, `pulse c` at every tick from 12, and `press x` at 13. The
+    mains are green late, at tick 60. `b` is forced off at 63, but `a` hasn't had its minimum, and stays
+    until 93 with no traffic. `c` waits for `a`, and `b` is red until tick 123. Three of four bands are
+    late, against none without the press.
+19. **Correcting the drift in item 5 can cost a caller a whole cycle.** Send `coordinate 30 20 8 a b` at
+    tick 10, `press x` at 12, and `coordinate 30 19 8 a b` at 27. Moving START by one tick skips that
+    band's end, so the walk begins at tick 62 and not 33.
+20. **A timing whose names don't fit gets no reply at all.** With 32-letter names, 14 mains are `ok`,
+    but 15 look like a lost datagram, however often they're sent.
+21. **The server could be used to flood someone else.** With 64 movements, the 8 bytes of `1 lights`
+    brought 2,416 back, and nothing checks the sender's address. README.md warns of this.
