@@ -636,3 +636,53 @@ test "a main's split counts again once the junction is out of step" {
   cabinet.run_busy_to(16, busy: "a")
   expect cabinet.log()[0] == "1 a force_off tick 16 length 5"
 }
+
+// Runs to that tick. Before each one, every sender asks for an emergency on `a`. A sender is its
+// name, and the tick at which it's first refused for 20 ticks.
+fn Cabinet.run_stuck_to(edit self, tick: Int, senders: [(Str, Int)] = [("stuck", 31)]) {
+  while @monitor.now < tick {
+    for (name, refused_at) in senders {
+      is_refused = refused_at <= @monitor.now < refused_at + 20
+      expect @ask("emergency a {name}")
+        == if is_refused { "error 1 overstayed\n" } else { "ok 1\n" }
+    }
+
+    @tick()
+  }
+}
+
+test "an ambulance that joins a stuck sender's request keeps its green for the whole hold" {
+  var cabinet = main_street_at_tick_10()
+  cabinet.give("pulse c")
+  cabinet.run_stuck_to(30)
+  cabinet.give("emergency a medic")
+  cabinet.run_stuck_to(35)
+  expect cabinet.shows("a green emergency")
+  cabinet.run_stuck_to(40)
+  expect cabinet.shows("c red waiting")
+  cabinet.run_stuck_to(41)
+  expect cabinet.shows("c green")
+  cabinet.run_stuck_to(52)
+  expect cabinet.log()[0] == "1 a gap_out tick 36 length 25"
+}
+
+test "an ambulance gets a green while a stuck sender is being refused" {
+  var cabinet = main_street_at_tick_10()
+  cabinet.give("pulse c")
+  cabinet.run_stuck_to(40)
+  cabinet.give("emergency a medic")
+  cabinet.run_stuck_to(45)
+  expect cabinet.shows("a red emergency")
+  cabinet.run_stuck_to(46)
+  expect cabinet.shows("a green emergency")
+  cabinet.run_stuck_to(52)
+  expect cabinet.log() == ["1 a gap_out tick 31 length 20", "2 c emergency tick 41 length 5"]
+}
+
+test "each of two stuck senders overstays by its own count, even one with no name" {
+  var cabinet = main_street_at_tick_10()
+  cabinet.give("pulse c")
+  cabinet.run_stuck_to(15)
+  cabinet.run_stuck_to(57, senders: [("stuck", 31), ("", 36)])
+  expect cabinet.log() == ["1 a gap_out tick 36 length 25", "2 c emergency tick 52 length 11"]
+}
