@@ -72,10 +72,13 @@ type Notes {
   was_called: Bool = false,     // whether its green ended a wait
   since_pulse: Int? = none,     // how many ticks ago it last saw a car
   held: Int = 0,                // how many ticks of this green came after its emergency request
-  held_in_all: Int = 0,         // the same, since the request was first made
-  refused_for: Int = 0,         // for how many more ticks it may not ask, counting this one
-  vehicles: Set<Text> = Set(),  // the emergency vehicles that have asked, and are still coming
   split: Int = 0,
+
+  // The emergency vehicles that are still coming, and how much of this green each has had.
+  vehicles: Map<Text, Int> = Map(),
+
+  // Those that overstayed, and for how many more ticks each may not ask, counting this one.
+  refused: Map<Text, Int> = Map(),
 }
 
 pub type Referee {
@@ -116,29 +119,25 @@ pub fn Referee.vehicles(self, at: Int) -> List<Text> { @notes[at].vehicles.keys(
 
 // Returns why that request has to be refused, while the monitor hasn't tripped.
 pub fn Referee.emergency_refusal(self, at: Int, vehicle: Str) -> Text? {
-  if @notes[at].refused_for > 0 { return "overstayed" }
+  if @notes[at].refused.has(vehicle) { return "overstayed" }
   vehicles = @notes[at].vehicles
   if vehicles.size == 8 and not vehicles.has(vehicle) { "too_many" } else { none }
 }
 
 pub fn Referee.request_emergency(edit self, at: Int, vehicle: Str) {
-  if not @has_emergency(at) {
-    @emergencies.push(at)
-    @notes[at].held_in_all = 0
-  }
-
-  @notes[at].vehicles.add(vehicle)
+  @emergencies.push_unique(at)
+  if not @notes[at].vehicles.has(vehicle) { @notes[at].vehicles[vehicle] = 0 }
   @notes[at].held = 0
 }
 
 pub fn Referee.release_emergency(edit self, at: Int, vehicle: Str) {
-  @notes[at].vehicles.retain(other => other != vehicle)
+  @notes[at].vehicles.swap_remove(vehicle)
   if @notes[at].vehicles.is_empty() { @forget_emergency(at) }
 }
 
 fn Referee.forget_emergency(edit self, at: Int) {
   @emergencies.retain(other => other != at)
-  @notes[at].vehicles = Set()
+  @notes[at].vehicles = Map()
 }
 
 pub fn Referee.allows(self, bands: Bands) -> Bool {
@@ -183,16 +182,18 @@ pub fn Referee.tick(
   for edit notes in @notes {
     notes.waited = notes.waited.map(ticks => ticks + 1)
     notes.since_pulse = notes.since_pulse.map(ticks => ticks + 1)
-    if notes.refused_for > 0 { notes.refused_for -= 1 }
+    for _, edit ticks in notes.refused { ticks -= 1 }
+    notes.refused.retain((_, ticks) => ticks > 0)
   }
 
   if not is_halted {
     for at in copy @emergencies {
-      if @notes[at].held >= @emergency_hold {
-        @forget_emergency(at)
-      } else if @notes[at].held_in_all >= @emergency_max {
-        @forget_emergency(at)
-        @notes[at].refused_for = @emergency_max
+      if @notes[at].held >= @emergency_hold { @forget_emergency(at) }
+      for vehicle, held in copy @notes[at].vehicles {
+        if held >= @emergency_max {
+          @release_emergency(at, vehicle)
+          @notes[at].refused[vehicle] = @emergency_max
+        }
       }
     }
   }
@@ -221,7 +222,10 @@ pub fn Referee.tick(
     edit notes = @notes[at]
     notes.length = if light == notes.light { notes.length + 1 } else { 1 }
     notes.held = if light is :green { notes.held + 1 } else { 0 }
-    notes.held_in_all = if light is :green { notes.held_in_all + 1 } else { 0 }
+    for _, edit held in notes.vehicles {
+      held = if light is :green { held + 1 } else { 0 }
+    }
+
     notes.light = light
   }
 
