@@ -24,8 +24,9 @@
 8. While the monitor is running, an emergency that no rival's is ahead of gets its green as soon as
    the road has cleared, and keeps it until it's released or lapses.
 9. After the server starts, nothing is green until every yellow and clearance could have run out.
-10. No vehicle's release withdraws another's request.
-11. However often it's renewed, no request holds one green for more than `emergency_max` ticks.
+10. No vehicle's release withdraws another's request, and no vehicle is withdrawn or refused for
+    another's overstay.
+11. However often it renews, no vehicle holds one green for more than `emergency_max` ticks.
 12. In step, under an unchanged timing, only an emergency, a flash or the limit of twice CYCLE ends a
     main's green during a band. That limit doesn't wait for a band's end.
 13. In step, and without an emergency, no rival of a main stays green past its minimum when that would
@@ -52,8 +53,10 @@
   the back of the line, even if the monitor refused all of the green.
 - Rival emergencies go in the order that they were asked for. Compatible ones go together, unless a
   rival's came between them. A request lapses once it has had `emergency_hold` whole ticks of one
-  green, counted from the tick after it was last sent, or `emergency_max` from the tick after it was
-  first made. So a flash starts both counts again.
+  green, counted from the tick after it was last sent. A vehicle overstays once it has had
+  `emergency_max`, from the tick after it joined. So a flash starts both counts again.
+- A vehicle's renewals count toward the request's hold even after it's withdrawn. One that asked only
+  once, and never releases, overstays too if others keep the request standing for that long.
 - An emergency request always goes before an ordinary caller. So a car or a pedestrian waits for good
   if a new request always comes before the road has cleared, as when a sender repeats a little more
   slowly than `emergency_hold`, or two stuck senders on rival movements take turns.

@@ -34,7 +34,7 @@ a billion. A plan has up to 64 movements, each named by up to 32 letters, digits
 | `crossings` | Optional. Each has a `name`, `walk`, `dont_walk` and `clearance`. The walk is reported as green, and the flashing "don't walk" as yellow |
 | `together` | Groups of names. Two movements that share a group may run together. Any other two conflict, and are *rivals* |
 | `emergency_hold` | How much green one emergency request is good for. The default is 300 |
-| `emergency_max` | How much green one request can have, however often it's renewed. It must be more than `emergency_hold`, and the default is four times that |
+| `emergency_max` | How much green one vehicle can have, however often it renews. It must be more than `emergency_hold`, and the default is four times that |
 
 A bad plan, option or address ends the server with exit code 2, and a socket that fails later with 1.
 
@@ -64,7 +64,8 @@ one run of the server from another, as each counts its ticks from 0. Lights chan
 
 - **VEHICLE** is spelled like a movement's name. Leaving it out stands for one more vehicle, with no
   name. Up to 8 vehicles share a movement's request, which has one place in line and one hold. Any of
-  them renews it, and it stands until all have released it. If it lapses, all are forgotten.
+  them renews it, and it stands until all have released it or overstayed. If it lapses, all are
+  forgotten.
 - **LIGHT** is `green`, `yellow`, `clearance` (red, while rivals still wait), `red` or `flashing_red`.
 - **MODE** is `starting`, `running`, `stopping CAUSE` (yellows and clearances are running out) or
   `flashing CAUSE`. The cause is `ordered`, `conflict NAME NAME` or `bad_sequence NAME`.
@@ -78,10 +79,13 @@ one run of the server from another, as each counts its ticks from 0. Lights chan
   server started, the bands whose first tick came under a timing, and `late` counts those whose first
   tick showed some main not green.
 
-A request that reaches `emergency_max` lapses, whoever has renewed it. For `emergency_max` ticks,
-beginning with the tick of that lapse, `emergency` on that movement is refused with `overstayed`,
-unless it's `tripped`. If the hold runs out on the same tick, nothing is refused. This limits each
-request, but new ones can still keep an ordinary caller waiting, as NOTES.md describes.
+`emergency_max` counts for each vehicle by itself, from when it joined the request. One that reaches
+it has *overstayed*, and is withdrawn. The request stands for any others, with its place in line and
+its hold. For `emergency_max` ticks, beginning with that one, that vehicle's `emergency` on that
+movement is refused with `overstayed`, unless it's `tripped`. If the hold runs out on the same tick,
+nobody is refused. This limits each vehicle, but several stuck senders can take turns, and so hold one
+green for good, even against a rival's later emergency. New requests can keep an ordinary caller
+waiting too, as NOTES.md describes.
 
 ## Coordination
 The vehicle movements that `coordinate` names are the *mains*. A *band* lasts BAND ticks. One begins at
@@ -175,11 +179,13 @@ The rest hold while the mode is `running` and nothing is jammed.
 **Emergencies**
 - Rival emergencies go in the order that they were asked for. Once no rival's is ahead of it, a
   request waits for at most the longest yellow and clearance.
-- It then keeps its green until it's released or lapses. It lapses after exactly `emergency_hold` ticks
-  of that green since it was last sent, or `emergency_max` since it was first made.
-- However often it's renewed, no request holds one green for more than `emergency_max` ticks. One
-  that overstays bars its movement for exactly that many more. But asking again after a release or an
-  ordinary lapse makes a new request, with a new count.
+- It then keeps its green until all its vehicles have released it or overstayed, or it lapses. It
+  lapses after exactly `emergency_hold` ticks of that green since it was last sent.
+- However often it renews, no vehicle holds one green for more than `emergency_max` ticks. One that
+  overstays is barred from that movement for exactly that many more. But asking again after a release
+  or a lapse starts a new count.
+- For `emergency_max` ticks after it joins a request, a vehicle is neither withdrawn nor refused,
+  whatever others do, unless it releases or the hold runs out.
 
 **Bands**
 - A main that isn't green is waiting. In step, greens start and end by the three rules under
@@ -201,6 +207,7 @@ The rest hold while the mode is `running` and nothing is jammed.
 
 [src/rules.stet](src/rules.stet) has the exact rules for a tick, [src/waits.stet](src/waits.stet) has
 the time limits, [src/extension.stet](src/extension.stet) has the rules for a pulse,
+[src/emergencies.stet](src/emergencies.stet) has those for an emergency vehicle,
 [src/bands.stet](src/bands.stet) has those for a band, and [src/splits.stet](src/splits.stet) has
 those for a split.
 

@@ -24,10 +24,15 @@ const max_split = 3000
 // renewed.
 pub data Emergency {
   place: Int,
-  made: Tick,
   renewed: Tick,
-  vehicles: List<Name?>,  // those that haven't released it, one of which may have no name
+  vehicles: List<Responder>,  // those that have neither released it nor overstayed
 }
+
+// A vehicle that shares a request. Those with no name count as one.
+pub data Responder { name: Name?, joined: Tick }
+
+// A vehicle that overstayed, and the first tick at which it may ask again.
+pub data Bar { name: Name?, until: Int }
 
 pub type EmergencyRefusal = overstayed | too_many
 
@@ -38,8 +43,8 @@ pub data Lane {
   needed_until: Int = 0,  // the last tick for which its traffic needs a green
   last_end: GreenEnd? = none,
   emergency: Emergency? = none,
-  barred_until: Int = 0,  // the first tick at which it may ask again, if a request overstayed
-  split: Size? = none,    // the most ticks that its turn may take, once a rival is waiting
+  bars: List<Bar> = [],
+  split: Size? = none,  // the most ticks that its turn may take, once a rival is waiting
 }
 
 pub type Controller {
@@ -87,7 +92,9 @@ spec fn Lane.is_consistent(self, now: Tick) -> Bool {
   @signal.light is not :flashing_red
     and @signal.since <= now
     and (if @last_end is some(end) { end.tick <= now })
-    and (if @emergency is some(request) { request.made <= now })
+    and (if @emergency is some(request) {
+      every vehicle in request.vehicles { vehicle.joined <= now }
+    })
     and if @waiting_since is some(called) {
       @signal.light is not :green and called <= now and not was_green_after(self, called)
     } else {
@@ -98,7 +105,7 @@ spec fn Lane.is_consistent(self, now: Tick) -> Bool {
 pub spec fn Lane.is_green(self) -> Bool { @signal.light is :green }
 
 pub spec fn Lane.expects(self, vehicle: Name?) -> Bool {
-  @emergency is some(request) and request.vehicles.has(vehicle)
+  @emergency is some(request) and any other in request.vehicles { other.name == vehicle }
 }
 
 pub fn Controller.new(plan: Plan) -> Controller {
@@ -129,11 +136,12 @@ pub fn Controller.request_emergency(edit self, at: Size, vehicle: Name? = none)
   claim fails == is_denied(old self, at, vehicle)
   claim if fails { identical(self, old self) } else { takes_emergency(old self, self, at, vehicle) }
 
-  if @now < @lanes[at].barred_until { fail :overstayed }
+  if @lanes[at].bars.any(bar => bar.name == vehicle) { fail :overstayed }
+  newcomer = Responder { name: vehicle, joined: @now }
   if edit @lanes[at].emergency is some(request) {
-    if not request.vehicles.has(vehicle) {
+    if not request.vehicles.any(other => other.name == vehicle) {
       if request.vehicles.size >= max_vehicles { fail :too_many }
-      request.vehicles.push(vehicle)
+      request.vehicles.push(newcomer)
     }
 
     request.renewed = @now
@@ -141,9 +149,8 @@ pub fn Controller.request_emergency(edit self, at: Size, vehicle: Name? = none)
     @emergency_count += 1
     @lanes[at].emergency = Emergency {
       place: @emergency_count,
-      made: @now,
       renewed: @now,
-      vehicles: [vehicle],
+      vehicles: [newcomer],
     }
   }
 }
@@ -154,7 +161,7 @@ pub fn Controller.release_emergency(edit self, at: Size, vehicle: Name? = none) 
   claim takes_release(old self, self, at, vehicle)
 
   edit request = @lanes[at].emergency else return
-  request.vehicles.retain(other => other != vehicle)
+  request.vehicles.retain(other => other.name != vehicle)
   if request.vehicles.is_empty() { @lanes[at].emergency = none }
 }
 
@@ -201,7 +208,7 @@ pub fn Controller.tick(edit self, is_halted: Bool = false, is_in_step: Bool = tr
     every lane in @lanes { lane.waiting_since is none and lane.emergency is none }
   }
 
-  if not is_halted { @expire_emergencies() }
+  @expire_emergencies(is_halted)
   @run_timers(is_halted, is_in_step)
   prove every at in 0..@lanes.size { ends_on_time(old self, self, at, is_halted, is_in_step) }
   if not is_halted { @start_greens(is_in_step) }
@@ -211,26 +218,39 @@ pub fn Controller.tick(edit self, is_halted: Bool = false, is_in_step: Bool = tr
   prove every at in 0..@lanes.size { tracks_traffic(old self, self, at, is_halted) }
 }
 
-// A release can be lost on the way, so a request lapses once it has had its share of green. A
-// sender can be stuck too, so one that's renewed up to the maximum is barred for a while.
-fn Controller.expire_emergencies(edit self) {
+fn Controller.expire_emergencies(edit self, is_halted: Bool) {
   claim @timing == old @timing
   claim every at, was in old @lanes {
     lane = @lanes[at]
-    lane == Lane { ..was, emergency: lane.emergency, barred_until: lane.barred_until }
-      and lapses_on_time(old self, self, at, is_halted: false)
+    lane == Lane { ..was, emergency: lane.emergency, bars: lane.bars }
+      and lapses_on_time(old self, self, at, is_halted)
   }
 
   for edit lane in @lanes {
-    if lane.signal.light is :green and lane.emergency is some(request) {
-      if lane.ticks_held(request.renewed, @now) >= @plan.emergency_hold {
-        lane.emergency = none
-      } else if lane.ticks_held(request.made, @now) >= @plan.emergency_max {
-        lane.emergency = none
-        lane.barred_until = @now + 1 + @plan.emergency_max
-      }
-    }
+    lane.bars.retain(bar => bar.until > @now + 1)
+    if not is_halted and lane.signal.light is :green { lane.limit_green(@plan, @now) }
   }
+}
+
+// A release can be lost on the way, so a request lapses once it has had its share of green. A
+// sender can be stuck too, so a vehicle that stays up to the maximum is barred for a while.
+fn Lane.limit_green(edit self, plan: Plan, now: Tick) {
+  request = @emergency else return
+  if @ticks_held(request.renewed, now) >= plan.emergency_hold {
+    @emergency = none
+    return
+  }
+
+  overstayed =
+    request.vehicles.filter(vehicle => @ticks_held(vehicle.joined, now) >= plan.emergency_max)
+  vehicles =
+    request.vehicles.filter(vehicle => @ticks_held(vehicle.joined, now) < plan.emergency_max)
+  @bars += overstayed.map(vehicle => Bar {
+    name: vehicle.name,
+    until: now + 1 + plan.emergency_max,
+  })
+
+  @emergency = if vehicles.is_empty() { none } else { Emergency { ..request, vehicles } }
 }
 
 // How much of this green will have come after a request by the end of the tick `now`. The tick
@@ -372,7 +392,7 @@ spec fn only_starts(before: Controller, after: Controller) -> Bool {
             }
           and lane.last_end == was.last_end
           and lane.emergency == was.emergency
-          and lane.barred_until == was.barred_until
+          and lane.bars == was.bars
           and lane.split == was.split)
     }
 }

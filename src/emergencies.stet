@@ -1,30 +1,58 @@
-// The proofs that each emergency vehicle answers only for its own stay. No code runs these.
+// The proof that each emergency vehicle answers only for its own stay. No code runs this.
 import ./controller { Controller }
 import ./orders { is_denied, takes_emergency, takes_release }
 import ./plan { Name }
-import ./waits { is_run }
+import ./waits { is_run, is_step }
 
-// Take any run that begins as a vehicle joins a request, and lasts no longer than `emergency_max`.
-// It doesn't release, and the request is sent again before each hold could run out. Whatever other
-// vehicles do or have done, this one is neither withdrawn nor refused.
+// That vehicle doesn't release, and the request's hold doesn't run out.
+spec fn is_still_coming(before: Controller, after: Controller, at: Int, vehicle: Name?) -> Bool {
+  not takes_release(before, after, at, vehicle)
+    and if before.lanes[at].emergency is some(request) {
+      after.now <= request.renewed + before.plan.emergency_hold
+    }
+}
+
+// It joined the request at that tick, and is neither withdrawn nor refused.
+spec fn has_place(state: Controller, at: Int, vehicle: Name?, joined: Int) -> Bool {
+  state.lanes[at].expects(vehicle)
+    and not is_denied(state, at, vehicle)
+    and state.lanes[at].emergency is some(request)
+    and every other in request.vehicles {
+      if other.name == vehicle { other.joined == joined }
+    }
+}
+
+// Take any run that begins as a vehicle joins a request, in which it's still coming, and that lasts
+// no longer than `emergency_max`. It keeps its place, whatever other vehicles do or have done.
 pub proof fn vehicle_keeps_its_place(run: [Controller], at: Size, vehicle: Name?) {
   require run.size > 1 and is_run(run) and every state in run { at < state.lanes.size }
   require not run[0].lanes[at].expects(vehicle) and not is_denied(run[0], at, vehicle)
   require takes_emergency(run[0], run[1], at, vehicle)
+  require every step in 2..run.size { is_still_coming(run[step - 1], run[step], at, vehicle) }
   require run[run.size - 1].now <= run[0].now + run[0].plan.emergency_max
-  require every step in 2..run.size {
-    before = run[step - 1]
-    not takes_release(before, run[step], at, vehicle)
-      and if before.lanes[at].emergency is some(request) {
-        run[step].now <= request.renewed + before.plan.emergency_hold
-      }
-  }
 
   spec last = run[run.size - 1]
-  claim last.lanes[at].expects(vehicle) and not is_denied(last, at, vehicle)
+  claim has_place(last, at, vehicle, run[0].now)
 
   // This carries the induction.
   claim identical(last.plan, run[0].plan)
 
-  if run.size > 2 { vehicle_keeps_its_place(run[..run.size - 1], at, vehicle) }
+  if run.size > 2 {
+    vehicle_keeps_its_place(run[..run.size - 1], at, vehicle)
+    step_keeps_place(run[run.size - 2], last, at, vehicle, run[0].now)
+  }
+}
+
+proof fn step_keeps_place(
+  before: Controller,
+  after: Controller,
+  at: Size,
+  vehicle: Name?,
+  joined: Int,
+) {
+  require is_step(before, after) and at < before.lanes.size
+  require has_place(before, at, vehicle, joined) and is_still_coming(before, after, at, vehicle)
+  require after.now <= joined + before.plan.emergency_max
+
+  claim has_place(after, at, vehicle, joined)
 }

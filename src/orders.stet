@@ -1,5 +1,5 @@
 // What each order does to the controller, as claims state it. No code runs these.
-import ./controller { Controller, Emergency, Lane }
+import ./controller { Controller, Emergency, Lane, Responder }
 import ./plan { Name, Plan }
 import ./timing { Timing }
 
@@ -18,17 +18,17 @@ pub spec fn takes_call(before: Controller, after: Controller, at: Int) -> Bool {
     }
 }
 
-// The movement is barred, or its request has no room for a ninth vehicle.
+// That vehicle is barred from the movement, or the request has no room for a ninth.
 pub spec fn is_denied(controller: Controller, at: Int, vehicle: Name?) -> Bool {
   lane = controller.lanes[at]
-  controller.now < lane.barred_until
+  (any bar in lane.bars { bar.name == vehicle })
     or (lane.emergency is some(request)
       and request.vehicles.size >= 8
       and not lane.expects(vehicle))
 }
 
 // A new request goes behind all the others. One that's sent again, by any vehicle, keeps its place,
-// and is no younger for it.
+// and no vehicle's stay begins again.
 pub spec fn takes_emergency(
   before: Controller,
   after: Controller,
@@ -36,17 +36,17 @@ pub spec fn takes_emergency(
   vehicle: Name?,
 ) -> Bool {
   was = before.lanes[at]
+  newcomer = Responder { name: vehicle, joined: before.now }
   changes_only(before, after, at)
     and after.lanes[at].emergency is some(request)
     and after.lanes[at] == Lane { ..was, emergency: request }
     and request.renewed == before.now
     and if was.emergency is some(earlier) {
       request.place == earlier.place
-        and request.made == earlier.made
         and request.vehicles
-          == if was.expects(vehicle) { earlier.vehicles } else { earlier.vehicles + [vehicle] }
+          == if was.expects(vehicle) { earlier.vehicles } else { earlier.vehicles + [newcomer] }
     } else {
-      request.made == before.now and request.vehicles == [vehicle] and every lane in before.lanes {
+      request.vehicles == [newcomer] and every lane in before.lanes {
         if lane.emergency is some(other) { other.place < request.place }
       }
     }
@@ -57,7 +57,7 @@ pub spec fn takes_release(before: Controller, after: Controller, at: Int, vehicl
   was = before.lanes[at]
   lane = after.lanes[at]
   earlier = was.emergency else return changes_only(before, after, at) and lane == was
-  others = earlier.vehicles.filter(other => other != vehicle)
+  others = earlier.vehicles.filter(other => other.name != vehicle)
   changes_only(before, after, at)
     and lane == Lane { ..was, emergency: lane.emergency }
     and if lane.emergency is some(request) {

@@ -171,7 +171,8 @@ test "a rival's emergency gets past a stuck sender, and tripped comes before ove
   cabinet.keep_asking(until: 23)
   cabinet.keep_asking(until: 28, reply: "error 1 overstayed\n")
   expect cabinet.shows("b green emergency")
-  expect cabinet.ask("emergency a medic") == "error 1 overstayed\n"
+  expect cabinet.ask("emergency a") == "error 1 overstayed\n"
+  cabinet.give("emergency a medic")
   cabinet.give("flash")
   expect cabinet.ask("emergency a") == "error 1 tripped\n"
 }
@@ -685,4 +686,17 @@ test "each of two stuck senders overstays by its own count, even one with no nam
   cabinet.run_stuck_to(15)
   cabinet.run_stuck_to(57, senders: [("stuck", 31), ("", 36)])
   expect cabinet.log() == ["1 a gap_out tick 36 length 25", "2 c emergency tick 52 length 11"]
+}
+
+test "three stuck senders can take turns to hold one green" {
+  var cabinet = main_street_at_tick_10()
+  cabinet.give("pulse c")
+  for tick in 10..200 {
+    for (name, start) in [("one", 10), ("two", 24), ("three", 38)] {
+      if tick >= start { _ = cabinet.ask("emergency a {name}") }
+    }
+
+    cabinet.tick()
+    expect cabinet.shows("a green emergency")
+  }
 }

@@ -1,6 +1,6 @@
 // The rules for one tick of the controller, as claims state them. No code runs these, and they call
 // none of the controller's. `before` and `after` are the controller on either side of the tick.
-import ./controller { Controller, EndReason }
+import ./controller { Bar, Controller, EndReason }
 import ./fairness { was_green_after }
 import ./safety { keeps_time }
 import ./timing { Timing }
@@ -231,8 +231,9 @@ pub spec fn is_held_up(controller: Controller, at: Int, besides: Int) -> Bool {
   }
 }
 
-// A request stays as it is until it has had its hold or its maximum. If it has had only the
-// maximum, its movement is barred for that many ticks, beginning with this one.
+// A request stays as it is until it has had its hold, and then nobody is barred. Until then, each
+// vehicle that has had its own maximum leaves it, and is barred for that many ticks, beginning with
+// this one.
 pub spec fn lapses_on_time(
   before: Controller,
   after: Controller,
@@ -241,31 +242,36 @@ pub spec fn lapses_on_time(
 ) -> Bool {
   was = before.lanes[at]
   lane = after.lanes[at]
-  lapses = (has_had_hold(before, at) or has_had_max(before, at)) and not is_halted
-  overstays = lapses and not has_had_hold(before, at)
-  lane.emergency == (if lapses { none } else { was.emergency })
-    and lane.barred_until
-      == if overstays { before.now + 1 + before.plan.emergency_max } else { was.barred_until }
+  plan = before.plan
+  bars = was.bars.filter(bar => bar.until > before.now + 1)
+  request = was.emergency else return lane.emergency is none and lane.bars == bars
+  if is_halted or not was.is_green() { return lane.emergency == request and lane.bars == bars }
+  if has_had_green(before, at, plan.emergency_hold, request.renewed) {
+    return lane.emergency is none and lane.bars == bars
+  }
+
+  staying = request.vehicles.filter(
+    vehicle => not has_had_green(before, at, plan.emergency_max, vehicle.joined)
+  )
+  leaving = request.vehicles.filter(
+    vehicle => has_had_green(before, at, plan.emergency_max, vehicle.joined)
+  )
+  until = before.now + 1 + plan.emergency_max
+  lane.bars == bars + leaving.map(vehicle => Bar { name: vehicle.name, until })
+    and if lane.emergency is some(rest) {
+      rest.place == request.place
+        and rest.renewed == request.renewed
+        and rest.vehicles == staying
+        and staying.size > 0
+    } else {
+      staying.size == 0
+    }
 }
 
-// By the next tick, one green will have shown for the whole hold since the request was last sent.
-spec fn has_had_hold(controller: Controller, at: Int) -> Bool {
-  lane = controller.lanes[at]
-  start = controller.now + 1 - controller.plan.emergency_hold
-  lane.is_green()
-    and lane.signal.since <= start
-    and lane.emergency is some(request)
-    and request.renewed < start
-}
-
-// By the next tick, one green will have shown for the maximum since the request was first made.
-spec fn has_had_max(controller: Controller, at: Int) -> Bool {
-  lane = controller.lanes[at]
-  start = controller.now + 1 - controller.plan.emergency_max
-  lane.is_green()
-    and lane.signal.since <= start
-    and lane.emergency is some(request)
-    and request.made < start
+// By the next tick, this green will have shown for that many whole ticks after the tick `sent`.
+spec fn has_had_green(controller: Controller, at: Int, ticks: Int, sent: Int) -> Bool {
+  start = controller.now + 1 - ticks
+  controller.lanes[at].signal.since <= start and sent < start
 }
 
 // A green answers a call with its minimum, or with what's left of a car's extension if that's

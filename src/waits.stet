@@ -11,7 +11,7 @@ pub spec fn is_run(run: [Controller]) -> Bool {
   run.size > 0 and every step in 1..run.size { is_step(run[step - 1], run[step]) }
 }
 
-spec fn is_step(before: Controller, after: Controller) -> Bool {
+pub spec fn is_step(before: Controller, after: Controller) -> Bool {
   is_fair_change(before, after) and (is_tick(before, after) or is_order(before, after))
 }
 
@@ -89,12 +89,12 @@ proof fn step_clears_road(before: Controller, after: Controller, at: Size, ticks
   claim clears_within(after, at, ticks - (after.now - before.now))
 }
 
-// However often it's renewed, and by whatever vehicles, no request holds one green for more than
-// `emergency_max` ticks. The run begins just before the ticks that it counts.
-pub proof fn emergency_lets_go_in_time(run: [Controller], at: Size) {
+// However often it renews, no vehicle holds one green for more than `emergency_max` ticks. The run
+// begins just before the ticks that it counts.
+pub proof fn emergency_lets_go_in_time(run: [Controller], at: Size, vehicle: Name?) {
   require is_run(run) and every state in run { at < state.lanes.size }
   require every step in 1..run.size {
-    run[step].lanes[at].is_green() and run[step].lanes[at].emergency is not none
+    run[step].lanes[at].is_green() and run[step].lanes[at].expects(vehicle)
   }
 
   spec last = run[run.size - 1]
@@ -102,11 +102,36 @@ pub proof fn emergency_lets_go_in_time(run: [Controller], at: Size) {
 
   // These two carry the induction.
   claim identical(last.plan, run[0].plan)
-  claim if run.size > 1 and last.lanes[at].emergency is some(request) {
-    request.made <= run[0].now and last.lanes[at].signal.since <= run[0].now + 1
+  claim if run.size > 1 {
+    last.lanes[at].signal.since <= run[0].now + 1 and joined_by(last, at, vehicle, run[0].now)
   }
 
-  if run.size > 1 { emergency_lets_go_in_time(run[..run.size - 1], at) }
+  if run.size > 1 {
+    emergency_lets_go_in_time(run[..run.size - 1], at, vehicle)
+    step_keeps_count(run[run.size - 2], last, at, vehicle, run[0].now)
+  }
+}
+
+// If that vehicle is in the request, it has been since that tick, or longer.
+spec fn joined_by(state: Controller, at: Int, vehicle: Name?, tick: Int) -> Bool {
+  if state.lanes[at].emergency is some(request) {
+    every other in request.vehicles {
+      if other.name == vehicle { other.joined <= tick }
+    }
+  }
+}
+
+proof fn step_keeps_count(
+  before: Controller,
+  after: Controller,
+  at: Size,
+  vehicle: Name?,
+  tick: Int,
+) {
+  require is_step(before, after) and at < before.lanes.size and joined_by(before, at, vehicle, tick)
+  require before.now == tick or before.lanes[at].expects(vehicle)
+
+  claim joined_by(after, at, vehicle, tick)
 }
 
 // A movement's longest green once a rival is waiting, with its yellow and its clearance. `cycles`
