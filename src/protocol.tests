@@ -392,6 +392,52 @@ test "once its emergency has held a main for two cycles, its green ends even dur
   expect cabinet.log() == ["1 a force_off tick 83 length 72"]
 }
 
+// Returns a cabinet at tick 29. `c` called at that tick, and emergencies have held those mains from
+// tick 25 until now, past the end of a band.
+fn with_mains_held(mains: [Str], called: Int = 12) -> Cabinet {
+  var cabinet = coordinated()
+  for tick in 12..29 {
+    if tick == called { cabinet.give("pulse c") }
+    if tick == 25 {
+      for main in mains { cabinet.give("emergency {main}") }
+    }
+
+    cabinet.tick()
+  }
+
+  for main in mains { cabinet.give("release {main}") }
+  cabinet
+}
+
+test "a main that's held past its band follows the other, and both make the next band" {
+  var cabinet = with_mains_held(["a"])
+  cabinet.turns_green(43, ["a", "b"])
+  cabinet.run_to(60)
+  expect cabinet.log() == [
+    "1 b force_off tick 28 length 17",
+    "2 a force_off tick 30 length 19",
+    "3 c gap_out tick 38 length 3",
+  ]
+  expect cabinet.reports("in_step 30 20 8 a b", "bands 2 late 0")
+}
+
+test "both mains stay for another cycle if both were held, or if the call came after the band" {
+  var cabinet = if each(true, false) {
+    with_mains_held(["a", "b"])
+  } else {
+    with_mains_held(["a"], called: 28)
+  }
+
+  cabinet.run_to(60)
+  expect cabinet.log() == ["1 a force_off tick 58 length 47", "2 b force_off tick 58 length 47"]
+}
+
+test "a call in a band's last tick is enough for a held main to follow the other" {
+  var cabinet = with_mains_held(["a"], called: 27)
+  cabinet.tick()
+  expect cabinet.log() == ["1 b force_off tick 28 length 17", "2 a force_off tick 30 length 19"]
+}
+
 // Runs to that tick, with a pulse on `busy` before each one.
 fn Cabinet.run_busy_to(edit self, tick: Int, busy: Str = "c") {
   while @monitor.now < tick { @give("pulse {busy}", ticks: 1) }
@@ -433,6 +479,23 @@ test "a walk that's ahead of the mains makes them late, and puts the junction ou
     expect cabinet.reports("{state} 30 20 8 a b", "bands 2 late 1")
     for main in ["a", "b"] { expect cabinet.shows("{main} green") == (tick == 60) }
   }
+}
+
+test "a late main follows the other as soon as it has had its minimum" {
+  var cabinet =
+    main_street_at_tick_10(main_street_json.replace(`"a", "min_green":3`, `"a", "min_green":6`))
+  cabinet.give("coordinate 30 20 13 a b", ticks: 2)
+  cabinet.run_busy_to(13)
+  cabinet.give("press x")
+  cabinet.turns_green_busy(60, ["a", "b"])
+  cabinet.turns_green_busy(80, ["a", "b"])
+  cabinet.run_busy_to(85)
+  expect cabinet.log()[4..] == [
+    "5 b force_off tick 63 length 3",
+    "6 a force_off tick 66 length 6",
+    "7 c force_off tick 75 length 4",
+  ]
+  expect cabinet.reports("in_step 30 20 13 a b", "bands 3 late 1")
 }
 
 test "an emergency breaks a band, and nothing is forced off until the mains are back" {
