@@ -48,6 +48,22 @@ spec fn since_band(timing: Timing, tick: Int) -> Int {
   if timing.cycle == 0 { 0 } else { (tick - timing.band - timing.start).floor_mod(timing.cycle) }
 }
 
+// Between bands, this main is still green past its minimum, with no emergency of its own. It has
+// kept a rival waiting since the latest band, and `road`, a tick earlier, showed another main not
+// green. That one would have to wait for both of them.
+pub spec fn strands_other_main(state: Controller, at: Int, road: Monitor) -> Bool {
+  timing = state.timing else return false
+  lane = state.lanes[at]
+  is_main(state, at)
+    and not is_in_band(timing, state.now)
+    and lane.emergency is none
+    and state.now - lane.signal.since >= state.plan.movements[at].min_green
+    and has_held_up(state, at, since_band(timing, state.now))
+    and any other, signal in road.shown {
+      other != at and is_main(state, other) and signal.light is not :green
+    }
+}
+
 // In step, a main's green ends during a band only for a rival's emergency, or once a rival has
 // waited through two cycles of it.
 pub proof fn band_yields_only_to_limit(

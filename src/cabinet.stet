@@ -1,6 +1,6 @@
 // Wires the controller to the monitor. The road sees only what the monitor shows.
 import ./band_watch { BandWatch }
-import ./bands { watches_tick }
+import ./bands { strands_other_main, watches_tick }
 import ./controller { Controller, EmergencyRefusal, EndReason }
 import ./end_log { EndLog, Entry }
 import ./fairness { is_fair_change }
@@ -179,6 +179,11 @@ pub fn Cabinet.tick(edit self) {
     watches_tick(old @watch, @watch, timing, @monitor)
   } else {
     @watch == old @watch
+  }
+
+  // In step, no main stays on alone after a band while others wait for it.
+  claim if old @watch.is_in_step {
+    every at in 0..@plan().size() { not strands_other_main(@controller, at, old @monitor) }
   }
 
   // The monitor raises no false alarms.

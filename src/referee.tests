@@ -1,5 +1,5 @@
 // Judges the controller's lights by the rules in NOTES.md, whatever the monitor does with them. It
-// knows only the plan's file, the orders and those lights, and shares no logic with the controller.
+// knows only the plan's file, the orders and the lights, and shares no logic with the controller.
 import ./controller { EndReason }
 import ./plan { PlanFile }
 import ./signal { Light }
@@ -56,6 +56,13 @@ pub fn Bands.begins_at(self, tick: Int) -> Bool { (tick - @start) % @cycle == 0 
 
 fn Bands.covers(self, tick: Int) -> Bool {
   any ago in 0..@length { @begins_at(tick - ago) }
+}
+
+// How many ticks ago a band last had a tick, or 0 during one.
+fn Bands.ticks_since(self, tick: Int) -> Int {
+  var ago = 0
+  while not @covers(tick - ago) { ago += 1 }
+  ago
 }
 
 // Whether a band has any of that many ticks, beginning with this one.
@@ -170,10 +177,12 @@ pub fn Referee.set_split(edit self, at: Int, ticks: Int) { @notes[at].split = ti
 
 fn Referee.is_main(self, at: Int) -> Bool { @bands is some(bands) and bands.mains.has(at) }
 
-// Checks one tick's lights. Returns, for each movement, why its green ended, if it did.
+// Checks one tick's lights. `road` is what the road saw at the tick before. Returns, for each
+// movement, why its green ended, if it did.
 pub fn Referee.tick(
   edit self,
   lights: [Light],
+  road: [Light],
   is_halted: Bool,
   is_in_step: Bool,
 ) -> List<EndReason?> {
@@ -198,7 +207,7 @@ pub fn Referee.tick(
     }
   }
 
-  reasons = List.filled_by(lights.size, at => @due_reason(at, is_halted))
+  reasons = List.filled_by(lights.size, at => @due_reason(at, road, is_halted))
   for at, light in lights {
     if @notes[at].light is :green {
       expect light == if reasons[at] is none { :green } else { :yellow }
@@ -274,7 +283,7 @@ fn Referee.has_right_of_way(self, at: Int, unexplained: [Int]) -> Bool {
 }
 
 // Returns why this movement's green has to end at this tick, or none if it mustn't.
-fn Referee.due_reason(self, at: Int, is_halted: Bool) -> EndReason? {
+fn Referee.due_reason(self, at: Int, road: [Light], is_halted: Bool) -> EndReason? {
   notes = @notes[at]
   timing = @timings[at]
   if notes.light is not :green { return none }
@@ -285,7 +294,10 @@ fn Referee.due_reason(self, at: Int, is_halted: Bool) -> EndReason? {
   longest_wait = try timing.rivals.filter_map(rival => @notes[rival].waited).max()
   if @kept_bands is some(bands) and @is_main(at) {
     is_starved = min(longest_wait, notes.length) >= 2 * bands.cycle
-    return if is_starved or bands.begins_at(@now - bands.length) { :force_off } else { none }
+    is_left_behind = 0 < bands.ticks_since(@now) <= min(longest_wait, notes.length)
+      and bands.mains.any(main => main != at and road[main] is not :green)
+    is_due = is_starved or is_left_behind or bands.begins_at(@now - bands.length)
+    return if is_due { :force_off } else { none }
   }
 
   if not @is_extended(at, ticks_ago: 0) { return :gap_out }

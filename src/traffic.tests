@@ -182,7 +182,8 @@ fn Bystander.tick(edit self) {
   @now += 1
   meant = @cabinet.controller.lanes.map(lane => lane.signal.light)
   lights = @cabinet.monitor.shown.map(signal => signal.light)
-  reasons = @referee.tick(meant, is_halted: @mode is not :running, is_in_step: @is_in_step)
+  road = @notes.map(notes => notes.light)
+  reasons = @referee.tick(meant, road, is_halted: @mode is not :running, is_in_step: @is_in_step)
   @follow_monitor(meant, lights)
   @check_ends(lights, reasons)
   @check_poll(lights)
