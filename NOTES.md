@@ -72,12 +72,13 @@
 - Twice CYCLE is timed like a maximum, from the start of the green or from a rival's call. It goes by
   the present CYCLE, and includes the ticks before that timing was set.
 - A main that its own emergency holds past the end of a band stays for another cycle, or until the
-  limit of twice CYCLE.
+  limit of twice CYCLE, unless it has to follow another main that isn't green.
 - A split includes the ticks before it was set, and those in which an emergency or being a main in
   step set it aside. So a green that's already past its split ends at the next tick, if it has had its
   minimum. Its yellow and its clearance still run in full.
-- Late bands and being out of step go by the lights on the road. So a jammed main counts as green,
-  and a band during a flash or the start is late, and puts the junction out of step.
+- Late bands, being out of step and following another main go by the lights on the road. So a jammed
+  main counts as green, and a band during a flash or the start is late, and puts the junction out of
+  step.
 - A tripped monitor ends every green at once, but lets each yellow and clearance run out before it
   flashes. That includes the long clearances that the server starts with.
 - Calls are taken during a flash. They outlast it, and so do emergency requests that came before it.

@@ -104,7 +104,10 @@ whenever its green ends. Three rules keep the band, and emergencies outrank them
 is the ticks until the next band begins, or 0 during a band.
 1. A main neither gaps out nor maxes out. It's forced off on the first tick after a band, if it has had
    its minimum and a rival is waiting, and otherwise stays for another cycle. It's also forced off once
-   a rival has waited through twice CYCLE ticks of its green, even during a band.
+   a rival has waited through twice CYCLE ticks of its green, even during a band. And it follows the
+   other mains: on any tick between bands, it's forced off if it has had its minimum, the tick before
+   showed another main not green, and this green has kept a rival waiting since the last tick of the
+   latest band, or longer. That band goes by the present timing.
 2. A vehicle green that rivals a main, and has had its minimum, is forced off once the time left is no
    more than its yellow plus clearance, unless it gaps out or maxes out on that tick. Traffic that's
    cut off calls again. A walk keeps its length.
@@ -196,6 +199,8 @@ The rest hold while the mode is `running` and nothing is jammed.
   - the main's own emergency held it past the end of a band; or
   - it had already kept a rival waiting for more than a cycle when the timing was set, or when the
     junction got back in step.
+- In step and between bands, once another main isn't green, a main that has kept a rival waiting since
+  the latest band stays green only for its minimum or its own emergency.
 - In step, a main's rival with no emergency of its own stays green past its minimum only while its
   yellow and its clearance could still be over before the next band.
 

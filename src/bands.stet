@@ -4,7 +4,8 @@ import ./controller { Controller }
 import ./fairness { is_fair_change }
 import ./monitor { Monitor }
 import ./rules {
-  begins_band, has_rival_caller, is_in_band, is_main, is_outranked, is_proper_tick, time_left,
+  begins_band, has_rival_caller, is_in_band, is_main, is_outranked, is_running_tick, since_band,
+  time_left,
 }
 import ./timing { Timing }
 import ./waits { is_order }
@@ -27,8 +28,7 @@ pub spec fn watches_tick(
 // An order, or a tick in step that isn't halted.
 spec fn stays_in_step(before: Controller, after: Controller) -> Bool {
   is_fair_change(before, after)
-    and (is_proper_tick(before, after, is_halted: false, is_in_step: true)
-      or is_order(before, after))
+    and (is_running_tick(before, after, is_in_step: true) or is_order(before, after))
 }
 
 // A rival has waited through more than that many ticks of this green.
@@ -37,15 +37,6 @@ spec fn has_held_up(state: Controller, at: Int, ticks: Int) -> Bool {
   state.lanes[at].is_green()
     and state.lanes[at].signal.since <= start
     and has_rival_caller(state, at, start)
-}
-
-// How many ticks ago the latest band was first over.
-spec fn since_band(timing: Timing, tick: Int) -> Int {
-  opaque
-
-  claim if timing.cycle > 0 { 0 <= result < timing.cycle }
-
-  if timing.cycle == 0 { 0 } else { (tick - timing.band - timing.start).floor_mod(timing.cycle) }
 }
 
 // Between bands, this main is still green past its minimum, with no emergency of its own. It has
@@ -72,7 +63,7 @@ pub proof fn band_yields_only_to_limit(
   timing: Timing,
   at: Size,
 ) {
-  require is_proper_tick(before, after, is_halted: false, is_in_step: true)
+  require is_running_tick(before, after, is_in_step: true)
   require before.timing == timing and at < before.lanes.size and is_in_band(timing, after.now)
   require is_main(before, at) and before.plan.movements[at].kind is :vehicle(_, _)
   require before.lanes[at].is_green() and not after.lanes[at].is_green()
@@ -148,7 +139,7 @@ pub proof fn rival_clears_before_band(
   rival: Size,
   tick: Int,
 ) {
-  require is_proper_tick(before, after, is_halted: false, is_in_step: true)
+  require is_running_tick(before, after, is_in_step: true)
   require before.timing == timing and main < before.lanes.size and rival < before.lanes.size
   require is_main(before, main) and before.plan.are_rivals(rival, main)
   require after.lanes[rival].is_green() and after.lanes[rival].emergency is none

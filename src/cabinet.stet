@@ -1,7 +1,7 @@
 // Wires the controller to the monitor. The road sees only what the monitor shows.
 import ./band_watch { BandWatch }
 import ./bands { strands_other_main, watches_tick }
-import ./controller { Controller, EmergencyRefusal, EndReason }
+import ./controller { Controller, EmergencyRefusal, EndReason, Feedback }
 import ./end_log { EndLog, Entry }
 import ./fairness { is_fair_change }
 import ./monitor { Monitor }
@@ -9,7 +9,7 @@ import ./orders {
   is_denied, takes_call, takes_emergency, takes_release, takes_split, takes_timing, is_good_timing,
 }
 import ./plan { Name, Plan }
-import ./rules { is_proper_tick, is_true_reason }
+import ./rules { is_main, is_proper_tick, is_true_reason }
 import ./signal { Light, Tick }
 import ./timing { Timing, TimingRefusal }
 
@@ -53,7 +53,11 @@ spec fn is_true_entry(before: Cabinet, after: Cabinet, entry: Entry) -> Bool {
     and entry.length == entry.tick - before.monitor.shown[entry.movement].since
     and if after.monitor.mode is :running {
       is_true_reason(
-        before.controller, after.controller, entry.movement, entry.reason, before.watch.is_in_step,
+        before.controller,
+        after.controller,
+        entry.movement,
+        entry.reason,
+        before.feedback(),
       )
     } else {
       entry.reason is :flash and after.monitor.mode.trip() is not none
@@ -168,12 +172,7 @@ pub fn Cabinet.obey(edit self, order: Order) fails Refusal | EmergencyRefusal | 
 
 pub fn Cabinet.tick(edit self) {
   claim @monitor.now == old @monitor.now + 1
-  claim is_proper_tick(
-    old @controller,
-    @controller,
-    (old @monitor.mode) is not :running,
-    old @watch.is_in_step,
-  )
+  claim is_proper_tick(old @controller, @controller, (old self).feedback())
 
   claim if @controller.timing is some(timing) {
     watches_tick(old @watch, @watch, timing, @monitor)
@@ -204,7 +203,7 @@ pub fn Cabinet.tick(edit self) {
   }
 
   before = @monitor.shown
-  @controller.tick(is_halted: @monitor.mode is not :running, is_in_step: @watch.is_in_step)
+  @controller.tick(@feedback())
   outputs = List.filled_by(before.size, at => {
     if @jammed.has(at) { Light.green } else { @controller.lanes[at].signal.light }
   })
@@ -223,6 +222,21 @@ pub fn Cabinet.tick(edit self) {
     if signal.light is :green and @monitor.shown[at].light is not :green {
       @ends.add(Entry { movement: at, tick, length: tick - signal.since, reason: @why_ended(at) })
     }
+  }
+}
+
+fn Cabinet.feedback(self) -> Feedback {
+  claim result.is_halted == (@monitor.mode is not :running)
+    and result.is_in_step == @watch.is_in_step
+  claim result.are_mains_green == every at, signal in @monitor.shown {
+    if is_main(@controller, at) { signal.light is :green }
+  }
+
+  Feedback {
+    is_halted: @monitor.mode is not :running,
+    is_in_step: @watch.is_in_step,
+    are_mains_green: @controller.timing is not some(timing)
+      or timing.mains.all(main => @monitor.shown[main].light is :green),
   }
 }
 

@@ -47,6 +47,13 @@ pub data Lane {
   split: Size? = none,  // the most ticks that its turn may take, once a rival is waiting
 }
 
+// What the controller is told about the road, as it was at the last tick.
+pub data Feedback {
+  is_halted: Bool = false,
+  is_in_step: Bool = true,
+  are_mains_green: Bool = true,  // those of the present timing, if there is one
+}
+
 pub type Controller {
   pub readonly plan: Plan,
   pub readonly now: Tick = 0,
@@ -200,22 +207,22 @@ fn Controller.is_main(self, at: Size) -> Bool { @timing is some(timing) and timi
 
 // While it's halted, it ends every green and starts none, but still remembers calls. It keeps
 // a timing's bands only while it's in step.
-pub fn Controller.tick(edit self, is_halted: Bool = false, is_in_step: Bool = true) {
-  claim is_proper_tick(old self, self, is_halted, is_in_step)
+pub fn Controller.tick(edit self, feedback: Feedback = Feedback {}) {
+  claim is_proper_tick(old self, self, feedback)
 
   // The intersection never locks up: it isn't all red while someone waits.
-  claim if not is_halted and every lane in @lanes { lane.signal.light is :red } {
+  claim if not feedback.is_halted and every lane in @lanes { lane.signal.light is :red } {
     every lane in @lanes { lane.waiting_since is none and lane.emergency is none }
   }
 
-  @expire_emergencies(is_halted)
-  @run_timers(is_halted, is_in_step)
-  prove every at in 0..@lanes.size { ends_on_time(old self, self, at, is_halted, is_in_step) }
-  if not is_halted { @start_greens(is_in_step) }
+  @expire_emergencies(feedback.is_halted)
+  @run_timers(feedback)
+  prove every at in 0..@lanes.size { ends_on_time(old self, self, at, feedback) }
+  if not feedback.is_halted { @start_greens(feedback.is_in_step) }
 
-  prove every at in 0..@lanes.size { ends_on_time(old self, self, at, is_halted, is_in_step) }
-  prove every at in 0..@lanes.size { starts_in_turn(old self, self, at, is_in_step) }
-  prove every at in 0..@lanes.size { tracks_traffic(old self, self, at, is_halted) }
+  prove every at in 0..@lanes.size { ends_on_time(old self, self, at, feedback) }
+  prove every at in 0..@lanes.size { starts_in_turn(old self, self, at, feedback.is_in_step) }
+  prove every at in 0..@lanes.size { tracks_traffic(old self, self, at, feedback.is_halted) }
 }
 
 fn Controller.expire_emergencies(edit self, is_halted: Bool) {
@@ -257,25 +264,25 @@ fn Lane.limit_green(edit self, plan: Plan, now: Tick) {
 // during which it was sent was already partly over, and doesn't count.
 fn Lane.ticks_held(self, sent: Tick, now: Tick) -> Int { now + 1 - max(sent + 1, @signal.since) }
 
-fn Controller.run_timers(edit self, is_halted: Bool, is_in_step: Bool) {
-  claim every at in 0..@lanes.size { ends_on_time(old self, self, at, is_halted, is_in_step) }
-  claim every at in 0..@lanes.size { tracks_traffic(old self, self, at, is_halted) }
+fn Controller.run_timers(edit self, feedback: Feedback) {
+  claim every at in 0..@lanes.size { ends_on_time(old self, self, at, feedback) }
+  claim every at in 0..@lanes.size { tracks_traffic(old self, self, at, feedback.is_halted) }
 
   now = next_tick(@now)
-  @lanes = List.filled_by(@lanes.size, at => @lane_at_tick(at, now, is_halted, is_in_step))
+  @lanes = List.filled_by(@lanes.size, at => @lane_at_tick(at, now, feedback))
   @now = now
 }
 
 // Returns a lane as it will be at the tick `now`, before any green starts.
-fn Controller.lane_at_tick(self, at: Size, now: Tick, is_halted: Bool, is_in_step: Bool) -> Lane {
+fn Controller.lane_at_tick(self, at: Size, now: Tick, feedback: Feedback) -> Lane {
   require at < @lanes.size
 
   var lane = @lanes[at]
   movement = @plan.movements[at]
   age = now - lane.signal.since
   match lane.signal.light {
-    :green if is_halted => lane.end_green(:flash, now)
-    :green => if @reason_to_end(at, now, is_in_step) is some(reason) { lane.end_green(reason, now) }
+    :green if feedback.is_halted => lane.end_green(:flash, now)
+    :green => if @reason_to_end(at, now, feedback) is some(reason) { lane.end_green(reason, now) }
     :yellow => if age >= movement.yellow { lane.signal = Signal { light: :clearance, since: now } }
     :clearance => if age >= movement.clearance { lane.signal = Signal { light: :red, since: now } }
     :red | :flashing_red => {}
@@ -288,7 +295,7 @@ fn Controller.lane_at_tick(self, at: Size, now: Tick, is_halted: Bool, is_in_ste
 // A vehicle's green rests until a rival wants the road. Its maximum is timed from that rival's
 // call, and so is its split. In step, a main's goes on to the end of a band instead, and its
 // rival's ends in time for one.
-fn Controller.reason_to_end(self, at: Size, now: Tick, is_in_step: Bool) -> EndReason? {
+fn Controller.reason_to_end(self, at: Size, now: Tick, feedback: Feedback) -> EndReason? {
   require at < @lanes.size
 
   lane = @lanes[at]
@@ -298,16 +305,21 @@ fn Controller.reason_to_end(self, at: Size, now: Tick, is_in_step: Bool) -> EndR
   if lane.emergency is not none or age < movement.min_green { return none }
   :vehicle(_, max_green) = movement.kind else return :walk_done
   if not @has_rival_waiting(at, since: now) { return none }
-  if is_in_step and @timing is some(timing) and timing.mains.has(at) {
+  if feedback.is_in_step and @timing is some(timing) and timing.mains.has(at) {
+    // One that outlasted the band doesn't stay on alone, or the other mains would miss the next.
+    past_band = timing.phase(now) - timing.band
+    is_left_behind =
+      past_band > 0 and not feedback.are_mains_green and @has_kept_waiting(at, now, past_band + 1)
+
     // If the timing keeps changing, its band may never end.
-    is_due = timing.phase(now) == timing.band or @has_kept_waiting(at, now, 2 * timing.cycle)
+    is_due = past_band == 0 or is_left_behind or @has_kept_waiting(at, now, 2 * timing.cycle)
     return if is_due { :force_off } else { none }
   }
 
   if now > lane.needed_until { return :gap_out }
   if @has_kept_waiting(at, now, max_green) { return :max_out }
   if @has_used_split(at, now) { return :force_off }
-  if is_in_step and @must_clear_for_band(at, now) { return :force_off }
+  if feedback.is_in_step and @must_clear_for_band(at, now) { return :force_off }
   none
 }
 

@@ -438,6 +438,15 @@ test "a call in a band's last tick is enough for a held main to follow the other
   expect cabinet.log() == ["1 b force_off tick 28 length 17", "2 a force_off tick 30 length 19"]
 }
 
+test "a held main doesn't follow one that's jammed on green" {
+  var cabinet = coordinated()
+  for command in ["pulse c", "jam b"] { cabinet.give(command) }
+  cabinet.run_to(25)
+  cabinet.give("emergency a")
+  cabinet.run_to(57)
+  expect cabinet.log().is_empty()
+}
+
 // Runs to that tick, with a pulse on `busy` before each one.
 fn Cabinet.run_busy_to(edit self, tick: Int, busy: Str = "c") {
   while @monitor.now < tick { @give("pulse {busy}", ticks: 1) }

@@ -1,29 +1,35 @@
 // The rules for one tick of the controller, as claims state them. No code runs these, and they call
 // none of the controller's. `before` and `after` are the controller on either side of the tick.
-import ./controller { Bar, Controller, EndReason }
+import ./controller { Bar, Controller, EndReason, Feedback }
 import ./fairness { was_green_after }
 import ./safety { keeps_time }
 import ./timing { Timing }
 
-pub spec fn is_proper_tick(
-  before: Controller,
-  after: Controller,
-  is_halted: Bool,
-  is_in_step: Bool,
-) -> Bool {
+pub spec fn is_proper_tick(before: Controller, after: Controller, feedback: Feedback) -> Bool {
   identical(after.plan, before.plan)
     and after.timing == before.timing
     and after.now == before.now + 1
     and every at, lane in after.lanes {
       keeps_time(after.plan.movements[at], before.lanes[at].signal, lane.signal, after.now)
-        and ends_on_time(before, after, at, is_halted, is_in_step)
+        and ends_on_time(before, after, at, feedback)
         and clears_on_time(before, after, at)
-        and starts_in_turn(before, after, at, is_in_step)
-        and lapses_on_time(before, after, at, is_halted)
-        and tracks_traffic(before, after, at, is_halted)
+        and starts_in_turn(before, after, at, feedback.is_in_step)
+        and lapses_on_time(before, after, at, feedback.is_halted)
+        and tracks_traffic(before, after, at, feedback.is_halted)
         and lane.split == before.lanes[at].split
-        and if is_halted { not lane.is_green() } else { has_reason_to_wait(after, at, is_in_step) }
+        and if feedback.is_halted {
+          not lane.is_green()
+        } else {
+          has_reason_to_wait(after, at, feedback.is_in_step)
+        }
     }
+}
+
+// A proper tick that isn't halted.
+pub spec fn is_running_tick(before: Controller, after: Controller, is_in_step: Bool) -> Bool {
+  any are_mains_green: Bool {
+    is_proper_tick(before, after, Feedback { is_in_step, are_mains_green })
+  }
 }
 
 // A green goes on only while it may, and otherwise ends for a reason that's true.
@@ -31,30 +37,32 @@ pub spec fn ends_on_time(
   before: Controller,
   after: Controller,
   at: Int,
-  is_halted: Bool,
-  is_in_step: Bool,
+  feedback: Feedback,
 ) -> Bool {
   lane = after.lanes[at]
   if not before.lanes[at].is_green() { return true }
   if lane.is_green() {
-    return not is_halted and may_stay_green(before, after, at, is_in_step)
+    return not feedback.is_halted and may_stay_green(before, after, at, feedback)
   }
 
   lane.last_end is some(end)
     and end.tick == after.now
-    and if is_halted {
+    and if feedback.is_halted {
       end.reason is :flash
     } else {
-      is_true_reason(before, after, at, end.reason, is_in_step)
+      is_true_reason(before, after, at, end.reason, feedback)
     }
 }
 
-spec fn may_stay_green(before: Controller, after: Controller, at: Int, is_in_step: Bool) -> Bool {
+spec fn may_stay_green(before: Controller, after: Controller, at: Int, feedback: Feedback) -> Bool {
   if is_outranked(after, at) { return false }
   if is_protected(before, after, at) { return true }
   :vehicle(_, max_green) = before.plan.movements[at].kind else return false
-  if is_in_step and is_main(before, at) { return not has_had_band(before, after, at) }
-  if is_in_step and is_near_band(before, after, at) { return false }
+  if feedback.is_in_step and is_main(before, at) {
+    return not has_had_band(before, after, at, feedback)
+  }
+
+  if feedback.is_in_step and is_near_band(before, after, at) { return false }
   if has_had_split(before, after, at) { return false }
   if has_rival_caller(before, at, after.now) {
     after.now <= before.lanes[at].needed_until and not is_maxed_out(before, after, at, max_green)
@@ -67,12 +75,12 @@ pub spec fn is_true_reason(
   after: Controller,
   at: Int,
   why: EndReason,
-  is_in_step: Bool,
+  feedback: Feedback,
 ) -> Bool {
   kind = before.plan.movements[at].kind
   is_free = not is_outranked(after, at) and not is_protected(before, after, at)
   has_traffic = after.now <= before.lanes[at].needed_until
-  keeps_band = is_in_step and is_main(before, at)
+  keeps_band = feedback.is_in_step and is_main(before, at)
   match why {
     :flash => false
     :emergency => is_outranked(after, at)
@@ -88,12 +96,13 @@ pub spec fn is_true_reason(
       and has_traffic
       and is_maxed_out(before, after, at, max_green)
     :force_off if keeps_band =>
-      is_free and kind is :vehicle(_, _) and has_had_band(before, after, at)
+      is_free and kind is :vehicle(_, _) and has_had_band(before, after, at, feedback)
     :force_off => is_free
       and kind is :vehicle(_, max_green)
       and has_traffic
       and not is_maxed_out(before, after, at, max_green)
-      and ((is_in_step and is_near_band(before, after, at)) or has_had_split(before, after, at))
+      and ((feedback.is_in_step and is_near_band(before, after, at))
+        or has_had_split(before, after, at))
   }
 }
 
@@ -116,6 +125,15 @@ pub spec fn time_left(timing: Timing, tick: Int) -> Int {
   (timing.start - tick).floor_mod(timing.cycle)
 }
 
+// How many ticks ago the latest band was first over.
+pub spec fn since_band(timing: Timing, tick: Int) -> Int {
+  opaque
+
+  claim if timing.cycle > 0 { 0 <= result < timing.cycle }
+
+  if timing.cycle == 0 { 0 } else { (tick - timing.band - timing.start).floor_mod(timing.cycle) }
+}
+
 // It rivals a main, and the time left is no more than its yellow and its clearance.
 spec fn is_near_band(before: Controller, after: Controller, at: Int) -> Bool {
   movement = before.plan.movements[at]
@@ -127,11 +145,15 @@ spec fn is_near_band(before: Controller, after: Controller, at: Int) -> Bool {
 }
 
 // A rival is waiting on the first tick after a band, or has waited through two cycles of this
-// green.
-spec fn has_had_band(before: Controller, after: Controller, at: Int) -> Bool {
+// green. Or, between bands, some main wasn't green, and a rival has waited through this green since
+// the latest band's last tick.
+spec fn has_had_band(before: Controller, after: Controller, at: Int, feedback: Feedback) -> Bool {
   timing = before.timing else return false
   (begins_band(timing, after.now - timing.band) and has_rival_caller(before, at, after.now))
     or is_maxed_out(before, after, at, 2 * timing.cycle)
+    or (not is_in_band(timing, after.now)
+      and not feedback.are_mains_green
+      and is_maxed_out(before, after, at, since_band(timing, after.now) + 1))
 }
 
 // One rival has waited through all the green that the split leaves beside a yellow and a clearance.

@@ -2,16 +2,15 @@
 // these.
 import ./controller { Controller }
 import ./fairness { is_fair_change }
-import ./rules { has_rival_caller, is_main, is_proper_tick }
+import ./rules { has_rival_caller, is_main, is_running_tick }
 import ./waits { is_order, stop_left }
 
 // An order, or a tick that isn't halted and in which this movement isn't a main in step.
 spec fn is_step_under_split(before: Controller, after: Controller, at: Int) -> Bool {
   is_fair_change(before, after)
     and (is_order(before, after)
-      or is_proper_tick(before, after, is_halted: false, is_in_step: false)
-      or (is_proper_tick(before, after, is_halted: false, is_in_step: true)
-        and not is_main(before, at)))
+      or is_running_tick(before, after, is_in_step: false)
+      or (is_running_tick(before, after, is_in_step: true) and not is_main(before, at)))
 }
 
 // It's still in the turn that it was in at `start`, and has no emergency of its own. Neither its
@@ -68,7 +67,7 @@ pub proof fn green_rests_with_no_rival(
   at: Size,
   is_in_step: Bool,
 ) {
-  require is_proper_tick(before, after, is_halted: false, is_in_step) and at < before.lanes.size
+  require is_running_tick(before, after, is_in_step) and at < before.lanes.size
   require before.lanes[at].is_green() and before.plan.movements[at].kind is :vehicle(_, _)
   require every rival, lane in before.lanes {
     if before.plan.are_rivals(at, rival) { lane.waiting_since is none and lane.emergency is none }

@@ -40,6 +40,8 @@ pub fn Timing.phase(self, now: Tick) -> Int {
 
   claim 0 <= result < @cycle
   claim every ticks in 0..@cycle { (result == ticks) == rules.begins_band(self, now - ticks) }
+  claim (result < @band) == rules.is_in_band(self, now)
+  claim if result >= @band { result - @band == rules.since_band(self, now) }
 
   (now - @start).floor_mod(@cycle)
 }

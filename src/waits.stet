@@ -4,7 +4,7 @@ import ./controller { Controller, find_least }
 import ./fairness { is_fair_change, was_green_after }
 import ./orders { takes_call, takes_emergency, takes_release, takes_split, takes_timing }
 import ./plan { Name, Plan }
-import ./rules { has_reason_to_wait, has_rival_caller, is_main, is_outranked, is_proper_tick }
+import ./rules { has_reason_to_wait, has_rival_caller, is_main, is_outranked, is_running_tick }
 
 // Each state comes from the one before by an order, or by a tick that isn't halted.
 pub spec fn is_run(run: [Controller]) -> Bool {
@@ -17,8 +17,8 @@ pub spec fn is_step(before: Controller, after: Controller) -> Bool {
 
 // The junction may go in and out of step at any tick.
 spec fn is_tick(before: Controller, after: Controller) -> Bool {
-  is_proper_tick(before, after, is_halted: false, is_in_step: true)
-    or is_proper_tick(before, after, is_halted: false, is_in_step: false)
+  is_running_tick(before, after, is_in_step: true)
+    or is_running_tick(before, after, is_in_step: false)
 }
 
 pub spec fn is_order(before: Controller, after: Controller) -> Bool {
