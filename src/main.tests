@@ -1,18 +1,19 @@
 // These tests run the real main on a simulated network and clock.
+import sim
 import tasks
 import server/scenarios {
   becomes_true, checkpoint, run_command, send_sigterm, udp_connect_to, wait, write_bytes,
 }
-import ./samples { crossroads_json, two_rivals_json }
+import ./samples { crossroads_json, main_street_json, two_rivals_json }
 
 with scenarios
 
-fn with_server(scenario: fn()) {
+fn with_server(scenario: fn(), plan_json: Str = crossroads_json) {
   scenarios.run(
     main,
     settings: ["--listen", "127.0.0.1:8090", "--plan", "plan.json"],
     files: [
-      ("plan.json", crossroads_json),
+      ("plan.json", plan_json),
       ("bad.json", crossroads_json.replace(`k"]`, `"]`)),
       ("typo.json", crossroads_json.replace("emergency_hold", "emergency_hld")),
       ("extension.json", two_rivals_json.replace(`"extension":2`, `"extension":7`)),
@@ -184,6 +185,82 @@ test "the server doesn't hurry through a yellow to make up for a stall" {
     scenarios.main_host().pause(5s)
     wait(5s)
     expect current_tick() == before + 1 and shows("north yellow waiting")
+  })
+}
+
+// What a caller saw of one tick. Times are in ms, from just before the server started.
+data SeenTick { number: Int, began: Int, lights: Text }
+
+// A caller that polls every millisecond. It has a socket of its own, since `ask` takes time.
+type Stopwatch { socket: net.Socket, ticks: List<SeenTick> = [] }
+
+fn Stopwatch.new() -> Stopwatch {
+  sim.set_max_delay(0s)
+  :ok(socket) = Udp.connect("127.0.0.1", 8090) else panic("couldn't open a socket")
+  var stopwatch = Stopwatch { socket }
+
+  // Leave out the tick that had already begun.
+  while stopwatch.ticks.size < 2 { stopwatch.poll() }
+  _ = stopwatch.ticks.remove(0)
+  stopwatch
+}
+
+fn Stopwatch.latest(self) -> SeenTick { @ticks.last() else panic("it hasn't polled") }
+
+fn Stopwatch.ask(self, command: Str) -> Text {
+  _ = Udp.write(@socket, "1 {command}")
+  var reply = List<u8>()
+  _ = tasks.limit_waits(10s, () => Udp.receive(@socket, edit reply, 1000))
+  reply.utf8_lossy()
+}
+
+fn Stopwatch.poll(edit self) {
+  _ = tasks.sleep(1ms)
+
+  // A tick that's due in this millisecond may come just after the first reply.
+  _ = @ask("lights")
+  lights = @ask("lights")
+  number = lights.words().get(3)?.to_int() else panic("the reply has no tick")
+  if @ticks.last()?.number != number {
+    @ticks.push(SeenTick { number, began: scenarios.now(), lights })
+  }
+}
+
+fn Stopwatch.run_to(edit self, tick: Int) {
+  while @latest().number < tick { @poll() }
+}
+
+// Returns each tick that it saw end, with its length.
+fn Stopwatch.lengths(self) -> List<(SeenTick, Int)> {
+  List.filled_by(@ticks.size - 1, at => (@ticks[at], @ticks[at + 1].began - @ticks[at].began))
+}
+
+test "the count of ticks makes up for a stall, by ticks of at least 95 ms" {
+  with_server(plan_json: main_street_json, () => {
+    var stopwatch = Stopwatch()
+    stopwatch.run_to(10)
+    scenarios.main_host().pause(500ms)
+    while scenarios.now() < 20_000 { stopwatch.poll() }
+    expect stopwatch.lengths().all(((_, length)) => length >= 95)
+    expect stopwatch.latest().number is 199 | 200
+  })
+}
+
+test "while the count is behind, each tick of a yellow and a clearance still lasts 100 ms" {
+  with_server(plan_json: main_street_json, () => {
+    var stopwatch = Stopwatch()
+    stopwatch.run_to(10)
+    expect stopwatch.ask("pulse a") == "ok 1\n" and stopwatch.ask("pulse c") == "ok 1\n"
+    stopwatch.run_to(11)
+    scenarios.main_host().pause(500ms)
+    stopwatch.run_to(21)
+    for (tick, length) in stopwatch.lengths() {
+      expect tick.lights.contains("a yellow") == (14 <= tick.number <= 16)
+      expect tick.lights.contains("a clearance") == (17 <= tick.number <= 18)
+      if tick.number > 11 {
+        expect length == if 14 <= tick.number <= 18 { 100 } else { 95 }
+      }
+    }
   })
 }
 
