@@ -1,4 +1,5 @@
 // These tests run the real main on a simulated network and clock.
+import random
 import sim
 import tasks
 import server/scenarios {
@@ -260,6 +261,37 @@ test "while the count is behind, each tick of a yellow and a clearance still las
       if tick.number > 11 {
         expect length == if 14 <= tick.number <= 18 { 100 } else { 95 }
       }
+    }
+  })
+}
+
+test "whatever the stalls and the lights, each tick comes as soon as it may" (seed: u64) {
+  with_server(() => {
+    var rng = random.new(seed), stopwatch = Stopwatch(), stall_ends = Set<Int>()
+    start = stopwatch.latest().began - 100 * stopwatch.latest().number
+    expect 0 <= start < 50
+
+    orders = ["pulse north", "pulse east", "press walk", "emergency west", "flash", "reset"]
+    for _ in 0..12 {
+      _ = stopwatch.ask(orders[rng.below(orders.size)])
+      for _ in 0..rng.below(1000) { stopwatch.poll() }
+      if rng.below(2) == 0 {
+        stall = 1 + rng.below([10, 120, 3000][rng.below(3)])
+        stall_ends.add(scenarios.now() + stall)
+        scenarios.main_host().pause(stall * 1ms)
+        stopwatch.poll()
+      }
+    }
+
+    for at, (tick, length) in stopwatch.lengths() {
+      next = stopwatch.ticks[at + 1]
+      is_stopping = tick.lights.contains(" yellow") or tick.lights.contains(" clearance")
+      shortest = if is_stopping { 100 } else { 95 }
+      due = start + 100 * next.number
+      expect next.number == tick.number + 1 and next.began >= due and length >= shortest
+
+      // Only catching up, or a stall, makes it late.
+      expect next.began == due or length == shortest or stall_ends.has(next.began)
     }
   })
 }
