@@ -36,6 +36,7 @@
     than its split, or its shortest turn if that's more. If a split comes into force partway through
     a turn, this holds from then on.
 16. A split never ends a green while no rival is waiting.
+17. No yellow or clearance takes less than 100 ms for any of its ticks.
 
 ## Other rules
 - With no rival waiting, a vehicle green rests for as long as it likes. Its maximum is timed from
@@ -83,8 +84,8 @@
   flashes. That includes the long clearances that the server starts with.
 - Calls are taken during a flash. They outlast it, and so do emergency requests that came before it.
 - After a restart, the server counts ticks and ended greens afresh.
-- Each tick is timed from the one before, so the count of ticks falls slightly behind the clock, and
-  a stall is never made up for.
+- The ticks are timed from when the server begins to listen, by a clock that setting the date doesn't
+  move. A tick that shows a flashing "don't walk", or the start's clearance, isn't hurried either.
 - A request's number only matches it to its reply. A repeated request is carried out again, so a
   late `release` withdraws the same vehicle's newer request.
 - There's no sign-in, so anyone who can reach the port may give any order.

@@ -24,6 +24,12 @@ Nothing is saved across a restart. So when the server starts, each movement show
 own yellow (or `dont_walk`) plus its own clearance, and the mode is `starting` until all are red.
 Requests are taken meanwhile.
 
+Tick N is due N times 100 ms after the server starts, and never comes sooner. If the count falls
+behind, as after a stall, it catches up with ticks as short as 95 ms, and skips none. So each second
+that's lost takes about 20 to make up, and the bands run late meanwhile, even if `timing` says
+`in_step`. A tick that shows any yellow or clearance lasts at least 100 ms, so the count can't catch up
+while one of those is showing.
+
 ## The plan
 [plans/crossroads.json](plans/crossroads.json) is an example. Times are in ticks of 100 ms, from 1 to
 a billion. A plan has up to 64 movements, each named by up to 32 letters, digits, `_` or `-`.
@@ -226,8 +232,9 @@ failed: a movement's name, and why its green ended.
 - That a call is still served if the monitor refused to show its green.
 - Which reason a refusal gives.
 - Reading the plan's file, parsing requests and writing replies.
-- That the work of a tick comes to an end, that ticks keep coming, and that each lasts at least
-  100 ms, even after a stall or under a flood of requests.
+- That the work of a tick comes to an end, and that ticks keep coming.
+- That no tick comes early, that the count catches up after a stall, and that each tick lasts at least
+  95 ms, or 100 ms if it shows a yellow or a clearance.
 
 Random traffic on random plans is also sent through the protocol, with emergencies, flashes, jams and
 changing timings and splits, and then without. An independent observer checks every reply, light,

@@ -11,6 +11,7 @@ import serving
 import settings
 import tasks
 import ./cabinet { Cabinet }
+import ./monitor { Monitor }
 import ./plan { Plan, PlanFile }
 import ./protocol
 
@@ -20,16 +21,28 @@ data Options is cli.Cli {
 }
 
 const tick_length = 100ms
+const hurried_tick_length = 95ms
 
 // One task does everything, so a request never sees half of a tick. Returns true if it was
 // canceled, and false if the socket failed.
 fn serve(socket: net.Socket, plan: Plan) -> Bool {
   var cabinet = Cabinet(plan)
+  started = Clock.monotonic()
+  loop {
+    // A tick is timed from after its work, so that a stall during that work can't shorten it.
+    deadline = end_of_tick(cabinet.monitor, started, began: Clock.monotonic())
+    if not answer_until(deadline, socket, edit cabinet) { return tasks.is_canceled() }
+    cabinet.tick()
+  }
+}
 
-  // Each tick is timed from the one before. Hurrying to make up for a stall would shorten a yellow.
-  while answer_until(Clock.monotonic() + tick_length, socket, edit cabinet) { cabinet.tick() }
-
-  tasks.is_canceled()
+// When the tick that the road is showing gives way to the next. Each is due at a fixed time after
+// the start. A count that's behind catches up a little at a time, but not in a yellow or a
+// clearance.
+fn end_of_tick(road: Monitor, started: MonotonicTime, began: MonotonicTime) -> MonotonicTime {
+  is_clearing = road.shown.any(signal => signal.light is :yellow | :clearance)
+  shortest = if is_clearing { tick_length } else { hurried_tick_length }
+  max(started + tick_length * (road.now + 1), began + shortest)
 }
 
 // Returns false if it had to stop before the deadline.
