@@ -772,3 +772,39 @@ test "three stuck senders can take turns to hold one green" {
     expect cabinet.shows("a green emergency")
   }
 }
+
+// Returns a cabinet at that tick, which has been flashing since `c` asked for passage at tick 10.
+fn flashing_after_emergency(tick: Int) -> Cabinet {
+  var cabinet = main_street_at_tick_10()
+  for command in ["emergency c", "flash", "pulse a"] { cabinet.give(command) }
+  cabinet.run_to(tick)
+  cabinet
+}
+
+test "an emergency from long before a reset gets no green" {
+  var cabinet = flashing_after_emergency(600)
+  cabinet.give("reset")
+  cabinet.turns_green(604, ["a"])
+  expect cabinet.shows("c red")
+}
+
+test "a request lapses after its hold during a flash, and nobody is refused for that" {
+  var cabinet = flashing_after_emergency(15)
+  expect cabinet.shows("c flashing_red emergency")
+  cabinet.tick()
+  expect cabinet.shows("c flashing_red")
+  cabinet.give("reset")
+  cabinet.turns_green(20, ["a"])
+  cabinet.run_to(30)
+  cabinet.give("emergency c")
+}
+
+test "a request that still stands at the reset gets its green for a whole hold" {
+  var cabinet = flashing_after_emergency(15)
+  cabinet.give("reset")
+  cabinet.run_to(18)
+  expect cabinet.shows("c red emergency")
+  cabinet.tick()
+  expect cabinet.shows("c green emergency")
+  cabinet.turns_green(29, ["a"])
+}
