@@ -185,6 +185,18 @@ pub fn Cabinet.tick(edit self) {
     every at in 0..@plan().size() { not strands_other_main(@controller, at, old @monitor) }
   }
 
+  // Once the monitor has tripped, a request stands just until its hold has passed, and nobody is
+  // barred. So a reset finds none from long ago.
+  claim if (old @monitor.mode).trip() is not none {
+    every at, lane in @controller.lanes {
+      was = (old @controller.lanes)[at]
+      is_fresh =
+        was.emergency is some(request) and @monitor.now <= request.renewed + @plan().emergency_hold
+      lane.emergency == (if is_fresh { was.emergency } else { none })
+        and every bar in lane.bars { was.bars.has(bar) }
+    }
+  }
+
   // The monitor raises no false alarms.
   claim if (old @monitor.mode) is :running and @jammed.is_empty() { @monitor.mode is :running }
 

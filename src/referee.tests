@@ -70,6 +70,8 @@ fn Bands.overlaps(self, tick: Int, count: Int) -> Bool {
   any later in 0..count { @covers(tick + later) }
 }
 
+pub type Mode = starting | running | stopping | flashing
+
 // What the referee has noted about one movement.
 type Notes {
   light: Light = :red,
@@ -79,6 +81,7 @@ type Notes {
   was_called: Bool = false,     // whether its green ended a wait
   since_pulse: Int? = none,     // how many ticks ago it last saw a car
   held: Int = 0,                // how many ticks of this green came after its emergency request
+  since_request: Int = 0,       // how many whole ticks have passed since that was last sent
   split: Int = 0,
 
   // The emergency vehicles that are still coming, and how much of this green each has had.
@@ -135,6 +138,7 @@ pub fn Referee.request_emergency(edit self, at: Int, vehicle: Str) {
   @emergencies.push_unique(at)
   if not @notes[at].vehicles.has(vehicle) { @notes[at].vehicles[vehicle] = 0 }
   @notes[at].held = 0
+  @notes[at].since_request = 0
 }
 
 pub fn Referee.release_emergency(edit self, at: Int, vehicle: Str) {
@@ -183,9 +187,10 @@ pub fn Referee.tick(
   edit self,
   lights: [Light],
   road: [Light],
-  is_halted: Bool,
+  mode: Mode,
   is_in_step: Bool,
 ) -> List<EndReason?> {
+  is_halted = mode is not :running
   @now += 1
   @kept_bands = if is_in_step { @bands } else { none }
   for edit notes in @notes {
@@ -204,6 +209,12 @@ pub fn Referee.tick(
           @notes[at].refused[vehicle] = @emergency_max
         }
       }
+    }
+  }
+
+  if mode is :stopping | :flashing {
+    for at in copy @emergencies {
+      if @notes[at].since_request >= @emergency_hold { @forget_emergency(at) }
     }
   }
 
@@ -231,6 +242,7 @@ pub fn Referee.tick(
     edit notes = @notes[at]
     notes.length = if light == notes.light { notes.length + 1 } else { 1 }
     notes.held = if light is :green { notes.held + 1 } else { 0 }
+    notes.since_request += 1
     for _, edit held in notes.vehicles {
       held = if light is :green { held + 1 } else { 0 }
     }

@@ -6,7 +6,7 @@ import ./cabinet { Cabinet }
 import ./controller { EndReason }
 import ./plan { Crossing, Name, Plan, PlanFile, Ticks, Vehicle }
 import ./protocol
-import ./referee { Bands, Referee, Timing, timings_of }
+import ./referee { Bands, Mode, Referee, Timing, timings_of }
 import ./signal { Light }
 
 const vehicle_count = 5
@@ -52,8 +52,6 @@ type Notes {
   is_waiting: Bool = false,
   waited: Int = 0,  // how many ticks of normal running in a row it has waited through
 }
-
-type Mode = starting | running | stopping | flashing
 
 // A vehicle with no name is "".
 type Order =
@@ -183,7 +181,7 @@ fn Bystander.tick(edit self) {
   meant = @cabinet.controller.lanes.map(lane => lane.signal.light)
   lights = @cabinet.monitor.shown.map(signal => signal.light)
   road = @notes.map(notes => notes.light)
-  reasons = @referee.tick(meant, road, is_halted: @mode is not :running, is_in_step: @is_in_step)
+  reasons = @referee.tick(meant, road, @mode, @is_in_step)
   @follow_monitor(meant, lights)
   @check_ends(lights, reasons)
   @check_poll(lights)
