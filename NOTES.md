@@ -55,7 +55,8 @@
 - Rival emergencies go in the order that they were asked for. Compatible ones go together, unless a
   rival's came between them. A request lapses once it has had `emergency_hold` whole ticks of one
   green, counted from the tick after it was last sent. A vehicle overstays once it has had
-  `emergency_max`, from the tick after it joined. So a flash starts both counts again.
+  `emergency_max`, from the tick after it joined. Both counts start again with the green
+  after a flash.
 - A vehicle's renewals count toward the request's hold even after it's withdrawn. One that asked only
   once, and never releases, overstays too if others keep the request standing for that long.
 - An emergency request always goes before an ordinary caller. So a car or a pedestrian waits for good
@@ -82,7 +83,9 @@
   step.
 - A tripped monitor ends every green at once, but lets each yellow and clearance run out before it
   flashes. That includes the long clearances that the server starts with.
-- Calls are taken during a flash. They outlast it, and so do emergency requests that came before it.
+- Calls are taken during a flash, and outlast it.
+- A request's lapse during a flash counts the ticks before the flash too, even those that it spent
+  waiting in line. It happens only as a tick passes, and goes by the mode just before that tick.
 - After a restart, the server counts ticks and ended greens afresh.
 - The ticks are timed from when the server begins to listen, by a clock that setting the date doesn't
   move. A tick that shows a flashing "don't walk", or the start's clearance, isn't hurried either.

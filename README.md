@@ -93,6 +93,10 @@ nobody is refused. This limits each vehicle, but several stuck senders can take 
 green for good, even against a rival's later emergency. New requests can keep an ordinary caller
 waiting too, as NOTES.md describes.
 
+While the mode is `stopping` or `flashing`, a request lapses once `emergency_hold` whole ticks have
+passed, counted from the tick after it was last sent. Nobody is refused for that. One that's still
+standing at the reset waits for its green as usual.
+
 ## Coordination
 The vehicle movements that `coordinate` names are the *mains*. A *band* lasts BAND ticks. One begins at
 tick START, and every CYCLE ticks before and after. A timing outlasts a flash, but not a restart. The
@@ -162,6 +166,8 @@ and not seconds, and leave out the jobs under [What's only tested](#whats-only-t
 - The counts of bands and late bands, and being in or out of step, match what the lights showed.
 - A reset that names a tick ends only a flash that has gone on without a break since that tick.
 - No order withdraws a vehicle's request but a release in its name. Vehicles with no name count as one.
+- While the mode is `stopping` or `flashing`, a tick drops exactly the requests that were last sent
+  more than `emergency_hold` ticks before it, and bars nobody.
 - While the monitor is running and nothing is jammed, it doesn't trip by itself, and it shows the
   controller's lights.
 

@@ -238,14 +238,13 @@ pub fn Cabinet.tick(edit self) {
 }
 
 fn Cabinet.feedback(self) -> Feedback {
-  claim result.is_halted == (@monitor.mode is not :running)
-    and result.is_in_step == @watch.is_in_step
+  claim result.mode == @monitor.mode and result.is_in_step == @watch.is_in_step
   claim result.are_mains_green == every at, signal in @monitor.shown {
     if is_main(@controller, at) { signal.light is :green }
   }
 
   Feedback {
-    is_halted: @monitor.mode is not :running,
+    mode: @monitor.mode,
     is_in_step: @watch.is_in_step,
     are_mains_green: @controller.timing is not some(timing)
       or timing.mains.all(main => @monitor.shown[main].light is :green),

@@ -1,6 +1,7 @@
 // Decides who gets a green and for how long. Calls arrive between ticks, and lights change only at
 // a tick.
 import ./fairness { is_fair_change, was_green_after }
+import ./monitor { Mode }
 import ./orders {
   is_denied, is_good_timing, takes_call, takes_emergency, takes_release, takes_split, takes_timing,
 }
@@ -49,10 +50,12 @@ pub data Lane {
 
 // What the controller is told about the road, as it was at the last tick.
 pub data Feedback {
-  is_halted: Bool = false,
+  mode: Mode = :running,
   is_in_step: Bool = true,
   are_mains_green: Bool = true,  // those of the present timing, if there is one
 }
+
+pub fn Feedback.is_halted(self) -> Bool { @mode is not :running }
 
 pub type Controller {
   pub readonly plan: Plan,
@@ -211,31 +214,40 @@ pub fn Controller.tick(edit self, feedback: Feedback = Feedback {}) {
   claim is_proper_tick(old self, self, feedback)
 
   // The intersection never locks up: it isn't all red while someone waits.
-  claim if not feedback.is_halted and every lane in @lanes { lane.signal.light is :red } {
+  claim if not feedback.is_halted() and every lane in @lanes { lane.signal.light is :red } {
     every lane in @lanes { lane.waiting_since is none and lane.emergency is none }
   }
 
-  @expire_emergencies(feedback.is_halted)
+  @expire_emergencies(feedback.mode)
   @run_timers(feedback)
   prove every at in 0..@lanes.size { ends_on_time(old self, self, at, feedback) }
-  if not feedback.is_halted { @start_greens(feedback.is_in_step) }
+  if not feedback.is_halted() { @start_greens(feedback.is_in_step) }
 
   prove every at in 0..@lanes.size { ends_on_time(old self, self, at, feedback) }
   prove every at in 0..@lanes.size { starts_in_turn(old self, self, at, feedback.is_in_step) }
-  prove every at in 0..@lanes.size { tracks_traffic(old self, self, at, feedback.is_halted) }
+  prove every at in 0..@lanes.size { tracks_traffic(old self, self, at, feedback.is_halted()) }
 }
 
-fn Controller.expire_emergencies(edit self, is_halted: Bool) {
+fn Controller.expire_emergencies(edit self, mode: Mode) {
   claim @timing == old @timing
   claim every at, was in old @lanes {
     lane = @lanes[at]
     lane == Lane { ..was, emergency: lane.emergency, bars: lane.bars }
-      and lapses_on_time(old self, self, at, is_halted)
+      and lapses_on_time(old self, self, at, mode)
   }
 
   for edit lane in @lanes {
     lane.bars.retain(bar => bar.until > @now + 1)
-    if not is_halted and lane.signal.light is :green { lane.limit_green(@plan, @now) }
+    match mode {
+      :starting => {}
+      :running => if lane.signal.light is :green { lane.limit_green(@plan, @now) }
+
+      // No green is coming, and by a late reset the vehicle would be long gone.
+      :stopping(_) | :flashing(_) => if lane.emergency is some(request)
+          and @now - request.renewed >= @plan.emergency_hold {
+        lane.emergency = none
+      }
+    }
   }
 }
 
@@ -266,7 +278,7 @@ fn Lane.ticks_held(self, sent: Tick, now: Tick) -> Int { now + 1 - max(sent + 1,
 
 fn Controller.run_timers(edit self, feedback: Feedback) {
   claim every at in 0..@lanes.size { ends_on_time(old self, self, at, feedback) }
-  claim every at in 0..@lanes.size { tracks_traffic(old self, self, at, feedback.is_halted) }
+  claim every at in 0..@lanes.size { tracks_traffic(old self, self, at, feedback.is_halted()) }
 
   now = next_tick(@now)
   @lanes = List.filled_by(@lanes.size, at => @lane_at_tick(at, now, feedback))
@@ -281,7 +293,7 @@ fn Controller.lane_at_tick(self, at: Size, now: Tick, feedback: Feedback) -> Lan
   movement = @plan.movements[at]
   age = now - lane.signal.since
   match lane.signal.light {
-    :green if feedback.is_halted => lane.end_green(:flash, now)
+    :green if feedback.is_halted() => lane.end_green(:flash, now)
     :green => if @reason_to_end(at, now, feedback) is some(reason) { lane.end_green(reason, now) }
     :yellow => if age >= movement.yellow { lane.signal = Signal { light: :clearance, since: now } }
     :clearance => if age >= movement.clearance { lane.signal = Signal { light: :red, since: now } }

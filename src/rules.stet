@@ -2,6 +2,7 @@
 // none of the controller's. `before` and `after` are the controller on either side of the tick.
 import ./controller { Bar, Controller, EndReason, Feedback }
 import ./fairness { was_green_after }
+import ./monitor { Mode }
 import ./safety { keeps_time }
 import ./timing { Timing }
 
@@ -14,10 +15,10 @@ pub spec fn is_proper_tick(before: Controller, after: Controller, feedback: Feed
         and ends_on_time(before, after, at, feedback)
         and clears_on_time(before, after, at)
         and starts_in_turn(before, after, at, feedback.is_in_step)
-        and lapses_on_time(before, after, at, feedback.is_halted)
-        and tracks_traffic(before, after, at, feedback.is_halted)
+        and lapses_on_time(before, after, at, feedback.mode)
+        and tracks_traffic(before, after, at, feedback.is_halted())
         and lane.split == before.lanes[at].split
-        and if feedback.is_halted {
+        and if feedback.is_halted() {
           not lane.is_green()
         } else {
           has_reason_to_wait(after, at, feedback.is_in_step)
@@ -42,12 +43,12 @@ pub spec fn ends_on_time(
   lane = after.lanes[at]
   if not before.lanes[at].is_green() { return true }
   if lane.is_green() {
-    return not feedback.is_halted and may_stay_green(before, after, at, feedback)
+    return not feedback.is_halted() and may_stay_green(before, after, at, feedback)
   }
 
   lane.last_end is some(end)
     and end.tick == after.now
-    and if feedback.is_halted {
+    and if feedback.is_halted() {
       end.reason is :flash
     } else {
       is_true_reason(before, after, at, end.reason, feedback)
@@ -253,24 +254,20 @@ pub spec fn is_held_up(controller: Controller, at: Int, besides: Int) -> Bool {
   }
 }
 
-// A request stays as it is until it has had its hold, and then nobody is barred. Until then, each
-// vehicle that has had its own maximum leaves it, and is barred for that many ticks, beginning with
-// this one.
-pub spec fn lapses_on_time(
-  before: Controller,
-  after: Controller,
-  at: Int,
-  is_halted: Bool,
-) -> Bool {
+// A request stays as it is until it has had its hold, and then nobody is barred. That counts ticks
+// of green, or any ticks once the monitor has tripped. Until then, each vehicle that has had its
+// own maximum leaves it, and is barred for that many ticks, beginning with this one.
+pub spec fn lapses_on_time(before: Controller, after: Controller, at: Int, mode: Mode) -> Bool {
   was = before.lanes[at]
   lane = after.lanes[at]
   plan = before.plan
   bars = was.bars.filter(bar => bar.until > before.now + 1)
   request = was.emergency else return lane.emergency is none and lane.bars == bars
-  if is_halted or not was.is_green() { return lane.emergency == request and lane.bars == bars }
-  if has_had_green(before, at, plan.emergency_hold, request.renewed) {
-    return lane.emergency is none and lane.bars == bars
-  }
+  is_served = mode is :running and was.is_green()
+  has_had_hold = (is_served and has_had_green(before, at, plan.emergency_hold, request.renewed))
+    or (mode is :stopping(_) | :flashing(_) and request.renewed + plan.emergency_hold <= before.now)
+  if has_had_hold { return lane.emergency is none and lane.bars == bars }
+  if not is_served { return lane.emergency == request and lane.bars == bars }
 
   staying = request.vehicles.filter(
     vehicle => not has_had_green(before, at, plan.emergency_max, vehicle.joined)
