@@ -1,13 +1,12 @@
 # Notes
 
 ## Open questions
-- **Should a split be refused if it's less than its movement's shortest turn?** It's taken here. The
-  ticket refuses only a split over 3000, and gives each green its minimum, but also says that nobody
-  keeps a rival waiting for longer than its split. Those clash if the split is less than `min_green`
-  plus `yellow` plus `clearance`. The minimum and rule 2 win, so the turn is as short as it can be,
-  and outlasts the split. Rule 15 says so.
+- **Should a vehicle be refused if only another's renewals kept it in the request?** It is here. One
+  that asks once and never releases would be forgotten when the hold runs out. But a stuck sender
+  keeps renewing the hold that they share, so both reach their own `emergency_max`, and both are
+  refused, as the ticket's rule says. One that releases once it has passed isn't affected.
 
-  The alternative is `bad_timing`, which would tell management software that its shares don't fit.
+  The alternative is to withdraw a vehicle without refusing it if it hasn't asked within the last hold.
 
 ## Rules that must always hold
 1. Conflicting movements are never green together, and nobody gets a green until every rival has
@@ -57,8 +56,7 @@
   green, counted from the tick after it was last sent. A vehicle overstays once it has had
   `emergency_max`, from the tick after it joined. Both counts start again with the green
   after a flash.
-- A vehicle's renewals count toward the request's hold even after it's withdrawn. One that asked only
-  once, and never releases, overstays too if others keep the request standing for that long.
+- A vehicle's renewals count toward the request's hold even after it's withdrawn.
 - An emergency request always goes before an ordinary caller. So a car or a pedestrian waits for good
   if a new request always comes before the road has cleared, as when a sender repeats a little more
   slowly than `emergency_hold`, or two stuck senders on rival movements take turns.

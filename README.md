@@ -22,7 +22,9 @@ So listen only on loopback or on a network that you trust.
 
 Nothing is saved across a restart. So when the server starts, each movement shows `clearance` for its
 own yellow (or `dont_walk`) plus its own clearance, and the mode is `starting` until all are red.
-Requests are taken meanwhile.
+Requests are taken meanwhile. The start waits only for the yellows and clearances of the plan that
+it's given. So before you start it on a plan that shortens or drops any, wait until the old plan's
+could have run out, or a green may come while people are still crossing.
 
 Tick N is due N times 100 ms after the server starts, and never comes sooner. If the count falls
 behind, as after a stall, it catches up with ticks as short as 95 ms, and skips none. So each second

@@ -1,4 +1,6 @@
 # Reviews
+The owner has since settled all of the items below. Items 3, 5, 7, 9 and 18 were mended, and the rest
+stay as built.
 
 ## 2027-01-07, at ec0367f
 **No bug found.** Everything below was run against the built server, over UDP.

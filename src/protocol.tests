@@ -638,7 +638,6 @@ test "a gap_out comes before a split on the same tick" {
   expect cabinet.log() == ["1 a gap_out tick 18 length 7"] and cabinet.shows("a yellow")
 }
 
-// This is the open question in NOTES.md.
 test "a split that's too short for a turn cuts neither the minimum, the yellow nor the clearance" {
   var cabinet = with_split(each(1..=8))
   cabinet.turns_green_busy(19, ["c"], busy: "a")
