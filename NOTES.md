@@ -1,13 +1,5 @@
 # Notes
 
-## Open questions
-- **Should a vehicle be refused if only another's renewals kept it in the request?** It is here. One
-  that asks once and never releases would be forgotten when the hold runs out. But a stuck sender
-  keeps renewing the hold that they share, so both reach their own `emergency_max`, and both are
-  refused, as the ticket's rule says. One that releases once it has passed isn't affected.
-
-  The alternative is to withdraw a vehicle without refusing it if it hasn't asked within the last hold.
-
 ## Rules that must always hold
 1. Conflicting movements are never green together, and nobody gets a green until every rival has
    finished its yellow and its clearance.

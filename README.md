@@ -95,6 +95,9 @@ nobody is refused. This limits each vehicle, but several stuck senders can take 
 green for good, even against a rival's later emergency. New requests can keep an ordinary caller
 waiting too, as NOTES.md describes.
 
+A vehicle should release once it has passed. One that never does can be kept in the request by
+another's renewals, and is then refused at its own maximum, even if it asked only once.
+
 While the mode is `stopping` or `flashing`, a request lapses once `emergency_hold` whole ticks have
 passed, counted from the tick after it was last sent. Nobody is refused for that. One that's still
 standing at the reset waits for its green as usual.
