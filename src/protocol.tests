@@ -115,10 +115,25 @@ test "a request holds up to 8 vehicles" {
   expect junction.ask("emergency a v.1") == "error 1 bad_command\n"
 }
 
-// Asks for an emergency on `a` at each tick before that one, and expects that reply every time.
-fn Junction.keep_asking(edit self, until: Int, reply: Str = "ok 1\n") {
+// A sender that asks for an emergency on `a` at every tick. It has to be refused as `overstayed`
+// from the tick `refused_from` until just before `accepted_from`, and accepted at any other.
+data Sender { name: Text, refused_from: Int, accepted_from: Int }
+
+// Each of these first asks at tick 10, and has its green from tick 11. It overstays `emergency_max`
+// ticks later, and is refused for as many again. That's 12 in the plan of two rivals, and 20 in the
+// main street's.
+const stuck_for_12 = Sender { name: "", refused_from: 23, accepted_from: 35 }
+const stuck_for_20 = Sender { name: "stuck", refused_from: 31, accepted_from: 51 }
+
+// Runs to that tick. Before each one, every sender asks.
+fn Junction.keep_asking(edit self, senders: [Sender], until: Int) {
   while @now() < until {
-    expect @ask("emergency a") == reply
+    for sender in senders {
+      is_refused = sender.refused_from <= @now() < sender.accepted_from
+      expect @ask("emergency a {sender.name}")
+        == if is_refused { "error 1 overstayed\n" } else { "ok 1\n" }
+    }
+
     @tick()
   }
 }
@@ -126,29 +141,27 @@ fn Junction.keep_asking(edit self, until: Int, reply: Str = "ok 1\n") {
 test "a stuck sender loses its green at emergency_max, and is refused for as long again" {
   var junction = at_tick_10(two_rivals_json)
   junction.give("pulse b")
-  junction.keep_asking(until: 23)
+  junction.keep_asking([stuck_for_12], until: 23)
   first = "1 a gap_out tick 23 length 12\n"
   expect junction.ask("ends") == "ok 1\nlatest 1\n{first}"
-  junction.keep_asking(until: 28, reply: "error 1 overstayed\n")
+  junction.keep_asking([stuck_for_12], until: 28)
   expect junction.shows("b green")
-  junction.keep_asking(until: 35, reply: "error 1 overstayed\n")
-  junction.keep_asking(until: 36)
+  junction.keep_asking([stuck_for_12], until: 36)
   expect junction.ask("ends") == "ok 1\nlatest 2\n{first}2 b emergency tick 36 length 8\n"
 }
 
 test "with no emergency_max, a stuck sender loses its green after four holds" {
   var junction = at_tick_10(two_rivals_json.replace(",\n  \"emergency_max\": 12", ""))
   junction.give("pulse b")
-  junction.keep_asking(until: 31)
+  junction.keep_asking([Sender { ..stuck_for_20, name: "" }], until: 31)
   expect junction.ask("ends") == "ok 1\nlatest 1\n1 a gap_out tick 31 length 20\n"
 }
 
 test "a rival's emergency gets past a stuck sender, and tripped comes before overstayed" {
   var junction = at_tick_10(two_rivals_json)
-  junction.keep_asking(until: 12)
+  junction.keep_asking([stuck_for_12], until: 12)
   junction.give("emergency b")
-  junction.keep_asking(until: 23)
-  junction.keep_asking(until: 28, reply: "error 1 overstayed\n")
+  junction.keep_asking([stuck_for_12], until: 28)
   expect junction.shows("b green emergency")
   expect junction.ask("emergency a") == "error 1 overstayed\n"
   junction.give("emergency a medic")
@@ -350,12 +363,12 @@ test "once its emergency has held a main for two cycles, its green ends even dur
   expect junction.log() == ["1 a force_off tick 83 length 72"]
 }
 
-// Returns a junction at tick 29. `c` called at that tick, and emergencies have held those mains
-// from tick 25 until now, past the end of a band.
-fn with_mains_held(mains: [Str], called: Int = 12) -> Junction {
+// Returns a junction at tick 29. Emergencies have held those mains from tick 25, past the end of a
+// band, and have just been released. `c` has been waiting since the tick `c_called_at`.
+fn with_mains_held(mains: [Str], c_called_at: Int = 12) -> Junction {
   var junction = coordinated()
   for tick in 12..29 {
-    if tick == called { junction.give("pulse c") }
+    if tick == c_called_at { junction.give("pulse c") }
     if tick == 25 {
       for main in mains { junction.give("emergency {main}") }
     }
@@ -383,7 +396,7 @@ test "both mains stay for another cycle if both were held, or if the call came a
   var junction = if each(true, false) {
     with_mains_held(["a", "b"])
   } else {
-    with_mains_held(["a"], called: 28)
+    with_mains_held(["a"], c_called_at: 28)
   }
 
   junction.run_to(60)
@@ -391,7 +404,7 @@ test "both mains stay for another cycle if both were held, or if the call came a
 }
 
 test "a call in a band's last tick is enough for a held main to follow the other" {
-  var junction = with_mains_held(["a"], called: 27)
+  var junction = with_mains_held(["a"], c_called_at: 27)
   junction.tick()
   expect junction.log() == ["1 b force_off tick 28 length 17", "2 a force_off tick 30 length 19"]
 }
@@ -654,53 +667,40 @@ test "a main's split counts again once the junction is out of step" {
   expect junction.log()[0] == "1 a force_off tick 16 length 5"
 }
 
-// Runs to that tick. Before each one, every sender asks for an emergency on `a`. A sender is its
-// name, and the tick at which it's first refused for 20 ticks.
-fn Junction.run_stuck_to(edit self, tick: Int, senders: [(Str, Int)] = [("stuck", 31)]) {
-  while @now() < tick {
-    for (name, refused_at) in senders {
-      is_refused = refused_at <= @now() < refused_at + 20
-      expect @ask("emergency a {name}")
-        == if is_refused { "error 1 overstayed\n" } else { "ok 1\n" }
-    }
-
-    @tick()
-  }
-}
-
 test "an ambulance that joins a stuck sender's request keeps its green for the whole hold" {
   var junction = at_tick_10(main_street_json)
   junction.give("pulse c")
-  junction.run_stuck_to(30)
+  junction.keep_asking([stuck_for_20], until: 30)
   junction.give("emergency a medic")
-  junction.run_stuck_to(35)
+  junction.keep_asking([stuck_for_20], until: 35)
   expect junction.shows("a green emergency")
-  junction.run_stuck_to(40)
+  junction.keep_asking([stuck_for_20], until: 40)
   expect junction.shows("c red waiting")
-  junction.run_stuck_to(41)
+  junction.keep_asking([stuck_for_20], until: 41)
   expect junction.shows("c green")
-  junction.run_stuck_to(52)
+  junction.keep_asking([stuck_for_20], until: 52)
   expect junction.log()[0] == "1 a gap_out tick 36 length 25"
 }
 
 test "an ambulance gets a green while a stuck sender is being refused" {
   var junction = at_tick_10(main_street_json)
   junction.give("pulse c")
-  junction.run_stuck_to(40)
+  junction.keep_asking([stuck_for_20], until: 40)
   junction.give("emergency a medic")
-  junction.run_stuck_to(45)
+  junction.keep_asking([stuck_for_20], until: 45)
   expect junction.shows("a red emergency")
-  junction.run_stuck_to(46)
+  junction.keep_asking([stuck_for_20], until: 46)
   expect junction.shows("a green emergency")
-  junction.run_stuck_to(52)
+  junction.keep_asking([stuck_for_20], until: 52)
   expect junction.log() == ["1 a gap_out tick 31 length 20", "2 c emergency tick 41 length 5"]
 }
 
 test "each of two stuck senders overstays by its own count, even one with no name" {
   var junction = at_tick_10(main_street_json)
   junction.give("pulse c")
-  junction.run_stuck_to(15)
-  junction.run_stuck_to(57, senders: [("stuck", 31), ("", 36)])
+  junction.keep_asking([stuck_for_20], until: 15)
+  five_ticks_later = Sender { name: "", refused_from: 36, accepted_from: 56 }
+  junction.keep_asking([stuck_for_20, five_ticks_later], until: 57)
   expect junction.log() == ["1 a gap_out tick 36 length 25", "2 c emergency tick 52 length 11"]
 }
 
