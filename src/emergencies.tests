@@ -1,5 +1,5 @@
-// Emergency requests as a caller sees them: shared by several vehicles, kept up by a stuck sender,
-// and caught by a flash.
+// Emergency requests as a caller sees them: in line with others, shared by several vehicles, kept
+// up by a stuck sender, and caught by a flash.
 import ./junction { Junction, at_tick_10 }
 import ./samples { main_street_json, two_rivals_json }
 
@@ -48,6 +48,28 @@ fn flashing_after_emergency(tick: Int) -> Junction {
   junction
 }
 
+test "partners' emergencies don't go together if a rival's came between them" {
+  var junction = at_tick_10(main_street_json)
+  for name in ["a", "c", "b"] { junction.give("emergency {name}") }
+  for (name, tick) in [("a", 11), ("c", 21), ("b", 31)] {
+    junction.run_to(tick - 1)
+    expect junction.shows("{name} red emergency")
+    junction.tick()
+    expect junction.shows("{name} green emergency")
+  }
+
+  expect junction.log() == ["1 a emergency tick 16 length 5", "2 c emergency tick 26 length 5"]
+}
+
+test "a movement beside an emergency gives way, even to a rival that the emergency holds up" {
+  var junction = at_tick_10(main_street_json)
+  junction.give("pulse b")
+  junction.give("emergency a", ticks: 1)
+  junction.give("pulse c")
+  junction.turns_green(21, ["c"])
+  expect junction.log() == ["1 b gap_out tick 14 length 3", "2 a gap_out tick 16 length 5"]
+}
+
 test "a request stands until every vehicle that asked has released it" {
   var junction = with_medic_still_coming()
   junction.give("release a medic")
@@ -69,6 +91,17 @@ test "a request that lapses forgets its vehicles" {
   expect junction.shows("a yellow emergency")
   junction.give("release a engine")
   expect junction.shows("a yellow")
+}
+
+test "a vehicle's renewal still counts after it has released" {
+  var junction = at_tick_10(main_street_json)
+  junction.give("pulse c")
+  junction.give("emergency a one")
+  junction.run_to(14)
+  junction.give("emergency a two")
+  junction.give("release a two")
+  junction.turns_green(25, ["c"])
+  expect junction.log() == ["1 a gap_out tick 20 length 9"]
 }
 
 test "a request holds up to 8 vehicles" {
@@ -155,6 +188,38 @@ test "an ambulance gets a green while a stuck sender is being refused" {
   expect junction.log() == ["1 a gap_out tick 31 length 20", "2 c emergency tick 41 length 5"]
 }
 
+test "a vehicle that never releases is kept by another's renewals, and refused at its own maximum" {
+  var junction = at_tick_10(main_street_json)
+  junction.give("pulse c")
+  junction.give("emergency a medic")
+  junction.run_to(12)
+  junction.keep_asking([Sender { name: "stuck", refused_from: 33, accepted_from: 53 }], until: 31)
+  for tick in [31, 50] {
+    junction.run_to(tick)
+    expect junction.ask("emergency a medic") == "error 1 overstayed\n"
+  }
+
+  junction.run_to(51)
+  junction.give("emergency a medic")
+  expect junction.log()[0] == "1 a gap_out tick 33 length 22"
+}
+
+test "a vehicle that overstays makes room in a full request, and is told that it overstayed" {
+  var junction = at_tick_10(main_street_json)
+  first = Sender { ..stuck_for_20, name: "v1" }
+  junction.keep_asking([first], until: 20)
+  for number in 2..=8 { junction.give("emergency a v{number}") }
+  junction.keep_asking([first], until: 30)
+  expect junction.ask("emergency a v9") == "error 1 too_many\n"
+  junction.keep_asking([first], until: 31)
+  junction.give("emergency a v9")
+  expect junction.ask("emergency a v1") == "error 1 overstayed\n"
+  junction.run_to(36)
+  expect junction.shows("a green emergency")
+  junction.tick()
+  expect junction.shows("a green")
+}
+
 test "each of two stuck senders overstays by its own count, even one with no name" {
   var junction = at_tick_10(main_street_json)
   junction.give("pulse c")
@@ -195,6 +260,27 @@ test "a request lapses after its hold during a flash, and nobody is refused for 
   junction.give("emergency c")
 }
 
+test "in a flash, each request lapses by when it was last sent, even one that was waiting in line" {
+  var junction = at_tick_10(main_street_json)
+  for tick in 10..20 {
+    junction.give("emergency a")
+    if tick == 11 { junction.give("emergency c") }
+    junction.tick()
+  }
+
+  junction.give("emergency a")
+  junction.give("flash")
+  for (tick, line) in [
+    (20, "c red emergency"),
+    (21, "c red"),
+    (25, "a clearance emergency"),
+    (26, "a red"),
+  ] {
+    junction.run_to(tick)
+    expect junction.shows(line)
+  }
+}
+
 test "a request that still stands at the reset gets its green for a whole hold" {
   var junction = flashing_after_emergency(15)
   junction.give("reset")
@@ -203,4 +289,19 @@ test "a request that still stands at the reset gets its green for a whole hold" 
   junction.tick()
   expect junction.shows("c green emergency")
   junction.turns_green(29, ["a"])
+}
+
+test "the refusals after an overstay outlast a flash, a reset and a release" {
+  var junction = at_tick_10(main_street_json)
+  junction.keep_asking([stuck_for_20], until: 31)
+  for (tick, order) in [(32, "flash"), (40, "reset"), (41, "release a stuck")] {
+    junction.run_to(tick)
+    junction.give(order)
+  }
+
+  junction.run_to(50)
+  expect junction.ask("emergency a stuck") == "error 1 overstayed\n"
+  junction.tick()
+  junction.give("emergency a stuck", ticks: 1)
+  expect junction.shows("a green emergency")
 }

@@ -1,6 +1,14 @@
 // How requests are read and replies are written.
 import ./junction { Junction }
-import ./samples { crossroads_json }
+import ./samples { crossroads, crossroads_json }
+
+test "a request's number fits in 64 bits, and comes back with no leading zeros" {
+  var cabinet = Cabinet(crossroads())
+  expect answer(edit cabinet, "007 free") == "ok 7\n"
+  expect answer(edit cabinet, "18446744073709551615 free") == "ok 18446744073709551615\n"
+  expect answer(edit cabinet, "18446744073709551616 flash") is none
+  expect cabinet.monitor.mode.trip() is none
+}
 
 test "the log comes 16 greens at a time" {
   var junction = Junction(crossroads_json)
