@@ -58,8 +58,9 @@ test "a green is extended while cars keep coming, and ends at the first gap" {
 }
 
 test "the car that called for a green gets its extension too, if that outlasts the minimum" {
-  timings = crossroads_json.replace(`"min_green":4, "extension":2`, `"min_green":2, "extension":5`)
-  var controller = Controller(read_plan(timings))
+  plan_json =
+    crossroads_json.replace(`"min_green":4, "extension":2`, `"min_green":2, "extension":5`)
+  var controller = Controller(read_plan(plan_json))
   controller.call(north)
   controller.call(east)
 

@@ -285,8 +285,8 @@ test "whatever the stalls and the lights, each tick comes as soon as it may" (se
 
     for at, (tick, length) in stopwatch.lengths() {
       next = stopwatch.ticks[at + 1]
-      is_stopping = tick.lights.contains(" yellow") or tick.lights.contains(" clearance")
-      shortest = if is_stopping { 100 } else { 95 }
+      is_clearing = tick.lights.contains(" yellow") or tick.lights.contains(" clearance")
+      shortest = if is_clearing { 100 } else { 95 }
       due = start + 100 * next.number
       expect next.number == tick.number + 1 and next.began >= due and length >= shortest
 

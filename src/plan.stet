@@ -1,4 +1,4 @@
-// The intersection's movements, their timings, and the table of which may run together.
+// The intersection's movements, their times, and the table of which may run together.
 import json { Json }
 
 // These two keep a list of all the lights within one datagram.
@@ -99,7 +99,7 @@ pub fn Plan.new(file: PlanFile) -> Plan fails PlanError {
     }
   }
 
-  // Each movement keeps all the timings that the file gives it.
+  // Each movement keeps all the times that the file gives it.
   claim if succeeds {
     result.size() == file.vehicles.size + file.crossings.size
       and result.emergency_hold == file.emergency_hold

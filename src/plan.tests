@@ -22,7 +22,7 @@ test "a plan's names have to make sense" {
   expect read_plan(`{"vehicles": [], "together": []}`) fails PlanError.no_movements
 }
 
-test "a plan's timings have to make sense" {
+test "a plan's times have to make sense" {
   expect read_changed(`"yellow":2`, `"yellow":0`) fails json.Error { .. }
   expect read_changed(`"clearance":1`, `"clearance":0`) fails json.Error { .. }
   expect read_changed(`"max_green":6`, `"max_green":2`) fails json.Error { .. }
@@ -30,10 +30,10 @@ test "a plan's timings have to make sense" {
 
 // What was left of a longer one would call for green after green, with no car there.
 test "an extension can't be more than its max_green" {
-  east_timings = `"extension":2, "max_green":6`
-  expect read_changed(east_timings, `"extension":40, "max_green":4`) fails json.Error { .. }
-  expect read_changed(east_timings, `"extension":7, "max_green":6`) fails json.Error { .. }
-  expect read_changed(east_timings, `"extension":6, "max_green":6`).movements[east].kind
+  east_times = `"extension":2, "max_green":6`
+  expect read_changed(east_times, `"extension":40, "max_green":4`) fails json.Error { .. }
+  expect read_changed(east_times, `"extension":7, "max_green":6`) fails json.Error { .. }
+  expect read_changed(east_times, `"extension":6, "max_green":6`).movements[east].kind
     == :vehicle(6, 6)
 }
 

@@ -5,7 +5,7 @@ import ./plan { PlanFile }
 import ./signal { Light }
 
 // What the plan's file says about one movement.
-pub data Timing {
+pub data Movement {
   name: Text,
   rivals: List<Int>,
   min_green: Int,
@@ -15,8 +15,8 @@ pub data Timing {
   clearance: Int,
 }
 
-pub fn timings_of(file: PlanFile) -> List<Timing> {
-  var timings = file.vehicles.map(vehicle => Timing {
+pub fn movements_of(file: PlanFile) -> List<Movement> {
+  var movements = file.vehicles.map(vehicle => Movement {
     name: vehicle.name,
     rivals: [],
     min_green: vehicle.min_green,
@@ -27,7 +27,7 @@ pub fn timings_of(file: PlanFile) -> List<Timing> {
   })
 
   for crossing in file.crossings {
-    timings.push(Timing {
+    movements.push(Movement {
       name: crossing.name,
       rivals: [],
       min_green: crossing.walk,
@@ -38,36 +38,36 @@ pub fn timings_of(file: PlanFile) -> List<Timing> {
     })
   }
 
-  names = timings.map(timing => copy timing.name)
-  for edit timing in timings {
+  names = movements.map(movement => copy movement.name)
+  for edit movement in movements {
     for other, name in names {
-      is_listed = file.together.any(group => group.has(timing.name) and group.has(name))
-      if name != timing.name and not is_listed { timing.rivals.push(other) }
+      is_listed = file.together.any(group => group.has(movement.name) and group.has(name))
+      if name != movement.name and not is_listed { movement.rivals.push(other) }
     }
   }
 
-  timings
+  movements
 }
 
 // What a `coordinate` command says.
-pub data Bands { cycle: Int, start: Int, length: Int, mains: List<Int> }
+pub data Timing { cycle: Int, start: Int, band: Int, mains: List<Int> }
 
-pub fn Bands.begins_at(self, tick: Int) -> Bool { (tick - @start) % @cycle == 0 }
+pub fn Timing.begins_band_at(self, tick: Int) -> Bool { (tick - @start) % @cycle == 0 }
 
-fn Bands.covers(self, tick: Int) -> Bool {
-  any ago in 0..@length { @begins_at(tick - ago) }
+fn Timing.has_band_at(self, tick: Int) -> Bool {
+  any ago in 0..@band { @begins_band_at(tick - ago) }
 }
 
 // How many ticks ago a band last had a tick, or 0 during one.
-fn Bands.ticks_since(self, tick: Int) -> Int {
+fn Timing.ticks_since_band(self, tick: Int) -> Int {
   var ago = 0
-  while not @covers(tick - ago) { ago += 1 }
+  while not @has_band_at(tick - ago) { ago += 1 }
   ago
 }
 
 // Whether a band has any of that many ticks, beginning with this one.
-fn Bands.overlaps(self, tick: Int, count: Int) -> Bool {
-  any later in 0..count { @covers(tick + later) }
+fn Timing.has_band_within(self, tick: Int, count: Int) -> Bool {
+  any later in 0..count { @has_band_at(tick + later) }
 }
 
 pub type Mode = starting | running | stopping | flashing
@@ -92,21 +92,21 @@ type Notes {
 }
 
 pub type Referee {
-  timings: List<Timing>,
+  movements: List<Movement>,
   emergency_hold: Int,
   emergency_max: Int,
   notes: List<Notes>,
   emergencies: List<Int> = [],  // in the order that they were asked for
   now: Int = 0,
-  bands: Bands? = none,
-  kept_bands: Bands? = none,  // the same at this tick, unless it's out of step
+  timing: Timing? = none,
+  kept_timing: Timing? = none,  // the same at this tick, unless it's out of step
 }
 
 pub fn Referee.new(file: PlanFile) -> Referee {
-  timings = timings_of(file)
+  movements = movements_of(file)
   emergency_hold: Int = file.emergency_hold
   emergency_max: Int = file.emergency_max else (4 * emergency_hold)
-  Referee { timings, emergency_hold, emergency_max, notes: timings.map(_ => Notes {}) }
+  Referee { movements, emergency_hold, emergency_max, notes: movements.map(_ => Notes {}) }
 }
 
 pub fn Referee.is_waiting(self, at: Int) -> Bool { @notes[at].waited is not none }
@@ -151,25 +151,25 @@ fn Referee.forget_emergency(edit self, at: Int) {
   @notes[at].vehicles = Map()
 }
 
-pub fn Referee.allows(self, bands: Bands) -> Bool {
-  mains = bands.mains.map(at => @timings[at])
+pub fn Referee.allows(self, timing: Timing) -> Bool {
+  mains = timing.mains.map(at => @movements[at])
   longest_minimum = mains.map(main => main.min_green).max() else 0
   gaps = mains.flat_map(main => {
     main.rivals.map(rival => main.yellow + main.clearance + @shortest_turn(rival))
   })
 
-  bands.cycle <= 3000
-    and Set.of(bands.mains).size == mains.size
-    and not mains.any(main => main.rivals.any(rival => bands.mains.has(rival)))
-    and longest_minimum <= bands.length <= bands.cycle - (gaps.max() else 1)
+  timing.cycle <= 3000
+    and Set.of(timing.mains).size == mains.size
+    and not mains.any(main => main.rivals.any(rival => timing.mains.has(rival)))
+    and longest_minimum <= timing.band <= timing.cycle - (gaps.max() else 1)
 }
 
 fn Referee.shortest_turn(self, at: Int) -> Int {
-  @timings[at].min_green + @timings[at].yellow + @timings[at].clearance
+  @movements[at].min_green + @movements[at].yellow + @movements[at].clearance
 }
 
-pub fn Referee.set_bands(edit self, bands: Bands?) {
-  @bands = bands
+pub fn Referee.set_timing(edit self, timing: Timing?) {
+  @timing = timing
   for at in 0..@notes.size {
     if @is_main(at) { @start_wait(at) }
   }
@@ -179,7 +179,7 @@ pub fn Referee.split(self, at: Int) -> Int { @notes[at].split }
 
 pub fn Referee.set_split(edit self, at: Int, ticks: Int) { @notes[at].split = ticks }
 
-fn Referee.is_main(self, at: Int) -> Bool { @bands is some(bands) and bands.mains.has(at) }
+fn Referee.is_main(self, at: Int) -> Bool { @timing is some(timing) and timing.mains.has(at) }
 
 // Checks one tick's lights. `road` is what the road saw at the tick before. Returns, for each
 // movement, why its green ended, if it did.
@@ -192,7 +192,7 @@ pub fn Referee.tick(
 ) -> List<EndReason?> {
   is_halted = mode is not :running
   @now += 1
-  @kept_bands = if is_in_step { @bands } else { none }
+  @kept_timing = if is_in_step { @timing } else { none }
   for edit notes in @notes {
     notes.waited = notes.waited.map(ticks => ticks + 1)
     notes.since_pulse = notes.since_pulse.map(ticks => ticks + 1)
@@ -238,7 +238,7 @@ pub fn Referee.tick(
   var started = List<Int>()
   for at, light in lights {
     if light is :green and @notes[at].light is not :green { started.push(at) }
-    @check_stopping(at, light)
+    @check_clearing(at, light)
     edit notes = @notes[at]
     notes.length = if light == notes.light { notes.length + 1 } else { 1 }
     notes.held = if light is :green { notes.held + 1 } else { 0 }
@@ -255,12 +255,15 @@ pub fn Referee.tick(
 }
 
 // The monitor sees to it that these last long enough. They mustn't keep anyone waiting any longer.
-fn Referee.check_stopping(self, at: Int, light: Light) {
+fn Referee.check_clearing(self, at: Int, light: Light) {
   notes = @notes[at]
-  timing = @timings[at]
-  if notes.light is :yellow { expect (light is :yellow) == (notes.length < timing.yellow) }
+  movement = @movements[at]
+  if notes.light is :yellow {
+    expect (light is :yellow) == (notes.length < movement.yellow)
+  }
+
   if notes.light is :clearance {
-    expect (light is :clearance) == (notes.length < timing.clearance)
+    expect (light is :clearance) == (notes.length < movement.clearance)
   }
 }
 
@@ -280,7 +283,7 @@ fn Referee.check_starts(edit self, started: [Int]) {
 }
 
 fn Referee.has_right_of_way(self, at: Int, unexplained: [Int]) -> Bool {
-  rivals = @timings[at].rivals
+  rivals = @movements[at].rivals
   if rivals.any(rival => @notes[rival].light is not :red) or @is_outranked(at) { return false }
   if @has_emergency(at) { return true }
   waited = @notes[at].waited else return false
@@ -288,8 +291,9 @@ fn Referee.has_right_of_way(self, at: Int, unexplained: [Int]) -> Bool {
     rival_waited = @notes[rival].waited else return true
     is_ahead = rival_waited > waited or (rival_waited == waited and rival < at)
     is_held_up = @green_rivals(rival).any(green => not unexplained.has(green))
-    delays_band =
-      @is_main(rival) and @kept_bands is some(bands) and bands.overlaps(@now, @shortest_turn(at))
+    delays_band = @is_main(rival)
+      and @kept_timing is some(timing)
+      and timing.has_band_within(@now, @shortest_turn(at))
     not @notes[rival].passed_by.has(at) and ((is_held_up and not delays_band) or not is_ahead)
   })
 }
@@ -297,28 +301,28 @@ fn Referee.has_right_of_way(self, at: Int, unexplained: [Int]) -> Bool {
 // Returns why this movement's green has to end at this tick, or none if it mustn't.
 fn Referee.due_reason(self, at: Int, road: [Light], is_halted: Bool) -> EndReason? {
   notes = @notes[at]
-  timing = @timings[at]
+  movement = @movements[at]
   if notes.light is not :green { return none }
   if is_halted { return :flash }
   if @is_outranked(at) { return :emergency }
-  if @has_emergency(at) or notes.length < timing.min_green { return none }
-  if timing.extension is none { return :walk_done }
-  longest_wait = try timing.rivals.filter_map(rival => @notes[rival].waited).max()
-  if @kept_bands is some(bands) and @is_main(at) {
-    is_starved = min(longest_wait, notes.length) >= 2 * bands.cycle
-    is_left_behind = 0 < bands.ticks_since(@now) <= min(longest_wait, notes.length)
-      and bands.mains.any(main => main != at and road[main] is not :green)
-    is_due = is_starved or is_left_behind or bands.begins_at(@now - bands.length)
+  if @has_emergency(at) or notes.length < movement.min_green { return none }
+  if movement.extension is none { return :walk_done }
+  longest_wait = try movement.rivals.filter_map(rival => @notes[rival].waited).max()
+  if @kept_timing is some(timing) and @is_main(at) {
+    is_starved = min(longest_wait, notes.length) >= 2 * timing.cycle
+    is_left_behind = 0 < timing.ticks_since_band(@now) <= min(longest_wait, notes.length)
+      and timing.mains.any(main => main != at and road[main] is not :green)
+    is_due = is_starved or is_left_behind or timing.begins_band_at(@now - timing.band)
     return if is_due { :force_off } else { none }
   }
 
   if not @is_extended(at, ticks_ago: 0) { return :gap_out }
-  if min(longest_wait, notes.length) >= timing.max_green { return :max_out }
-  turn_if_it_stays = min(longest_wait, notes.length) + 1 + timing.yellow + timing.clearance
+  if min(longest_wait, notes.length) >= movement.max_green { return :max_out }
+  turn_if_it_stays = min(longest_wait, notes.length) + 1 + movement.yellow + movement.clearance
   if notes.split != 0 and turn_if_it_stays > notes.split { return :force_off }
-  is_in_the_way = timing.rivals.any(rival => @is_main(rival))
-    and @kept_bands is some(bands)
-    and bands.overlaps(@now, 1 + timing.yellow + timing.clearance)
+  is_in_the_way = movement.rivals.any(rival => @is_main(rival))
+    and @kept_timing is some(timing)
+    and timing.has_band_within(@now, 1 + movement.yellow + movement.clearance)
   if is_in_the_way { :force_off } else { none }
 }
 
@@ -326,12 +330,12 @@ fn Referee.due_reason(self, at: Int, road: [Light], is_halted: Bool) -> EndReaso
 fn Referee.cuts_off_traffic(self, at: Int, reason: EndReason) -> Bool {
   ticks_ago = if reason is :flash { 1 } else { 0 }
   notes = @notes[at]
-  (notes.was_called and notes.length - ticks_ago < @timings[at].min_green)
+  (notes.was_called and notes.length - ticks_ago < @movements[at].min_green)
     or @is_extended(at, ticks_ago)
 }
 
 fn Referee.is_extended(self, at: Int, ticks_ago: Int) -> Bool {
-  @timings[at].extension is some(extension)
+  @movements[at].extension is some(extension)
     and @notes[at].since_pulse is some(ticks)
     and ticks - ticks_ago <= extension
 }
@@ -339,15 +343,15 @@ fn Referee.is_extended(self, at: Int, ticks_ago: Int) -> Bool {
 // Whether a rival is ahead of it in the line of emergencies, which it needn't be in.
 fn Referee.is_outranked(self, at: Int) -> Bool {
   place = @emergencies.find(at) else @emergencies.size
-  @emergencies[..place].any(other => @timings[at].rivals.has(other))
+  @emergencies[..place].any(other => @movements[at].rivals.has(other))
 }
 
 fn Referee.green_rivals(self, at: Int) -> List<Int> {
-  @timings[at].rivals.filter(rival => @notes[rival].light is :green)
+  @movements[at].rivals.filter(rival => @notes[rival].light is :green)
 }
 
 fn Referee.note_green(edit self, at: Int) {
-  for rival in @timings[at].rivals { @notes[rival].passed_by.add(at) }
+  for rival in @movements[at].rivals { @notes[rival].passed_by.add(at) }
   @notes[at].was_called = @is_waiting(at)
   @notes[at].waited = none
 }

@@ -6,7 +6,7 @@ import ./cabinet { Cabinet }
 import ./controller { EndReason }
 import ./plan { Crossing, Name, Plan, PlanFile, Ticks, Vehicle }
 import ./protocol
-import ./referee { Bands, Mode, Referee, Timing, timings_of }
+import ./referee { Mode, Movement, Referee, Timing, movements_of }
 import ./signal { Light }
 
 const vehicle_count = 5
@@ -61,12 +61,12 @@ type Order =
   | jam(Int)
   | flash
   | reset(tick: Int?)
-  | coordinate(Bands)
+  | coordinate(Timing)
   | free
   | split(Int, ticks: Int)
 
 type Bystander {
-  timings: List<Timing>,
+  movements: List<Movement>,
   longest_greens: List<Int>,
   cabinet: Cabinet,
   referee: Referee,
@@ -76,22 +76,28 @@ type Bystander {
   jammed: Set<Int> = Set(),
   end_count: Int = 0,
   flashing_ticks: Set<Int> = Set(),  // those whose poll showed a flash that hasn't been reset
-  bands: Bands? = none,
+  timing: Timing? = none,
   is_in_step: Bool = true,
   band_count: Int = 0,
   late_count: Int = 0,
 }
 
 fn Bystander.new(file: PlanFile) -> Bystander {
-  timings = timings_of(file)
-  notes = timings.map(_ => Notes {})
-  longest_greens = timings.map(timing => timing.max_green)
-  Bystander { timings, longest_greens, cabinet: Cabinet(Plan(file)), referee: Referee(file), notes }
+  movements = movements_of(file)
+  notes = movements.map(_ => Notes {})
+  longest_greens = movements.map(movement => movement.max_green)
+  Bystander {
+    movements,
+    longest_greens,
+    cabinet: Cabinet(Plan(file)),
+    referee: Referee(file),
+    notes,
+  }
 }
 
 // A yellow and a clearance may be under way, and then every movement may have one full turn.
 fn Bystander.longest_wait(self) -> Int {
-  stops = @timings.map(timing => timing.yellow + timing.clearance)
+  stops = @movements.map(movement => movement.yellow + movement.clearance)
   (stops.max() else 0) + stops.sum() + @longest_greens.sum()
 }
 
@@ -101,22 +107,22 @@ fn Bystander.ask(edit self, command: Str) -> Text {
 
 fn Bystander.command(self, order: Order) -> Text {
   match order {
-    :call(at) if @timings[at].extension is none => "press {@timings[at].name}"
-    :call(at) => "pulse {@timings[at].name}"
-    :emergency(at, vehicle) => "emergency {@timings[at].name} {vehicle}"
-    :release(at, vehicle) => "release {@timings[at].name} {vehicle}"
-    :jam(at) => "jam {@timings[at].name}"
+    :call(at) if @movements[at].extension is none => "press {@movements[at].name}"
+    :call(at) => "pulse {@movements[at].name}"
+    :emergency(at, vehicle) => "emergency {@movements[at].name} {vehicle}"
+    :release(at, vehicle) => "release {@movements[at].name} {vehicle}"
+    :jam(at) => "jam {@movements[at].name}"
     :flash => "flash"
     :reset(none) => "reset"
     :reset(some(tick)) => "reset {tick}"
-    :coordinate(bands) => "coordinate {@describe(bands, bands.mains)}"
+    :coordinate(timing) => "coordinate {@describe(timing, timing.mains)}"
     :free => "free"
-    :split(at, ticks) => "split {@timings[at].name} {ticks}"
+    :split(at, ticks) => "split {@movements[at].name} {ticks}"
   }
 }
 
-fn Bystander.describe(self, bands: Bands, mains: [Int]) -> Text {
-  "{bands.cycle} {bands.start} {bands.length} {mains.map(at => copy @timings[at].name).join(" ")}"
+fn Bystander.describe(self, timing: Timing, mains: [Int]) -> Text {
+  "{timing.cycle} {timing.start} {timing.band} {mains.map(at => copy @movements[at].name).join(" ")}"
 }
 
 fn Bystander.refusal(self, order: Order) -> Text? {
@@ -126,8 +132,8 @@ fn Bystander.refusal(self, order: Order) -> Text? {
     :jam(_) if @mode is not :running => "not_running"
     :reset(_) if @mode is not :flashing => "not_flashing"
     :reset(some(tick)) if not @flashing_ticks.has(tick) => "stale"
-    :coordinate(bands) if not @referee.allows(bands) => "bad_timing"
-    :split(at, _) if @timings[at].extension is none => "wrong_kind"
+    :coordinate(timing) if not @referee.allows(timing) => "bad_timing"
+    :split(at, _) if @movements[at].extension is none => "wrong_kind"
     :split(_, ticks) if ticks > 3000 => "bad_timing"
     else => none
   }
@@ -155,17 +161,17 @@ fn Bystander.give(edit self, order: Order) {
       @flashing_ticks = Set()
       @jammed = Set()
     }
-    :coordinate(bands) => {
-      @bands = bands
-      @referee.set_bands(bands)
-      for at in bands.mains {
-        @longest_greens[at] = max(@longest_greens[at], 2 * bands.cycle)
+    :coordinate(timing) => {
+      @timing = timing
+      @referee.set_timing(timing)
+      for at in timing.mains {
+        @longest_greens[at] = max(@longest_greens[at], 2 * timing.cycle)
       }
     }
     :free => {
-      @bands = none
+      @timing = none
       @is_in_step = true
-      @referee.set_bands(none)
+      @referee.set_timing(none)
     }
     :split(at, ticks) => @referee.set_split(at, ticks)
   }
@@ -223,8 +229,8 @@ fn Bystander.follow_monitor(edit self, meant: [Light], lights: [Light]) {
 fn Bystander.is_green_unsafe(self, at: Int, wanted: [Light]) -> Bool {
   notes = @notes[at]
   notes.light is :yellow
-    or (notes.light is :clearance and notes.length < @timings[at].clearance)
-    or @timings[at].rivals.any(rival => wanted[rival] is not :red)
+    or (notes.light is :clearance and notes.length < @movements[at].clearance)
+    or @movements[at].rivals.any(rival => wanted[rival] is not :red)
 }
 
 // Each green that left the road at this tick is reported once, and nothing else is.
@@ -235,7 +241,9 @@ fn Bystander.check_ends(edit self, lights: [Light], reasons: [EndReason?]) {
     if notes.light is not :green or lights[at] is :green { continue }
     reason = if @mode is :running { reasons[at] else panic("it wasn't due") } else { :flash }
     @end_count += 1
-    lines.add("{@end_count} {@timings[at].name} {reason.name} tick {@now} length {notes.length}\n")
+    lines.add(
+      "{@end_count} {@movements[at].name} {reason.name} tick {@now} length {notes.length}\n"
+    )
   }
 
   expect @ask("ends {seen}") == "ok 1\nlatest {@end_count}\n{lines}"
@@ -246,7 +254,7 @@ fn Bystander.check_poll(edit self, lights: [Light]) {
   for at, light in lights {
     waiting = if @referee.is_waiting(at) { " waiting" } else { "" }
     emergency = if @referee.has_emergency(at) { " emergency" } else { "" }
-    lines.add("{@timings[at].name} {light.name}{waiting}{emergency}\n")
+    lines.add("{@movements[at].name} {light.name}{waiting}{emergency}\n")
   }
 
   reply = @ask("lights")
@@ -255,23 +263,23 @@ fn Bystander.check_poll(edit self, lights: [Light]) {
 }
 
 fn Bystander.follow_bands(edit self, lights: [Light]) {
-  bands = @bands else return
-  is_late = bands.mains.any(main => lights[main] is not :green)
-  if bands.begins_at(@now) { @band_count += 1 }
-  if bands.begins_at(@now) and is_late { @late_count += 1 }
-  if not @is_in_step or bands.begins_at(@now + 1 - bands.length) { @is_in_step = not is_late }
+  timing = @timing else return
+  is_late = timing.mains.any(main => lights[main] is not :green)
+  if timing.begins_band_at(@now) { @band_count += 1 }
+  if timing.begins_band_at(@now) and is_late { @late_count += 1 }
+  if not @is_in_step or timing.begins_band_at(@now + 1 - timing.band) { @is_in_step = not is_late }
 }
 
 fn Bystander.check_timing(edit self) {
   state = if @is_in_step { "in_step" } else { "out_of_step" }
-  line = @bands.map(bands => "{state} {@describe(bands, bands.mains.sorted())}") else "free"
+  line = @timing.map(timing => "{state} {@describe(timing, timing.mains.sorted())}") else "free"
   expect @ask("timing") == "ok 1\n{line}\nbands {@band_count} late {@late_count}\n"
 }
 
 fn Bystander.check_splits(edit self) {
   var lines = ""
-  for at, timing in @timings {
-    if @referee.split(at) != 0 { lines.add("{timing.name} {@referee.split(at)}\n") }
+  for at, movement in @movements {
+    if @referee.split(at) != 0 { lines.add("{movement.name} {@referee.split(at)}\n") }
   }
 
   expect @ask("splits") == "ok 1\n{lines}"
@@ -279,15 +287,15 @@ fn Bystander.check_splits(edit self) {
 
 fn Bystander.check_safety(self, at: Int, lights: [Light]) {
   notes = @notes[at]
-  timing = @timings[at]
+  movement = @movements[at]
   light = lights[at]
-  if light is :green | :yellow { expect timing.rivals.all(rival => lights[rival] is :red) }
+  if light is :green | :yellow { expect movement.rivals.all(rival => lights[rival] is :red) }
   if light is :flashing_red { expect lights.all(other => other is :flashing_red) }
   match notes.light {
     :green => expect light is :green | :yellow
-    :yellow => expect light == if notes.length < timing.yellow { :yellow } else { :clearance }
-    :clearance if @now < timing.yellow + timing.clearance => expect light is :clearance
-    :clearance if notes.length < timing.clearance => expect light is :clearance
+    :yellow => expect light == if notes.length < movement.yellow { :yellow } else { :clearance }
+    :clearance if @now < movement.yellow + movement.clearance => expect light is :clearance
+    :clearance if notes.length < movement.clearance => expect light is :clearance
     :clearance => expect light is :red | :green
     :red => expect light is :red | :green | :flashing_red
     :flashing_red => expect light is :flashing_red | :clearance
@@ -323,20 +331,20 @@ fn random_order(edit rng: Rng, trouble: Trouble, fleet_size: Int, now: Int) -> O
 
 // Most often it's the present timing with a new start, so that a main can miss the end of its band
 // again and again. Most other mains may run together. Many are still refused, and some only just.
-fn Bystander.random_bands(self, edit rng: Rng) -> Bands {
-  if @bands is some(bands) and rng.below(20) > 0 {
-    return Bands { ..bands, start: @now + rng.below(bands.cycle - bands.length) }
+fn Bystander.random_timing(self, edit rng: Rng) -> Timing {
+  if @timing is some(timing) and rng.below(20) > 0 {
+    return Timing { ..timing, start: @now + rng.below(timing.cycle - timing.band) }
   }
 
   var mains: List<Int> = [rng.below(vehicle_count)]
   for _ in 0..rng.below(8) {
     at = rng.below(vehicle_count)
-    can_join = mains.all(main => main != at and not @timings[main].rivals.has(at))
+    can_join = mains.all(main => main != at and not @movements[main].rivals.has(at))
     if can_join or rng.below(20) == 0 { mains.push(at) }
   }
 
-  length = rng.below(10)
-  Bands { cycle: length + 8 + rng.below(16), start: rng.below(1000), length, mains }
+  band = rng.below(10)
+  Timing { cycle: band + 8 + rng.below(16), start: rng.below(1000), band, mains }
 }
 
 // A turn takes 3 to 16 ticks, so some splits are too short for one, and some too long to matter.
@@ -366,7 +374,7 @@ fn Bystander.run_traffic(
     }
 
     if rng.below(100) < timing_percent {
-      @give(if rng.below(40) == 0 { :free } else { :coordinate(@random_bands(edit rng)) })
+      @give(if rng.below(40) == 0 { :free } else { :coordinate(@random_timing(edit rng)) })
     }
 
     if rng.below(100) < split_percent { @give(random_split(edit rng)) }
@@ -460,7 +468,7 @@ test "light and heavy traffic keep to the rules of one timing on a main street" 
   together: List<List<Name>> = [["m0", "m1", "m5"], ["m2", "m3", "m4", "m6"]]
   var bystander = Bystander(PlanFile { ..random_file(edit rng), together })
   cycle = 26 + rng.below(10)
-  bystander.give(:coordinate(Bands { cycle, start: 0, length: 4 + rng.below(5), mains: [0, 1] }))
+  bystander.give(:coordinate(Timing { cycle, start: 0, band: 4 + rng.below(5), mains: [0, 1] }))
   for _ in 0..2 { bystander.run_traffic(edit rng, :nothing) }
   expect bystander.band_count == 2 * run_length / cycle
 }

@@ -25,7 +25,7 @@ fn ask(socket: net.Socket, command: Str) -> Text {
   reply.utf8_lossy()
 }
 
-data Poll { sent: MonotonicTime, answered: MonotonicTime, tick: Int, is_stopping: Bool }
+data Poll { sent: MonotonicTime, answered: MonotonicTime, tick: Int, is_clearing: Bool }
 
 fn poll(socket: net.Socket) -> Poll {
   _ = tasks.sleep(1ms)
@@ -35,7 +35,7 @@ fn poll(socket: net.Socket) -> Poll {
     sent,
     answered: Clock.monotonic(),
     tick: lights.words().get(3)?.to_int() else panic("the reply has no tick"),
-    is_stopping: lights.contains(" yellow") or lights.contains(" clearance"),
+    is_clearing: lights.contains(" yellow") or lights.contains(" clearance"),
   }
 }
 
@@ -46,7 +46,7 @@ fn check_lengths(polls: [Poll]) {
   for at in 1..ticks.size - 1 {
     seen = ticks[at].0
     longest = ticks[at + 1].0.answered - ticks[at - 1].1.sent
-    if longest < if seen.is_stopping { 100ms } else { 95ms } {
+    if longest < if seen.is_clearing { 100ms } else { 95ms } {
       panic("tick {seen.tick} lasted for at most {longest}")
     }
   }

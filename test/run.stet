@@ -14,9 +14,9 @@ fn name(at: Int) -> Text { "{at}".pad_start(32, 'm') }
 
 // Even movements may all run together, and so may odd ones.
 fn largest_plan() -> Text {
-  timings = `"min_green":1,"extension":5,"max_green":50`
+  times = `"min_green":1,"extension":5,"max_green":50`
   vehicles = List.filled_by(movement_count, at => {
-    "\{\"name\":\"{name(at)}\",{timings},\"yellow\":{yellow_ticks},\"clearance\":{clearance_ticks}}"
+    "\{\"name\":\"{name(at)}\",{times},\"yellow\":{yellow_ticks},\"clearance\":{clearance_ticks}}"
   })
 
   groups = List.filled_by(2, side => {
