@@ -73,8 +73,8 @@ pub fn Cabinet.plan(self) -> read Plan { @controller.plan }
 // All that a caller can do to the cabinet. Each Size is a movement's position in the plan.
 pub type Order =
   | call(Size)
-  | emergency(Size, vehicle: Name?)
-  | release(Size, vehicle: Name?)
+  | emergency(Size, responder: Name?)
+  | release(Size, responder: Name?)
   | jam(Size)
   | flash
   | reset(seen: Tick?)  // a tick at which the caller saw the flash
@@ -95,8 +95,8 @@ pub fn Cabinet.obey(edit self, order: Order) fails Refusal | EmergencyRefusal | 
   // timing or split, and then it changes nothing.
   spec mode = old @monitor.mode
   claim fails == match order {
-    :emergency(at, vehicle) =>
-      mode is :stopping(_) | :flashing(_) or is_denied(old @controller, at, vehicle)
+    :emergency(at, responder) =>
+      mode is :stopping(_) | :flashing(_) or is_denied(old @controller, at, responder)
     :jam(_) => mode is not :running
     :reset(seen) => mode is not :flashing(_)
       or (seen is some(tick) and (tick < old @monitor.flash_began or tick > old @monitor.now))
@@ -111,8 +111,8 @@ pub fn Cabinet.obey(edit self, order: Order) fails Refusal | EmergencyRefusal | 
   claim if succeeds {
     match order {
       :call(at) => takes_call(old @controller, @controller, at)
-      :emergency(at, vehicle) => takes_emergency(old @controller, @controller, at, vehicle)
-      :release(at, vehicle) => takes_release(old @controller, @controller, at, vehicle)
+      :emergency(at, responder) => takes_emergency(old @controller, @controller, at, responder)
+      :release(at, responder) => takes_release(old @controller, @controller, at, responder)
       :coordinate(timing) => takes_timing(old @controller, @controller, timing)
       :free => takes_timing(old @controller, @controller, none)
       :split(at, ticks) => takes_split(old @controller, @controller, at, ticks)
@@ -134,23 +134,23 @@ pub fn Cabinet.obey(edit self, order: Order) fails Refusal | EmergencyRefusal | 
   claim @watch.bands == old @watch.bands and @watch.late == old @watch.late
   claim @watch.is_in_step == (old @watch.is_in_step or order is :free)
 
-  // No order withdraws a vehicle's request but its own release.
+  // No order withdraws a responder's request but its own release.
   claim every at, was in old @controller.lanes {
-    every vehicle: Name? {
-      if was.expects(vehicle) and order != :release(at, vehicle) {
-        @controller.lanes[at].expects(vehicle)
+    every responder: Name? {
+      if was.expects(responder) and order != :release(at, responder) {
+        @controller.lanes[at].expects(responder)
       }
     }
   }
 
   match order {
     :call(at) => @controller.call(at)
-    :emergency(at, vehicle) => {
+    :emergency(at, responder) => {
       // The driver has to know that no green is coming.
       if @monitor.mode.trip() is not none { fail :tripped }
-      @controller.request_emergency(at, vehicle)
+      @controller.request_emergency(at, responder)
     }
-    :release(at, vehicle) => @controller.release_emergency(at, vehicle)
+    :release(at, responder) => @controller.release_emergency(at, responder)
     :jam(at) => {
       if @monitor.mode is not :running { fail :not_running }
       @jammed.add(at)

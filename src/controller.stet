@@ -18,21 +18,22 @@ pub type EndReason = gap_out | max_out | force_off | walk_done | emergency | fla
 
 pub data GreenEnd { tick: Tick, reason: EndReason }
 
-const max_vehicles = 8
+const max_responders = 8
 const max_split = 3000
 
-// The one request that a movement's emergency vehicles share. It keeps its place in line when it's
+// The one request that a movement's responders share. It keeps its place in line when it's
 // renewed.
 pub data Emergency {
   place: Int,
   renewed: Tick,
-  vehicles: List<Responder>,  // those that have neither released it nor overstayed
+  responders: List<Responder>,  // those that have neither released it nor overstayed
 }
 
-// A vehicle that shares a request. Those with no name count as one.
+// An ambulance or the like, which shares a request. The protocol calls it a VEHICLE, but in the
+// code that word is only for a kind of movement. Those with no name count as one.
 pub data Responder { name: Name?, joined: Tick }
 
-// A vehicle that overstayed, and the first tick at which it may ask again.
+// A responder that overstayed, and the first tick at which it may ask again.
 pub data Bar { name: Name?, until: Int }
 
 pub type EmergencyRefusal = overstayed | too_many
@@ -103,7 +104,7 @@ spec fn Lane.is_consistent(self, now: Tick) -> Bool {
     and @signal.since <= now
     and (if @last_end is some(end) { end.tick <= now })
     and (if @emergency is some(request) {
-      every vehicle in request.vehicles { vehicle.joined <= now }
+      every responder in request.responders { responder.joined <= now }
     })
     and if @waiting_since is some(called) {
       @signal.light is not :green and called <= now and not was_green_after(self, called)
@@ -114,8 +115,8 @@ spec fn Lane.is_consistent(self, now: Tick) -> Bool {
 
 pub spec fn Lane.is_green(self) -> Bool { @signal.light is :green }
 
-pub spec fn Lane.expects(self, vehicle: Name?) -> Bool {
-  @emergency is some(request) and any other in request.vehicles { other.name == vehicle }
+pub spec fn Lane.expects(self, responder: Name?) -> Bool {
+  @emergency is some(request) and any other in request.responders { other.name == responder }
 }
 
 pub fn Controller.new(plan: Plan) -> Controller {
@@ -139,19 +140,23 @@ fn Lane.join_line(edit self, now: Tick) {
   if @signal.light is not :green and @waiting_since is none { @waiting_since = now }
 }
 
-pub fn Controller.request_emergency(edit self, at: Size, vehicle: Name? = none)
+pub fn Controller.request_emergency(edit self, at: Size, responder: Name? = none)
     fails EmergencyRefusal {
   require at < @lanes.size
 
-  claim fails == is_denied(old self, at, vehicle)
-  claim if fails { identical(self, old self) } else { takes_emergency(old self, self, at, vehicle) }
+  claim fails == is_denied(old self, at, responder)
+  claim if fails {
+    identical(self, old self)
+  } else {
+    takes_emergency(old self, self, at, responder)
+  }
 
-  if @lanes[at].bars.any(bar => bar.name == vehicle) { fail :overstayed }
-  newcomer = Responder { name: vehicle, joined: @now }
+  if @lanes[at].bars.any(bar => bar.name == responder) { fail :overstayed }
+  newcomer = Responder { name: responder, joined: @now }
   if edit @lanes[at].emergency is some(request) {
-    if not request.vehicles.any(other => other.name == vehicle) {
-      if request.vehicles.size >= max_vehicles { fail :too_many }
-      request.vehicles.push(newcomer)
+    if not request.responders.any(other => other.name == responder) {
+      if request.responders.size >= max_responders { fail :too_many }
+      request.responders.push(newcomer)
     }
 
     request.renewed = @now
@@ -160,19 +165,19 @@ pub fn Controller.request_emergency(edit self, at: Size, vehicle: Name? = none)
     @lanes[at].emergency = Emergency {
       place: @emergency_count,
       renewed: @now,
-      vehicles: [newcomer],
+      responders: [newcomer],
     }
   }
 }
 
-pub fn Controller.release_emergency(edit self, at: Size, vehicle: Name? = none) {
+pub fn Controller.release_emergency(edit self, at: Size, responder: Name? = none) {
   require at < @lanes.size
 
-  claim takes_release(old self, self, at, vehicle)
+  claim takes_release(old self, self, at, responder)
 
   edit request = @lanes[at].emergency else return
-  request.vehicles.retain(other => other.name != vehicle)
-  if request.vehicles.is_empty() { @lanes[at].emergency = none }
+  request.responders.retain(other => other.name != responder)
+  if request.responders.is_empty() { @lanes[at].emergency = none }
 }
 
 // Replaces any other timing. Each main calls, with no extension.
@@ -240,9 +245,9 @@ fn Controller.expire_emergencies(edit self, mode: Mode) {
     lane.bars.retain(bar => bar.until > @now + 1)
     match mode {
       :starting => {}
-      :running => if lane.signal.light is :green { lane.limit_green(@plan, @now) }
+      :running => if lane.signal.light is :green { lane.limit_request(@plan, @now) }
 
-      // No green is coming, and by a late reset the vehicle would be long gone.
+      // No green is coming, and by a late reset the responder would be long gone.
       :stopping(_) | :flashing(_) => if lane.emergency is some(request)
           and @now - request.renewed >= @plan.emergency_hold {
         lane.emergency = none
@@ -252,8 +257,8 @@ fn Controller.expire_emergencies(edit self, mode: Mode) {
 }
 
 // A release can be lost on the way, so a request lapses once it has had its share of green. A
-// sender can be stuck too, so a vehicle that stays up to the maximum is barred for a while.
-fn Lane.limit_green(edit self, plan: Plan, now: Tick) {
+// sender can be stuck too, so a responder that stays up to the maximum is barred for a while.
+fn Lane.limit_request(edit self, plan: Plan, now: Tick) {
   request = @emergency else return
   if @ticks_held(request.renewed, now) >= plan.emergency_hold {
     @emergency = none
@@ -261,15 +266,15 @@ fn Lane.limit_green(edit self, plan: Plan, now: Tick) {
   }
 
   overstayed =
-    request.vehicles.filter(vehicle => @ticks_held(vehicle.joined, now) >= plan.emergency_max)
-  vehicles =
-    request.vehicles.filter(vehicle => @ticks_held(vehicle.joined, now) < plan.emergency_max)
-  @bars += overstayed.map(vehicle => Bar {
-    name: vehicle.name,
+    request.responders.filter(responder => @ticks_held(responder.joined, now) >= plan.emergency_max)
+  responders =
+    request.responders.filter(responder => @ticks_held(responder.joined, now) < plan.emergency_max)
+  @bars += overstayed.map(responder => Bar {
+    name: responder.name,
     until: now + 1 + plan.emergency_max,
   })
 
-  @emergency = if vehicles.is_empty() { none } else { Emergency { ..request, vehicles } }
+  @emergency = if responders.is_empty() { none } else { Emergency { ..request, responders } }
 }
 
 // How much of this green will have come after a request by the end of the tick `now`. The tick

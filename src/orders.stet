@@ -18,51 +18,60 @@ pub spec fn takes_call(before: Controller, after: Controller, at: Int) -> Bool {
     }
 }
 
-// That vehicle is barred from the movement, or the request has no room for a ninth.
-pub spec fn is_denied(controller: Controller, at: Int, vehicle: Name?) -> Bool {
+// That responder is barred from the movement, or the request has no room for a ninth.
+pub spec fn is_denied(controller: Controller, at: Int, responder: Name?) -> Bool {
   lane = controller.lanes[at]
-  (any bar in lane.bars { bar.name == vehicle })
+  (any bar in lane.bars { bar.name == responder })
     or (lane.emergency is some(request)
-      and request.vehicles.size >= 8
-      and not lane.expects(vehicle))
+      and request.responders.size >= 8
+      and not lane.expects(responder))
 }
 
-// A new request goes behind all the others. One that's sent again, by any vehicle, keeps its place,
-// and no vehicle's stay begins again.
+// A new request goes behind all the others. One that's sent again, by any responder, keeps its
+// place, and no responder's stay begins again.
 pub spec fn takes_emergency(
   before: Controller,
   after: Controller,
   at: Int,
-  vehicle: Name?,
+  responder: Name?,
 ) -> Bool {
   was = before.lanes[at]
-  newcomer = Responder { name: vehicle, joined: before.now }
+  newcomer = Responder { name: responder, joined: before.now }
   changes_only(before, after, at)
     and after.lanes[at].emergency is some(request)
     and after.lanes[at] == Lane { ..was, emergency: request }
     and request.renewed == before.now
     and if was.emergency is some(earlier) {
       request.place == earlier.place
-        and request.vehicles
-          == if was.expects(vehicle) { earlier.vehicles } else { earlier.vehicles + [newcomer] }
+        and request.responders
+          == if was.expects(responder) {
+            earlier.responders
+          } else {
+            earlier.responders + [newcomer]
+          }
     } else {
-      request.vehicles == [newcomer] and every lane in before.lanes {
+      request.responders == [newcomer] and every lane in before.lanes {
         if lane.emergency is some(other) { other.place < request.place }
       }
     }
 }
 
-// A request keeps its place and its hold until its last vehicle has released it.
-pub spec fn takes_release(before: Controller, after: Controller, at: Int, vehicle: Name?) -> Bool {
+// A request keeps its place and its hold until its last responder has released it.
+pub spec fn takes_release(
+  before: Controller,
+  after: Controller,
+  at: Int,
+  responder: Name?,
+) -> Bool {
   was = before.lanes[at]
   lane = after.lanes[at]
   earlier = was.emergency else return changes_only(before, after, at) and lane == was
-  others = earlier.vehicles.filter(other => other.name != vehicle)
+  others = earlier.responders.filter(other => other.name != responder)
   changes_only(before, after, at)
     and lane == Lane { ..was, emergency: lane.emergency }
     and if lane.emergency is some(request) {
-      request == Emergency { ..earlier, vehicles: request.vehicles }
-        and request.vehicles == others
+      request == Emergency { ..earlier, responders: request.responders }
+        and request.responders == others
         and others.size > 0
     } else {
       others.size == 0

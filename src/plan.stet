@@ -82,7 +82,7 @@ pub PlanError is Shown {
 pub type Plan {
   pub readonly movements: List<Movement>,
   pub readonly emergency_hold: Ticks,        // how much green one emergency request is good for
-  pub readonly emergency_max: EmergencyMax,  // the same for one vehicle, however it renews
+  pub readonly emergency_max: EmergencyMax,  // the same for one responder, however it renews
   together: List<List<Bool>>,
 }
   claim @together.size == @movements.size and every row in @together { row.size == @movements.size }

@@ -48,15 +48,15 @@ fn parse_size(word: Str) -> Size? { Size.of(try word.parse_digits(10)) }
 
 fn parse_order(plan: Plan, words: [Str]) -> Order fails BadRequest {
   match words {
-    ["pulse", name] => :call(find_vehicle(plan, name))
+    ["pulse", name] => :call(find_vehicle_movement(plan, name))
     ["press", name] => :call(find_crossing(plan, name))
     ["emergency", name, ..] => {
-      vehicle = parse_vehicle_name(words[2..])
-      :emergency(find_vehicle(plan, name), vehicle)
+      responder = parse_responder_name(words[2..])
+      :emergency(find_vehicle_movement(plan, name), responder)
     }
     ["release", name, ..] => {
-      vehicle = parse_vehicle_name(words[2..])
-      :release(find_vehicle(plan, name), vehicle)
+      responder = parse_responder_name(words[2..])
+      :release(find_vehicle_movement(plan, name), responder)
     }
     ["jam", name] => :jam(find_movement(plan, name))
     ["flash"] => :flash
@@ -66,19 +66,19 @@ fn parse_order(plan: Plan, words: [Str]) -> Order fails BadRequest {
       cycle: parse_size(cycle) else fail :bad_command,
       start: parse_size(start) else fail :bad_command,
       band: parse_size(band) else fail :bad_command,
-      mains: words[4..].map(name => find_vehicle(plan, name)),
+      mains: words[4..].map(name => find_vehicle_movement(plan, name)),
     })
     ["free"] => :free
     ["split", name, number] => {
       ticks = parse_size(number) else fail :bad_command
-      :split(find_vehicle(plan, name), ticks)
+      :split(find_vehicle_movement(plan, name), ticks)
     }
     else => fail :bad_command
   }
 }
 
-// An emergency vehicle needn't give its name.
-fn parse_vehicle_name(words: [Str]) -> Name? fails BadRequest {
+// A responder needn't give its name.
+fn parse_responder_name(words: [Str]) -> Name? fails BadRequest {
   match words {
     [] => none
     [word] => Name.of(word) else fail :bad_command
@@ -90,7 +90,7 @@ fn find_movement(plan: Plan, name: Str) -> Size fails BadRequest {
   plan.find(name) else fail :unknown_movement
 }
 
-fn find_vehicle(plan: Plan, name: Str) -> Size fails BadRequest {
+fn find_vehicle_movement(plan: Plan, name: Str) -> Size fails BadRequest {
   at = find_movement(plan, name)
   if plan.movements[at].kind is :crossing { fail :wrong_kind }
   at

@@ -84,8 +84,8 @@ type Notes {
   since_request: Int = 0,       // how many whole ticks have passed since that was last sent
   split: Int = 0,
 
-  // The emergency vehicles that are still coming, and how much of this green each has had.
-  vehicles: Map<Text, Int> = Map(),
+  // The responders that are still coming, and how much of this green each has had.
+  responders: Map<Text, Int> = Map(),
 
   // Those that overstayed, and for how many more ticks each may not ask, counting this one.
   refused: Map<Text, Int> = Map(),
@@ -125,30 +125,30 @@ fn Referee.start_wait(edit self, at: Int) {
   }
 }
 
-pub fn Referee.vehicles(self, at: Int) -> List<Text> { @notes[at].vehicles.keys() }
+pub fn Referee.responders(self, at: Int) -> List<Text> { @notes[at].responders.keys() }
 
 // Returns why that request has to be refused, while the monitor hasn't tripped.
-pub fn Referee.emergency_refusal(self, at: Int, vehicle: Str) -> Text? {
-  if @notes[at].refused.has(vehicle) { return "overstayed" }
-  vehicles = @notes[at].vehicles
-  if vehicles.size == 8 and not vehicles.has(vehicle) { "too_many" } else { none }
+pub fn Referee.emergency_refusal(self, at: Int, responder: Str) -> Text? {
+  if @notes[at].refused.has(responder) { return "overstayed" }
+  responders = @notes[at].responders
+  if responders.size == 8 and not responders.has(responder) { "too_many" } else { none }
 }
 
-pub fn Referee.request_emergency(edit self, at: Int, vehicle: Str) {
+pub fn Referee.request_emergency(edit self, at: Int, responder: Str) {
   @emergencies.push_unique(at)
-  if not @notes[at].vehicles.has(vehicle) { @notes[at].vehicles[vehicle] = 0 }
+  if not @notes[at].responders.has(responder) { @notes[at].responders[responder] = 0 }
   @notes[at].held = 0
   @notes[at].since_request = 0
 }
 
-pub fn Referee.release_emergency(edit self, at: Int, vehicle: Str) {
-  @notes[at].vehicles.swap_remove(vehicle)
-  if @notes[at].vehicles.is_empty() { @forget_emergency(at) }
+pub fn Referee.release_emergency(edit self, at: Int, responder: Str) {
+  @notes[at].responders.swap_remove(responder)
+  if @notes[at].responders.is_empty() { @forget_emergency(at) }
 }
 
 fn Referee.forget_emergency(edit self, at: Int) {
   @emergencies.retain(other => other != at)
-  @notes[at].vehicles = Map()
+  @notes[at].responders = Map()
 }
 
 pub fn Referee.allows(self, timing: Timing) -> Bool {
@@ -203,10 +203,10 @@ pub fn Referee.tick(
   if not is_halted {
     for at in copy @emergencies {
       if @notes[at].held >= @emergency_hold { @forget_emergency(at) }
-      for vehicle, held in copy @notes[at].vehicles {
+      for responder, held in copy @notes[at].responders {
         if held >= @emergency_max {
-          @release_emergency(at, vehicle)
-          @notes[at].refused[vehicle] = @emergency_max
+          @release_emergency(at, responder)
+          @notes[at].refused[responder] = @emergency_max
         }
       }
     }
@@ -243,7 +243,7 @@ pub fn Referee.tick(
     notes.length = if light == notes.light { notes.length + 1 } else { 1 }
     notes.held = if light is :green { notes.held + 1 } else { 0 }
     notes.since_request += 1
-    for _, edit held in notes.vehicles {
+    for _, edit held in notes.responders {
       held = if light is :green { held + 1 } else { 0 }
     }
 

@@ -66,7 +66,8 @@ spec fn may_stay_green(before: Controller, after: Controller, at: Int, feedback:
   if feedback.is_in_step and is_near_band(before, after, at) { return false }
   if has_had_split(before, after, at) { return false }
   if has_rival_caller(before, at, after.now) {
-    after.now <= before.lanes[at].needed_until and not is_maxed_out(before, after, at, max_green)
+    after.now <= before.lanes[at].needed_until
+      and not has_kept_rival_waiting(before, after, at, max_green)
   }
 }
 
@@ -95,13 +96,13 @@ pub spec fn is_true_reason(
       and not keeps_band
       and kind is :vehicle(_, max_green)
       and has_traffic
-      and is_maxed_out(before, after, at, max_green)
+      and has_kept_rival_waiting(before, after, at, max_green)
     :force_off if keeps_band =>
       is_free and kind is :vehicle(_, _) and has_had_band(before, after, at, feedback)
     :force_off => is_free
       and kind is :vehicle(_, max_green)
       and has_traffic
-      and not is_maxed_out(before, after, at, max_green)
+      and not has_kept_rival_waiting(before, after, at, max_green)
       and ((feedback.is_in_step and is_near_band(before, after, at))
         or has_had_split(before, after, at))
   }
@@ -151,17 +152,17 @@ spec fn is_near_band(before: Controller, after: Controller, at: Int) -> Bool {
 spec fn has_had_band(before: Controller, after: Controller, at: Int, feedback: Feedback) -> Bool {
   timing = before.timing else return false
   (begins_band(timing, after.now - timing.band) and has_rival_caller(before, at, after.now))
-    or is_maxed_out(before, after, at, 2 * timing.cycle)
+    or has_kept_rival_waiting(before, after, at, 2 * timing.cycle)
     or (not is_in_band(timing, after.now)
       and not feedback.are_mains_green
-      and is_maxed_out(before, after, at, since_band(timing, after.now) + 1))
+      and has_kept_rival_waiting(before, after, at, since_band(timing, after.now) + 1))
 }
 
 // One rival has waited through all the green that the split leaves beside a yellow and a clearance.
 spec fn has_had_split(before: Controller, after: Controller, at: Int) -> Bool {
   movement = before.plan.movements[at]
   before.lanes[at].split is some(split)
-    and is_maxed_out(before, after, at, split - movement.yellow - movement.clearance)
+    and has_kept_rival_waiting(before, after, at, split - movement.yellow - movement.clearance)
 }
 
 // No ordinary call can end a green that has an emergency request, or is short of its minimum.
@@ -171,8 +172,8 @@ spec fn is_protected(before: Controller, after: Controller, at: Int) -> Bool {
 }
 
 // One rival has waited through that many ticks of this green.
-spec fn is_maxed_out(before: Controller, after: Controller, at: Int, max_green: Int) -> Bool {
-  start = after.now - max_green
+spec fn has_kept_rival_waiting(before: Controller, after: Controller, at: Int, ticks: Int) -> Bool {
+  start = after.now - ticks
   before.lanes[at].signal.since <= start and has_rival_caller(before, at, start)
 }
 
@@ -255,7 +256,7 @@ pub spec fn is_held_up(controller: Controller, at: Int, besides: Int) -> Bool {
 }
 
 // A request stays as it is until it has had its hold, and then nobody is barred. That counts ticks
-// of green, or any ticks once the monitor has tripped. Until then, each vehicle that has had its
+// of green, or any ticks once the monitor has tripped. Until then, each responder that has had its
 // own maximum leaves it, and is barred for that many ticks, beginning with this one.
 pub spec fn lapses_on_time(before: Controller, after: Controller, at: Int, mode: Mode) -> Bool {
   was = before.lanes[at]
@@ -269,18 +270,18 @@ pub spec fn lapses_on_time(before: Controller, after: Controller, at: Int, mode:
   if has_had_hold { return lane.emergency is none and lane.bars == bars }
   if not is_served { return lane.emergency == request and lane.bars == bars }
 
-  staying = request.vehicles.filter(
-    vehicle => not has_had_green(before, at, plan.emergency_max, vehicle.joined)
+  staying = request.responders.filter(
+    responder => not has_had_green(before, at, plan.emergency_max, responder.joined)
   )
-  leaving = request.vehicles.filter(
-    vehicle => has_had_green(before, at, plan.emergency_max, vehicle.joined)
+  leaving = request.responders.filter(
+    responder => has_had_green(before, at, plan.emergency_max, responder.joined)
   )
   until = before.now + 1 + plan.emergency_max
-  lane.bars == bars + leaving.map(vehicle => Bar { name: vehicle.name, until })
+  lane.bars == bars + leaving.map(responder => Bar { name: responder.name, until })
     and if lane.emergency is some(rest) {
       rest.place == request.place
         and rest.renewed == request.renewed
-        and rest.vehicles == staying
+        and rest.responders == staying
         and staying.size > 0
     } else {
       staying.size == 0

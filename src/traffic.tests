@@ -53,11 +53,11 @@ type Notes {
   waited: Int = 0,  // how many ticks of normal running in a row it has waited through
 }
 
-// A vehicle with no name is "".
+// A responder with no name is "".
 type Order =
   | call(Int)
-  | emergency(Int, vehicle: Text)
-  | release(Int, vehicle: Text)
+  | emergency(Int, responder: Text)
+  | release(Int, responder: Text)
   | jam(Int)
   | flash
   | reset(tick: Int?)
@@ -109,8 +109,8 @@ fn Bystander.command(self, order: Order) -> Text {
   match order {
     :call(at) if @movements[at].extension is none => "press {@movements[at].name}"
     :call(at) => "pulse {@movements[at].name}"
-    :emergency(at, vehicle) => "emergency {@movements[at].name} {vehicle}"
-    :release(at, vehicle) => "release {@movements[at].name} {vehicle}"
+    :emergency(at, responder) => "emergency {@movements[at].name} {responder}"
+    :release(at, responder) => "release {@movements[at].name} {responder}"
     :jam(at) => "jam {@movements[at].name}"
     :flash => "flash"
     :reset(none) => "reset"
@@ -128,7 +128,7 @@ fn Bystander.describe(self, timing: Timing, mains: [Int]) -> Text {
 fn Bystander.refusal(self, order: Order) -> Text? {
   match order {
     :emergency(_, _) if @mode is :stopping | :flashing => "tripped"
-    :emergency(at, vehicle) => @referee.emergency_refusal(at, vehicle)
+    :emergency(at, responder) => @referee.emergency_refusal(at, responder)
     :jam(_) if @mode is not :running => "not_running"
     :reset(_) if @mode is not :flashing => "not_flashing"
     :reset(some(tick)) if not @flashing_ticks.has(tick) => "stale"
@@ -152,8 +152,8 @@ fn Bystander.give(edit self, order: Order) {
       @referee.call(at)
       if @notes[at].light is not :green { @notes[at].is_waiting = true }
     }
-    :emergency(at, vehicle) => @referee.request_emergency(at, vehicle)
-    :release(at, vehicle) => @referee.release_emergency(at, vehicle)
+    :emergency(at, responder) => @referee.request_emergency(at, responder)
+    :release(at, responder) => @referee.release_emergency(at, responder)
     :jam(at) => @jammed.add(at)
     :flash => if @mode is not :flashing { @mode = :stopping }
     :reset(_) => {
@@ -311,16 +311,16 @@ fn Bystander.check_everyone_is_served(edit self) {
 // The orders that a run has besides its calls.
 type Trouble = nothing | emergencies | everything
 
-fn random_vehicle(edit rng: Rng, fleet_size: Int) -> Text {
+fn random_responder(edit rng: Rng, fleet_size: Int) -> Text {
   number = rng.below(fleet_size)
   if number == 0 { "" } else { "v{number}" }
 }
 
 fn random_order(edit rng: Rng, trouble: Trouble, fleet_size: Int, now: Int) -> Order {
-  vehicle = random_vehicle(edit rng, fleet_size)
+  responder = random_responder(edit rng, fleet_size)
   match rng.below(if trouble is :everything { 20 } else { 12 }) {
-    0..=4 => :emergency(rng.below(vehicle_count), vehicle)
-    5..=11 => :release(rng.below(vehicle_count), vehicle)
+    0..=4 => :emergency(rng.below(vehicle_count), responder)
+    5..=11 => :release(rng.below(vehicle_count), responder)
     12 => :flash
     13 => :jam(rng.below(movement_count))
     14..=15 => :reset(none)
@@ -368,7 +368,10 @@ fn Bystander.run_traffic(
   fleet_size = [1, 3, 30][rng.below(3)]
   stuck = if trouble is :nothing or rng.below(2) == 0 { none } else { rng.below(vehicle_count) }
   for _ in 0..run_length {
-    if stuck is some(at) { @give(:emergency(at, random_vehicle(edit rng, fleet_size))) }
+    if stuck is some(at) {
+      @give(:emergency(at, random_responder(edit rng, fleet_size)))
+    }
+
     for at, percent in percents {
       if rng.below(100) < percent { @give(:call(at)) }
     }
@@ -417,7 +420,7 @@ test "no mix of orders and faults breaks a rule, and running is normal after a r
   // New traffic could hide a call that was lost, so try without it too.
   var quiet = copy bystander
   for at in 0..vehicle_count {
-    for vehicle in quiet.referee.vehicles(at) { quiet.give(:release(at, vehicle)) }
+    for responder in quiet.referee.responders(at) { quiet.give(:release(at, responder)) }
   }
 
   quiet.check_everyone_is_served()

@@ -25,8 +25,8 @@ pub spec fn is_order(before: Controller, after: Controller) -> Bool {
   takes_timing(before, after, after.timing) or any at in 0..before.lanes.size {
     takes_call(before, after, at)
       or takes_split(before, after, at, after.lanes[at].split else 0)
-      or any vehicle: Name? {
-        takes_emergency(before, after, at, vehicle) or takes_release(before, after, at, vehicle)
+      or any responder: Name? {
+        takes_emergency(before, after, at, responder) or takes_release(before, after, at, responder)
       }
   }
 }
@@ -89,12 +89,12 @@ proof fn step_clears_road(before: Controller, after: Controller, at: Size, ticks
   claim clears_within(after, at, ticks - (after.now - before.now))
 }
 
-// However often it renews, no vehicle holds one green for more than `emergency_max` ticks. The run
-// begins just before the ticks that it counts.
-pub proof fn emergency_lets_go_in_time(run: [Controller], at: Size, vehicle: Name?) {
+// However often it renews, no responder holds one green for more than `emergency_max` ticks. The
+// run begins just before the ticks that it counts.
+pub proof fn emergency_lets_go_in_time(run: [Controller], at: Size, responder: Name?) {
   require is_run(run) and every state in run { at < state.lanes.size }
   require every step in 1..run.size {
-    run[step].lanes[at].is_green() and run[step].lanes[at].expects(vehicle)
+    run[step].lanes[at].is_green() and run[step].lanes[at].expects(responder)
   }
 
   spec last = run[run.size - 1]
@@ -103,20 +103,20 @@ pub proof fn emergency_lets_go_in_time(run: [Controller], at: Size, vehicle: Nam
   // These two carry the induction.
   claim identical(last.plan, run[0].plan)
   claim if run.size > 1 {
-    last.lanes[at].signal.since <= run[0].now + 1 and joined_by(last, at, vehicle, run[0].now)
+    last.lanes[at].signal.since <= run[0].now + 1 and joined_by(last, at, responder, run[0].now)
   }
 
   if run.size > 1 {
-    emergency_lets_go_in_time(run[..run.size - 1], at, vehicle)
-    step_keeps_count(run[run.size - 2], last, at, vehicle, run[0].now)
+    emergency_lets_go_in_time(run[..run.size - 1], at, responder)
+    step_keeps_count(run[run.size - 2], last, at, responder, run[0].now)
   }
 }
 
-// If that vehicle is in the request, it has been since that tick, or longer.
-spec fn joined_by(state: Controller, at: Int, vehicle: Name?, tick: Int) -> Bool {
+// If that responder is in the request, it has been since that tick, or longer.
+spec fn joined_by(state: Controller, at: Int, responder: Name?, tick: Int) -> Bool {
   if state.lanes[at].emergency is some(request) {
-    every other in request.vehicles {
-      if other.name == vehicle { other.joined <= tick }
+    every other in request.responders {
+      if other.name == responder { other.joined <= tick }
     }
   }
 }
@@ -125,13 +125,15 @@ proof fn step_keeps_count(
   before: Controller,
   after: Controller,
   at: Size,
-  vehicle: Name?,
+  responder: Name?,
   tick: Int,
 ) {
-  require is_step(before, after) and at < before.lanes.size and joined_by(before, at, vehicle, tick)
-  require before.now == tick or before.lanes[at].expects(vehicle)
+  require is_step(before, after)
+    and at < before.lanes.size
+    and joined_by(before, at, responder, tick)
+  require before.now == tick or before.lanes[at].expects(responder)
 
-  claim joined_by(after, at, vehicle, tick)
+  claim joined_by(after, at, responder, tick)
 }
 
 // A movement's longest green once a rival is waiting, with its yellow and its clearance. `cycles`
