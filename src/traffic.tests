@@ -13,15 +13,20 @@ const vehicle_count = 5
 const movement_count = vehicle_count + 2
 const run_length = 300
 
+// The most that a random plan gives a movement.
+const longest_min_green = 4
+const longest_yellow = 4
+const longest_clearance = 3
+
 fn random_file(edit rng: Rng) -> PlanFile {
   emergency_hold = 1 + rng.below(8)
   emergency_max: Ticks? = if rng.below(4) == 0 { none } else { emergency_hold + 1 + rng.below(8) }
   var file = PlanFile { vehicles: [], together: [], emergency_hold, emergency_max }
   for at in 0..movement_count {
     name = "m{at}"
-    green = 1 + rng.below(4)
-    yellow = 1 + rng.below(4)
-    clearance = 1 + rng.below(3)
+    green = 1 + rng.below(longest_min_green)
+    yellow = 1 + rng.below(longest_yellow)
+    clearance = 1 + rng.below(longest_clearance)
     if at < vehicle_count {
       max_green = green + rng.below(6)
       extension = 1 + rng.below(max_green)
@@ -302,9 +307,20 @@ fn Bystander.check_safety(self, at: Int, lights: [Light]) {
   }
 }
 
-// With no more traffic, everyone who has called is served, even if each has to go twice.
+// Frees any jam. Before the reset, it waits out a yellow and a clearance, the one tick of all red
+// that follows them, and two ticks of flashing.
+fn Bystander.flash_and_reset(edit self) {
+  @give(:flash)
+  for _ in 0..longest_yellow + longest_clearance + 1 + 2 { @tick() }
+  @give(:reset(none))
+}
+
+// With no more traffic, everyone who has called is served, even if each has to go twice. A green
+// then has just its minimum, but each turn gets a spare tick, since the last car's extension or a
+// reset's clearance may still be running at first.
 fn Bystander.check_everyone_is_served(edit self) {
-  for _ in 0..2 * movement_count * 12 { @tick() }
+  turn = longest_min_green + longest_yellow + longest_clearance + 1
+  for _ in 0..2 * movement_count * turn { @tick() }
   expect every at, notes in @notes { not notes.is_waiting and not @referee.is_waiting(at) }
 }
 
@@ -412,10 +428,7 @@ test "no mix of orders and faults breaks a rule, and running is normal after a r
   var rng = random.new(seed)
   var bystander = Bystander(random_file(edit rng))
   bystander.run_traffic(edit rng, :everything)
-
-  bystander.give(:flash)
-  for _ in 0..10 { bystander.tick() }
-  bystander.give(:reset(none))
+  bystander.flash_and_reset()
 
   // New traffic could hide a call that was lost, so try without it too.
   var quiet = copy bystander
@@ -435,10 +448,7 @@ test "every rule holds however often the timing changes, and running is normal a
   var bystander = Bystander(random_file(edit rng))
   trouble = Trouble.all[rng.below(3)]
   bystander.run_traffic(edit rng, trouble, timing_percent: [3, 15, 100][rng.below(3)])
-
-  bystander.give(:flash)
-  for _ in 0..10 { bystander.tick() }
-  bystander.give(:reset(none))
+  bystander.flash_and_reset()
 
   // The last timing stays as it is.
   bystander.run_traffic(edit rng, :nothing)
@@ -453,10 +463,7 @@ test "every rule holds however often the splits change, with or without a timing
   trouble = Trouble.all[rng.below(3)]
   timing_percent = [0, 3, 15][rng.below(3)]
   bystander.run_traffic(edit rng, trouble, timing_percent, split_percent: [5, 100][rng.below(2)])
-
-  bystander.give(:flash)
-  for _ in 0..10 { bystander.tick() }
-  bystander.give(:reset(none))
+  bystander.flash_and_reset()
 
   // The last splits stay as they are.
   bystander.run_traffic(edit rng, :nothing)
