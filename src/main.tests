@@ -4,6 +4,7 @@ import sim
 import tasks
 import server/scenarios {
   becomes_true, checkpoint, run_command, send_sigterm, udp_connect_to, wait, write_bytes,
+  write_file,
 }
 import ./samples { crossroads_json, main_street_json, two_rivals_json }
 
@@ -13,13 +14,7 @@ fn with_server(scenario: fn(), plan_json: Str = crossroads_json) {
   scenarios.run(
     main,
     settings: ["--listen", "127.0.0.1:8090", "--plan", "plan.json"],
-    files: [
-      ("plan.json", plan_json),
-      ("bad.json", crossroads_json.replace(`k"]`, `"]`)),
-      ("typo.json", crossroads_json.replace("emergency_hold", "emergency_hld")),
-      ("extension.json", two_rivals_json.replace(`"extension":2`, `"extension":7`)),
-      ("max.json", two_rivals_json.replace(`"emergency_max": 12`, `"emergency_max": 5`)),
-    ],
+    files: [("plan.json", plan_json)],
     () => {
       udp_connect_to("caller", 8090)
       wait(550ms)  // The lights begin with a clearance.
@@ -35,10 +30,13 @@ fn ask(request: [u8], caller: Str = "caller") -> Text {
 
 fn shows(line: Str) -> Bool { ask("1 lights").lines().has(line) }
 
-fn current_tick() -> Int {
-  ["ok", _, "tick", tick, ..] = ask("1 lights").words().list() else panic("the reply has no tick")
+// Reads the tick from a reply to `lights`.
+fn tick_of(lights: Str) -> Int {
+  ["ok", _, "tick", tick, ..] = lights.words().list() else panic("the reply has no tick")
   tick.to_int() else panic("the tick isn't a number")
 }
+
+fn current_tick() -> Int { tick_of(ask("1 lights")) }
 
 test "a pulse brings a green, which a caller sees by polling" {
   with_server(() => {
@@ -221,7 +219,7 @@ fn Stopwatch.poll(edit self) {
   // A tick that's due in this millisecond may come just after the first reply.
   _ = @ask("lights")
   lights = @ask("lights")
-  number = lights.words().get(3)?.to_int() else panic("the reply has no tick")
+  number = tick_of(lights)
   if @ticks.last()?.number != number {
     @ticks.push(SeenTick { number, began: scenarios.now(), lights })
   }
@@ -339,6 +337,11 @@ test "a bad option, or an address that's taken, stops the server from starting" 
 
 test "a bad plan stops the server from starting" {
   with_server(() => {
+    write_file("bad.json", crossroads_json.replace(`k"]`, `"]`))
+    write_file("typo.json", crossroads_json.replace("emergency_hold", "emergency_hld"))
+    write_file("extension.json", two_rivals_json.replace(`"extension":2`, `"extension":7`))
+    write_file("max.json", two_rivals_json.replace(`"emergency_max": 12`, `"emergency_max": 5`))
+
     result = run_command("--listen 127.0.0.1:8091 --plan bad.json")
     expect result.exit_code == 2 and result.stderr.contains("isn't a movement")
     expect run_command("--listen 127.0.0.1:8091 --plan missing.json").exit_code == 2
