@@ -1,11 +1,8 @@
 // Stalls the built server, and watches it catch up by the real clock. A busy machine can make a
-// tick look longer than it was, but never shorter. The program's path is in PROGRAM, and a free
-// port is in PORT.
-import exec
-import io
+// tick look longer than it was, but never shorter.
 import net
-import settings
 import tasks
+import ./launch
 
 const plan = """
   \{
@@ -53,35 +50,31 @@ fn check_lengths(polls: [Poll]) {
 }
 
 fn main() {
-  program = Env.get("PROGRAM") else panic("PROGRAM isn't set")
-  port = settings.port("PORT") else panic("PORT isn't set")
-  io.save("plan.json", plan)
-  command = exec.any_program(program, ["--listen", "127.0.0.1:{port}", "--plan", "plan.json"])
-  launched = Clock.monotonic()
-  :started(server) = exec.start(command, exec.Start { output: :pipe, error: :inherit })
-    else panic("the server didn't start")
-  if Exec.stream(server, :output)?.next() is none { panic("the server didn't start") }
-  :ok(socket) = Udp.connect("127.0.0.1", port) else panic("couldn't open a socket")
+  server = launch.start(plan)
+  socket = launch.connect(server.port)
 
-  // The server started between `launched` and this reply.
+  // The server started between `server.launched` and this reply.
   var polls: List<Poll> = [poll(socket)]
   while polls[polls.size - 1].tick < 10 { polls.push(poll(socket)) }
   for name in ["a", "c"] { _ = ask(socket, "pulse {name}") }
-  _ = Exec.signal(server, :stop, false)
+  _ = Exec.signal(server.process, :stop, false)
   _ = tasks.sleep(500ms)
-  _ = Exec.signal(server, :cont, false)
+  _ = Exec.signal(server.process, :cont, false)
 
   // It has to catch up, and then go on for a while without running ahead.
   var on_time = Set<Int>()
   while on_time.size < 30 {
     seen = poll(socket)
     polls.push(seen)
-    if seen.answered - launched < 100ms * seen.tick { panic("tick {seen.tick} came too soon") }
+    if seen.answered - server.launched < 100ms * seen.tick {
+      panic("tick {seen.tick} came too soon")
+    }
+
     if seen.sent - polls[0].answered < 100ms * (seen.tick + 1) { on_time.add(seen.tick) }
-    if seen.sent - launched > 50s { panic("it never caught up") }
+    if seen.sent - server.launched > 50s { panic("it never caught up") }
   }
 
   Console.line("it had caught up by tick {on_time.keys()[0]}")
   check_lengths(polls)
-  if exec.stop(server, :term, 10s) is not :exited(0) { panic("the server didn't stop cleanly") }
+  server.stop()
 }

@@ -1,10 +1,8 @@
 // Runs the built server on the largest plan, with real sockets and a real clock, while other
-// callers flood it. The program's path is in PROGRAM, and a free port is in PORT.
-import exec
-import io
+// callers flood it.
 import net
-import settings
 import tasks
+import ./launch { connect }
 
 const movement_count = 64
 const yellow_ticks = 15
@@ -24,11 +22,6 @@ fn largest_plan() -> Text {
   })
 
   "\{\"vehicles\":[{vehicles.join(",")}],\"together\":[[{groups.join("],[")}]]}"
-}
-
-fn connect(port: net.Port) -> net.Socket {
-  :ok(socket) = Udp.connect("127.0.0.1", port) else panic("couldn't open a socket")
-  socket
 }
 
 // A flood can crowd a datagram out, so this asks again until it's answered.
@@ -140,25 +133,18 @@ fn order_for_full_fleets(port: net.Port, command: Str) -> Int {
 }
 
 fn main() {
-  program = Env.get("PROGRAM") else panic("PROGRAM isn't set")
-  port = settings.port("PORT") else panic("PORT isn't set")
-  io.save("plan.json", largest_plan())
-  command = exec.any_program(program, ["--listen", "127.0.0.1:{port}", "--plan", "plan.json"])
-  :started(server) = exec.start(command, exec.Start { output: :pipe, error: :inherit })
-    else panic("the server didn't start")
-  if Exec.stream(server, :output)?.next() is none { panic("the server didn't start") }
-
+  server = launch.start(largest_plan())
+  port = server.port
   if order_for_full_fleets(port, "emergency") != movement_count { panic("a request was lost") }
   if order_for_full_fleets(port, "release") != 0 { panic("a request wasn't released") }
 
-  stopped = tasks.cancel_when(
+  tasks.cancel_when(
     () => {
       time_emergency(port)
       keep_band(port)
       keep_splits(port)
-      exec.stop(server, :term, 10s)
+      server.stop()
     },
     () => flood(port),
   )
-  if stopped is not :exited(0) { panic("the server didn't stop cleanly") }
 }
