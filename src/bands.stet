@@ -1,14 +1,13 @@
 // The proofs that a band is kept, and the rule for watching it. No code runs these.
 import ./band_watch { BandWatch }
 import ./controller { Controller }
-import ./fairness { is_fair_change }
 import ./monitor { Monitor }
 import ./rules {
   begins_band, has_rival_caller, is_in_band, is_main, is_outranked, is_running_tick, since_band,
   time_left,
 }
+import ./runs { is_step_while }
 import ./timing { Timing }
-import ./waits { is_order }
 
 // Whether the watch has taken in the monitor's latest tick.
 pub spec fn watches_tick(
@@ -23,12 +22,6 @@ pub spec fn watches_tick(
   after.bands == before.bands + (if is_first { 1 } else { 0 })
     and after.late == before.late + (if is_first and is_late { 1 } else { 0 })
     and after.is_in_step == if before.is_in_step { not (is_last and is_late) } else { not is_late }
-}
-
-// An order, or a tick in step that isn't halted.
-spec fn stays_in_step(before: Controller, after: Controller) -> Bool {
-  is_fair_change(before, after)
-    and (is_running_tick(before, after, is_in_step: true) or is_order(before, after))
 }
 
 // A rival has waited through more than that many ticks of this green.
@@ -79,7 +72,8 @@ pub proof fn band_yields_only_to_limit(
 // end of a band. It may begin with that main green, if no rival has yet waited through more than a
 // cycle of it. Only a rival's emergency ends that main's green during a band.
 pub proof fn main_keeps_its_band(run: [Controller], timing: Timing, at: Size) {
-  require run.size > 0 and every step in 1..run.size { stays_in_step(run[step - 1], run[step]) }
+  require run.size > 0
+    and every step in 1..run.size { is_step_while(run[step - 1], run[step], is_in_step: true) }
   require every state in run { state.timing == timing and at < state.lanes.size }
   require is_main(run[0], at) and run[0].plan.movements[at].kind is :vehicle(_, _)
   require not has_held_up(run[0], at, timing.cycle)
@@ -103,7 +97,9 @@ pub proof fn main_keeps_its_band(run: [Controller], timing: Timing, at: Size) {
 }
 
 proof fn step_keeps_band(before: Controller, after: Controller, timing: Timing, at: Size) {
-  require stays_in_step(before, after) and before.timing == timing and at < before.lanes.size
+  require is_step_while(before, after, is_in_step: true)
+    and before.timing == timing
+    and at < before.lanes.size
   require is_main(before, at) and before.plan.movements[at].kind is :vehicle(_, _)
   require if begins_band(timing, after.now - timing.band) { after.lanes[at].emergency is none }
   require not has_held_up(before, at, timing.cycle + since_band(timing, before.now))

@@ -2,7 +2,7 @@
 import ./controller { Controller }
 import ./orders { is_denied, takes_emergency, takes_release }
 import ./plan { Name }
-import ./waits { is_run, is_step }
+import ./runs { is_run, is_step }
 
 // That responder doesn't release, and the request's hold doesn't run out.
 spec fn is_still_coming(before: Controller, after: Controller, at: Int, responder: Name?) -> Bool {

@@ -3,7 +3,7 @@
 import ./controller { Controller }
 import ./orders { takes_call }
 import ./rules { is_main }
-import ./waits { is_run }
+import ./runs { is_run }
 
 // Take any run that begins with a pulse, at any light, and lasts no longer than the extension. At
 // its end that movement is green or waiting, and its last green didn't gap out in the meantime.

@@ -1,16 +1,13 @@
 // The proofs that a split limits a rival's wait, and cuts no green short for nobody. No code runs
 // these.
 import ./controller { Controller }
-import ./fairness { is_fair_change }
 import ./rules { has_rival_caller, is_main, is_running_tick }
-import ./waits { is_order, stop_left }
+import ./runs { is_step_while, stop_left }
 
 // An order, or a tick that isn't halted and in which this movement isn't a main in step.
 spec fn is_step_under_split(before: Controller, after: Controller, at: Int) -> Bool {
-  is_fair_change(before, after)
-    and (is_order(before, after)
-      or is_running_tick(before, after, is_in_step: false)
-      or (is_running_tick(before, after, is_in_step: true) and not is_main(before, at)))
+  is_step_while(before, after, is_in_step: false)
+    or (is_step_while(before, after, is_in_step: true) and not is_main(before, at))
 }
 
 // It's still in the turn that it was in at `start`, and has no emergency of its own. Neither its

@@ -1,53 +1,10 @@
 // The proofs that nobody waits or holds a green for long, however much traffic keeps coming. No
-// code runs these. They take the rules for one tick or one order to a run of any length.
+// code runs these.
 import ./controller { Controller, find_least }
 import ./fairness { is_fair_change, was_green_after }
-import ./orders { takes_call, takes_emergency, takes_release, takes_split, takes_timing }
 import ./plan { Name, Plan }
-import ./rules { has_reason_to_wait, has_rival_caller, is_main, is_outranked, is_running_tick }
-
-// Each state comes from the one before by an order, or by a tick that isn't halted.
-pub spec fn is_run(run: [Controller]) -> Bool {
-  run.size > 0 and every step in 1..run.size { is_step(run[step - 1], run[step]) }
-}
-
-pub spec fn is_step(before: Controller, after: Controller) -> Bool {
-  is_fair_change(before, after) and (is_tick(before, after) or is_order(before, after))
-}
-
-// The junction may go in and out of step at any tick.
-spec fn is_tick(before: Controller, after: Controller) -> Bool {
-  is_running_tick(before, after, is_in_step: true)
-    or is_running_tick(before, after, is_in_step: false)
-}
-
-pub spec fn is_order(before: Controller, after: Controller) -> Bool {
-  takes_timing(before, after, after.timing) or any at in 0..before.lanes.size {
-    takes_call(before, after, at)
-      or takes_split(before, after, at, after.lanes[at].split else 0)
-      or any responder: Name? {
-        takes_emergency(before, after, at, responder) or takes_release(before, after, at, responder)
-      }
-  }
-}
-
-// No movement's yellow and clearance together take more than that many ticks.
-spec fn stops_within(plan: Plan, ticks: Int) -> Bool {
-  every movement in plan.movements { movement.yellow + movement.clearance <= ticks }
-}
-
-// For how many ticks after this one it would show a yellow or a clearance, with no more green.
-pub spec fn stop_left(state: Controller, at: Int) -> Int {
-  movement = state.plan.movements[at]
-  signal = state.lanes[at].signal
-  shown = state.now - signal.since + 1
-  match signal.light {
-    :green => movement.yellow + movement.clearance
-    :yellow => max(movement.yellow - shown, 0) + movement.clearance
-    :clearance => max(movement.clearance - shown, 0)
-    :red | :flashing_red => 0
-  }
-}
+import ./rules { has_reason_to_wait, has_rival_caller, is_main, is_outranked }
+import ./runs { is_order, is_run, is_step, stop_left, stops_within }
 
 // It has an emergency request, and no rival has an earlier one, but it isn't green yet.
 spec fn is_next_emergency(state: Controller, at: Int) -> Bool {
@@ -273,7 +230,7 @@ proof fn tick_keeps_schedule(
   longest_stop: Int,
   cycles: [Int],
 ) {
-  require is_fair_change(before, after) and is_tick(before, after)
+  require is_step(before, after) and not is_order(before, after)
   require waits_normally(before, waiter) and waits_normally(after, waiter)
   require after.lanes[waiter].waiting_since is some(called) and called <= start
   require cycles_within(before, cycles)
