@@ -1,6 +1,7 @@
 // Decides who gets a green and for how long. Calls arrive between ticks, and lights change only at
 // a tick.
 import ./fairness { is_fair_change, was_green_after }
+import ./lists { find_least }
 import ./monitor { Mode }
 import ./orders {
   is_denied, is_good_timing, takes_call, takes_emergency, takes_release, takes_split, takes_timing,
@@ -551,21 +552,4 @@ proof fn nobody_is_stuck(controller: Controller, is_in_step: Bool) {
     prove controller.may_start(first, is_in_step) returns _
       and not controller.may_start(first, is_in_step)
   }
-}
-
-// Of equal numbers, it finds the first.
-pub spec fn find_least(numbers: [Int?]) -> Int? {
-  claim if result is some(at) {
-    0 <= at < numbers.size and numbers[at] is some(least) and every place, number in numbers {
-      if number is some(other) { least < other or (least == other and at <= place) }
-    }
-  } else {
-    every number in numbers { number is none }
-  }
-
-  if numbers.is_empty() { return none }
-  last = numbers.size - 1
-  earlier = find_least(numbers[..last])
-  number = numbers[last] else return earlier
-  if earlier is some(at) and numbers[at] is some(least) and least <= number { at } else { last }
 }

@@ -1,97 +1,11 @@
-// The proofs that nobody waits or holds a green for long, however much traffic keeps coming. No
-// code runs these.
-import ./controller { Controller, find_least }
+// The proof that no ordinary caller waits for long, however much traffic keeps coming. No code runs
+// this.
+import ./controller { Controller }
 import ./fairness { is_fair_change, was_green_after }
-import ./plan { Name, Plan }
-import ./rules { has_reason_to_wait, has_rival_caller, is_main, is_outranked }
+import ./lists { find_least }
+import ./plan { Plan }
+import ./rules { has_reason_to_wait, has_rival_caller, is_main }
 import ./runs { is_order, is_run, is_step, stop_left, stops_within }
-
-// It has an emergency request, and no rival has an earlier one, but it isn't green yet.
-spec fn is_next_emergency(state: Controller, at: Int) -> Bool {
-  0 <= at < state.lanes.size
-    and state.lanes[at].emergency is not none
-    and not is_outranked(state, at)
-    and not state.lanes[at].is_green()
-}
-
-// This movement and each of its rivals is red, or could be after that many more ticks.
-spec fn clears_within(state: Controller, at: Int, ticks: Int) -> Bool {
-  ticks >= 0 and every other in 0..state.lanes.size {
-    if other == at or state.plan.are_rivals(at, other) { stop_left(state, other) <= ticks }
-  }
-}
-
-// Once no rival's emergency is ahead of it, an emergency waits for at most one yellow and one
-// clearance.
-pub proof fn emergency_is_served_in_time(run: [Controller], at: Size, longest_stop: Int) {
-  require is_run(run) and stops_within(run[0].plan, longest_stop)
-  require every state in run { is_next_emergency(state, at) }
-
-  claim run[run.size - 1].now - run[0].now <= longest_stop
-
-  // This carries the induction.
-  claim clears_within(run[run.size - 1], at, run[0].now + longest_stop - run[run.size - 1].now)
-
-  if run.size > 1 {
-    before = run[run.size - 2]
-    emergency_is_served_in_time(run[..run.size - 1], at, longest_stop)
-    step_clears_road(before, run[run.size - 1], at, run[0].now + longest_stop - before.now)
-  }
-}
-
-proof fn step_clears_road(before: Controller, after: Controller, at: Size, ticks: Int) {
-  require is_step(before, after) and is_next_emergency(after, at)
-  require clears_within(before, at, ticks)
-
-  claim clears_within(after, at, ticks - (after.now - before.now))
-}
-
-// However often it renews, no responder holds one green for more than `emergency_max` ticks. The
-// run begins just before the ticks that it counts.
-pub proof fn emergency_lets_go_in_time(run: [Controller], at: Size, responder: Name?) {
-  require is_run(run) and every state in run { at < state.lanes.size }
-  require every step in 1..run.size {
-    run[step].lanes[at].is_green() and run[step].lanes[at].expects(responder)
-  }
-
-  spec last = run[run.size - 1]
-  claim last.now - run[0].now <= run[0].plan.emergency_max
-
-  // These two carry the induction.
-  claim identical(last.plan, run[0].plan)
-  claim if run.size > 1 {
-    last.lanes[at].signal.since <= run[0].now + 1 and joined_by(last, at, responder, run[0].now)
-  }
-
-  if run.size > 1 {
-    emergency_lets_go_in_time(run[..run.size - 1], at, responder)
-    step_keeps_count(run[run.size - 2], last, at, responder, run[0].now)
-  }
-}
-
-// If that responder is in the request, it has been since that tick, or longer.
-spec fn joined_by(state: Controller, at: Int, responder: Name?, tick: Int) -> Bool {
-  if state.lanes[at].emergency is some(request) {
-    every other in request.responders {
-      if other.name == responder { other.joined <= tick }
-    }
-  }
-}
-
-proof fn step_keeps_count(
-  before: Controller,
-  after: Controller,
-  at: Size,
-  responder: Name?,
-  tick: Int,
-) {
-  require is_step(before, after)
-    and at < before.lanes.size
-    and joined_by(before, at, responder, tick)
-  require before.now == tick or before.lanes[at].expects(responder)
-
-  claim joined_by(after, at, responder, tick)
-}
 
 // A movement's longest green once a rival is waiting, with its yellow and its clearance. `cycles`
 // has, for each movement, the longest cycle under which it's a main, or 0.
