@@ -224,27 +224,27 @@ pub fn Controller.tick(edit self, feedback: Feedback = Feedback {}) {
     every lane in @lanes { lane.waiting_since is none and lane.emergency is none }
   }
 
-  @expire_emergencies(feedback.mode)
+  @expire_emergencies(feedback)
   @run_timers(feedback)
   prove every at in 0..@lanes.size { ends_on_time(old self, self, at, feedback) }
-  if not feedback.is_halted() { @start_greens(feedback.is_in_step) }
+  if not feedback.is_halted() { @start_greens(feedback) }
 
   prove every at in 0..@lanes.size { ends_on_time(old self, self, at, feedback) }
-  prove every at in 0..@lanes.size { starts_in_turn(old self, self, at, feedback.is_in_step) }
-  prove every at in 0..@lanes.size { tracks_traffic(old self, self, at, feedback.is_halted()) }
+  prove every at in 0..@lanes.size { starts_in_turn(old self, self, at, feedback) }
+  prove every at in 0..@lanes.size { tracks_traffic(old self, self, at, feedback) }
 }
 
-fn Controller.expire_emergencies(edit self, mode: Mode) {
+fn Controller.expire_emergencies(edit self, feedback: Feedback) {
   claim @timing == old @timing
   claim every at, was in old @lanes {
     lane = @lanes[at]
     lane == Lane { ..was, emergency: lane.emergency, bars: lane.bars }
-      and lapses_on_time(old self, self, at, mode)
+      and lapses_on_time(old self, self, at, feedback)
   }
 
   for edit lane in @lanes {
     lane.bars.retain(bar => bar.until > @now + 1)
-    match mode {
+    match feedback.mode {
       :starting => {}
       :running => if lane.signal.light is :green { lane.limit_request(@plan, @now) }
 
@@ -284,7 +284,7 @@ fn Lane.ticks_held(self, sent: Tick, now: Tick) -> Int { now + 1 - max(sent + 1,
 
 fn Controller.run_timers(edit self, feedback: Feedback) {
   claim every at in 0..@lanes.size { ends_on_time(old self, self, at, feedback) }
-  claim every at in 0..@lanes.size { tracks_traffic(old self, self, at, feedback.is_halted()) }
+  claim every at in 0..@lanes.size { tracks_traffic(old self, self, at, feedback) }
 
   now = next_tick(@now)
   @lanes = List.filled_by(@lanes.size, at => @lane_at_tick(at, now, feedback))
@@ -385,22 +385,22 @@ fn Lane.end_green(edit self, reason: EndReason, now: Tick) {
   if first_lost_tick <= @needed_until { @waiting_since = now }
 }
 
-fn Controller.start_greens(edit self, is_in_step: Bool) {
+fn Controller.start_greens(edit self, feedback: Feedback) {
   claim only_starts(old self, self) and is_fair_change(old self, self)
-  claim every at in 0..@lanes.size { starts_in_turn(old self, self, at, is_in_step) }
-  claim every at in 0..@lanes.size { has_reason_to_wait(self, at, is_in_step) }
+  claim every at in 0..@lanes.size { starts_in_turn(old self, self, at, feedback) }
+  claim every at in 0..@lanes.size { has_reason_to_wait(self, at, feedback) }
   claim if every lane in @lanes { lane.signal.light is :red } {
     every lane in @lanes { lane.waiting_since is none and lane.emergency is none }
   }
 
-  while @next_to_start(is_in_step) is some(at) {
+  while @next_to_start(feedback) is some(at) {
     invariant only_starts(old self, self) and is_fair_change(old self, self)
-    invariant every other in 0..@lanes.size { starts_in_turn(old self, self, other, is_in_step) }
+    invariant every other in 0..@lanes.size { starts_in_turn(old self, self, other, feedback) }
 
     @lanes[at].start_green(@plan.movements[at], @now)
   }
 
-  proof if every lane in @lanes { lane.signal.light is :red } { nobody_is_stuck(self, is_in_step) }
+  proof if every lane in @lanes { lane.signal.light is :red } { nobody_is_stuck(self, feedback) }
 }
 
 // Nothing has changed, except that some red lanes have turned green.
@@ -427,35 +427,35 @@ spec fn only_starts(before: Controller, after: Controller) -> Bool {
     }
 }
 
-fn Controller.next_to_start(self, is_in_step: Bool) -> Size? {
+fn Controller.next_to_start(self, feedback: Feedback) -> Size? {
   claim if result is some(at) { at < @lanes.size }
 
   claim if result is none {
     every at in 0..@lanes.size {
-      @may_start(at, is_in_step) returns _ and not @may_start(at, is_in_step)
+      @may_start(at, feedback) returns _ and not @may_start(at, feedback)
     }
   }
 
   for at in 0..@lanes.size {
     invariant every done in 0..at {
-      @may_start(done, is_in_step) returns _ and not @may_start(done, is_in_step)
+      @may_start(done, feedback) returns _ and not @may_start(done, feedback)
     }
 
-    if @may_start(at, is_in_step) { return at }
+    if @may_start(at, feedback) { return at }
   }
 
   none
 }
 
-fn Controller.may_start(self, at: Size, is_in_step: Bool) -> Bool {
+fn Controller.may_start(self, at: Size, feedback: Feedback) -> Bool {
   require at < @lanes.size
 
-  claim result or has_reason_to_wait(self, at, is_in_step)
+  claim result or has_reason_to_wait(self, at, feedback)
 
   if not @is_road_clear(at) or @must_yield(at) { return false }
   if @lanes[at].emergency is not none { return true }
   since = @lanes[at].waiting_since else return false
-  not @owes_turn(at) and not @would_cut_in(at, since, is_in_step)
+  not @owes_turn(at) and not @would_cut_in(at, since, feedback)
 }
 
 // Whether a rival has asked for emergency passage, and this movement didn't ask first.
@@ -484,10 +484,10 @@ fn Controller.owes_turn(self, at: Size) -> Bool {
 // anyway. That's how southbound joins northbound's green while the side street waits. Calls in
 // the same tick go by the plan's order. In step, it passes a main only if its turn can be over
 // before the band.
-fn Controller.would_cut_in(self, at: Size, since: Tick, is_in_step: Bool) -> Bool {
+fn Controller.would_cut_in(self, at: Size, since: Tick, feedback: Feedback) -> Bool {
   require at < @lanes.size
 
-  is_too_late = is_in_step
+  is_too_late = feedback.is_in_step
     and @timing is some(timing)
     and timing.time_left(@now) < @plan.movements[at].shortest_turn()
   @any_rival(at, rival => {
@@ -534,22 +534,22 @@ fn Controller.any_rival(self, at: Size, matches: fn(Size) -> Bool) -> Bool {
 
 // On an empty road, the earliest emergency may start, or if there's none, the earliest call. So if
 // nobody may, nobody has asked.
-proof fn nobody_is_stuck(controller: Controller, is_in_step: Bool) {
+proof fn nobody_is_stuck(controller: Controller, feedback: Feedback) {
   require every lane in controller.lanes { lane.signal.light is :red }
   require every at in 0..controller.lanes.size {
-    controller.may_start(at, is_in_step) returns _ and not controller.may_start(at, is_in_step)
+    controller.may_start(at, feedback) returns _ and not controller.may_start(at, feedback)
   }
 
   claim every lane in controller.lanes { lane.waiting_since is none and lane.emergency is none }
 
   lanes = controller.lanes
   if find_least(lanes.map(lane => lane.emergency?.place)) is some(first) {
-    prove controller.may_start(first, is_in_step) returns _
-      and not controller.may_start(first, is_in_step)
+    prove controller.may_start(first, feedback) returns _
+      and not controller.may_start(first, feedback)
   }
 
   if find_least(lanes.map(lane => lane.waiting_since)) is some(first) {
-    prove controller.may_start(first, is_in_step) returns _
-      and not controller.may_start(first, is_in_step)
+    prove controller.may_start(first, feedback) returns _
+      and not controller.may_start(first, feedback)
   }
 }

@@ -2,7 +2,6 @@
 // none of the controller's. `before` and `after` are the controller on either side of the tick.
 import ./controller { Bar, Controller, EndReason, Feedback }
 import ./fairness { was_green_after }
-import ./monitor { Mode }
 import ./safety { keeps_time }
 import ./timing { Timing }
 
@@ -14,14 +13,14 @@ pub spec fn is_proper_tick(before: Controller, after: Controller, feedback: Feed
       keeps_time(after.plan.movements[at], before.lanes[at].signal, lane.signal, after.now)
         and ends_on_time(before, after, at, feedback)
         and clears_on_time(before, after, at)
-        and starts_in_turn(before, after, at, feedback.is_in_step)
-        and lapses_on_time(before, after, at, feedback.mode)
-        and tracks_traffic(before, after, at, feedback.is_halted())
+        and starts_in_turn(before, after, at, feedback)
+        and lapses_on_time(before, after, at, feedback)
+        and tracks_traffic(before, after, at, feedback)
         and lane.split == before.lanes[at].split
         and if feedback.is_halted() {
           not lane.is_green()
         } else {
-          has_reason_to_wait(after, at, feedback.is_in_step)
+          has_reason_to_wait(after, at, feedback)
         }
     }
 }
@@ -194,7 +193,7 @@ pub spec fn starts_in_turn(
   before: Controller,
   after: Controller,
   at: Int,
-  is_in_step: Bool,
+  feedback: Feedback,
 ) -> Bool {
   if before.lanes[at].is_green() or not after.lanes[at].is_green() { return true }
   not is_outranked(after, at)
@@ -202,7 +201,7 @@ pub spec fn starts_in_turn(
       before.lanes[at].waiting_since is not none and every other in 0..before.lanes.size {
         if before.plan.are_rivals(at, other) and is_ahead(before, other, at) {
           is_held_up(after, other, besides: at)
-            and not (is_in_step and would_delay_band(after, at, other))
+            and not (feedback.is_in_step and would_delay_band(after, at, other))
         }
       }
     }
@@ -210,24 +209,24 @@ pub spec fn starts_in_turn(
 
 // A movement that has asked for a green is at red only while a rival has the road or the right to
 // it.
-pub spec fn has_reason_to_wait(controller: Controller, at: Int, is_in_step: Bool) -> Bool {
+pub spec fn has_reason_to_wait(controller: Controller, at: Int, feedback: Feedback) -> Bool {
   lane = controller.lanes[at]
   if lane.signal.light is not :red { return true }
   if lane.waiting_since is none and lane.emergency is none { return true }
   is_outranked(controller, at) or any other in 0..controller.lanes.size {
     controller.plan.are_rivals(at, other)
       and (controller.lanes[other].signal.light is not :red
-        or (lane.emergency is none and goes_first(controller, other, at, is_in_step)))
+        or (lane.emergency is none and goes_first(controller, other, at, feedback)))
   }
 }
 
 // The rival has waited through this movement's last green, or it's ahead and can't be passed.
-spec fn goes_first(controller: Controller, rival: Int, at: Int, is_in_step: Bool) -> Bool {
+spec fn goes_first(controller: Controller, rival: Int, at: Int, feedback: Feedback) -> Bool {
   controller.lanes[rival].waiting_since is some(called)
     and (was_green_after(controller.lanes[at], called)
       or (is_ahead(controller, rival, at) and not is_held_up(controller, rival, besides: at))
       or (is_ahead(controller, rival, at)
-        and is_in_step
+        and feedback.is_in_step
         and would_delay_band(controller, at, rival)))
 }
 
@@ -258,15 +257,21 @@ pub spec fn is_held_up(controller: Controller, at: Int, besides: Int) -> Bool {
 // A request stays as it is until it has had its hold, and then nobody is barred. That counts ticks
 // of green, or any ticks once the monitor has tripped. Until then, each responder that has had its
 // own maximum leaves it, and is barred for that many ticks, beginning with this one.
-pub spec fn lapses_on_time(before: Controller, after: Controller, at: Int, mode: Mode) -> Bool {
+pub spec fn lapses_on_time(
+  before: Controller,
+  after: Controller,
+  at: Int,
+  feedback: Feedback,
+) -> Bool {
   was = before.lanes[at]
   lane = after.lanes[at]
   plan = before.plan
   bars = was.bars.filter(bar => bar.until > before.now + 1)
   request = was.emergency else return lane.emergency is none and lane.bars == bars
-  is_served = mode is :running and was.is_green()
+  is_served = feedback.mode is :running and was.is_green()
   has_had_hold = (is_served and has_had_green(before, at, plan.emergency_hold, request.renewed))
-    or (mode is :stopping(_) | :flashing(_) and request.renewed + plan.emergency_hold <= before.now)
+    or (feedback.mode is :stopping(_) | :flashing(_)
+      and request.renewed + plan.emergency_hold <= before.now)
   if has_had_hold { return lane.emergency is none and lane.bars == bars }
   if not is_served { return lane.emergency == request and lane.bars == bars }
 
@@ -301,7 +306,7 @@ pub spec fn tracks_traffic(
   before: Controller,
   after: Controller,
   at: Int,
-  is_halted: Bool,
+  feedback: Feedback,
 ) -> Bool {
   was = before.lanes[at]
   lane = after.lanes[at]
@@ -313,7 +318,8 @@ pub spec fn tracks_traffic(
 
   calls_again = was.is_green()
     and not lane.is_green()
-    and (is_main(before, at) or was.needed_until >= if is_halted { before.now } else { after.now })
+    and (is_main(before, at)
+      or was.needed_until >= if feedback.is_halted() { before.now } else { after.now })
   lane.needed_until == was.needed_until
     and lane.waiting_since == if calls_again { after.now } else { was.waiting_since }
 }

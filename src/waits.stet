@@ -1,6 +1,6 @@
 // The proof that no ordinary caller waits for long, however much traffic keeps coming. No code runs
 // this.
-import ./controller { Controller }
+import ./controller { Controller, Feedback }
 import ./fairness { is_fair_change, was_green_after }
 import ./lists { find_least }
 import ./plan { Plan }
@@ -156,7 +156,7 @@ proof fn tick_keeps_schedule(
 
   // The earliest caller gives way to nobody, so it's kept waiting by a light that isn't red.
   if find_least(after.lanes.map(lane => lane.waiting_since)) is some(first) {
-    prove has_reason_to_wait(after, first, is_in_step: false)
+    prove has_reason_to_wait(after, first, Feedback { is_in_step: false })
   }
 
   prove any at in 0..after.lanes.size { is_in_the_way(after, at, start) }
