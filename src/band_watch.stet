@@ -16,14 +16,14 @@ pub fn BandWatch.tick(edit self, timing: Timing, road: Monitor) {
 
   claim watches_tick(old self, self, timing, road)
 
-  are_all_green = timing.mains.all(main => road.shown[main].light is :green)
+  are_mains_green = timing.are_mains_green(road.shown)
   phase = timing.phase(road.now)
   if phase == 0 {
     @bands += 1
-    if not are_all_green { @late += 1 }
+    if not are_mains_green { @late += 1 }
   }
 
-  if are_all_green { @is_in_step = true } else if phase == timing.band - 1 { @is_in_step = false }
+  if are_mains_green { @is_in_step = true } else if phase == timing.band - 1 { @is_in_step = false }
 }
 
 pub fn BandWatch.put_in_step(edit self) { @is_in_step = true }

@@ -247,7 +247,7 @@ fn Cabinet.feedback(self) -> Feedback {
     mode: @monitor.mode,
     is_in_step: @watch.is_in_step,
     are_mains_green: @controller.timing is not some(timing)
-      or timing.mains.all(main => @monitor.shown[main].light is :green),
+      or timing.are_mains_green(@monitor.shown),
   }
 }
 

@@ -3,7 +3,7 @@
 import ./orders { is_good_timing }
 import ./plan { Plan }
 import ./rules
-import ./signal { Tick }
+import ./signal { Signal, Tick }
 
 const max_cycle = 3000
 
@@ -32,6 +32,12 @@ pub fn Timing.suits(self, plan: Plan) -> Bool {
   }
 
   true
+}
+
+pub fn Timing.are_mains_green(self, shown: [Signal]) -> Bool {
+  require @mains.all(main => main < shown.size)
+
+  @mains.all(main => shown[main].light is :green)
 }
 
 // How many ticks before this one the latest band began.
