@@ -1,4 +1,6 @@
 // Wires the controller to the monitor. The road sees only what the monitor shows.
+part cabinet/claims
+
 import ./band_watch { BandWatch }
 import ./bands { strands_other_main, watches_tick }
 import ./controller { Controller, EmergencyRefusal, EndReason, Feedback }
@@ -34,35 +36,6 @@ pub type Cabinet {
 
   // The log gains one true entry for each green that leaves the road, and never changes otherwise.
   claim every method { reports_ends(old self, self, @plan().size()) }
-
-// Whether the log has gained just the entries that are due for the first `count` movements.
-spec fn reports_ends(before: Cabinet, after: Cabinet, count: Int) -> Bool {
-  added = after.ends.history[before.ends.history.size..]
-  before.ends.history.is_prefix_of(after.ends.history)
-    and added.map(entry => Int(entry.movement))
-      == range_list(0, count).filter(at => has_ended(before, after, at))
-    and every entry in added { is_true_entry(before, after, entry) }
-}
-
-spec fn has_ended(before: Cabinet, after: Cabinet, at: Int) -> Bool {
-  before.monitor.shown[at].light is :green and after.monitor.shown[at].light is not :green
-}
-
-spec fn is_true_entry(before: Cabinet, after: Cabinet, entry: Entry) -> Bool {
-  entry.tick == after.monitor.now
-    and entry.length == entry.tick - before.monitor.shown[entry.movement].since
-    and if after.monitor.mode is :running {
-      is_true_reason(
-        before.controller,
-        after.controller,
-        entry.movement,
-        entry.reason,
-        before.feedback(),
-      )
-    } else {
-      entry.reason is :flash and after.monitor.mode.trip() is not none
-    }
-}
 
 pub fn Cabinet.new(plan: Plan) -> Cabinet {
   Cabinet { controller: Controller(plan), monitor: Monitor(plan) }
@@ -173,46 +146,12 @@ pub fn Cabinet.obey(edit self, order: Order) fails Refusal | EmergencyRefusal | 
 pub fn Cabinet.tick(edit self) {
   claim @monitor.now == old @monitor.now + 1
   claim is_proper_tick(old @controller, @controller, (old self).feedback())
-
-  claim if @controller.timing is some(timing) {
-    watches_tick(old @watch, @watch, timing, @monitor)
-  } else {
-    @watch == old @watch
-  }
-
-  // In step, no main stays on alone after a band while others wait for it.
-  claim if old @watch.is_in_step {
-    every at in 0..@plan().size() { not strands_other_main(@controller, at, old @monitor) }
-  }
-
-  // Once the monitor has tripped, a request stands just until its hold has passed, and nobody is
-  // barred. So a reset finds none from long ago.
-  claim if (old @monitor.mode).trip() is not none {
-    every at, lane in @controller.lanes {
-      was = (old @controller.lanes)[at]
-      is_fresh =
-        was.emergency is some(request) and @monitor.now <= request.renewed + @plan().emergency_hold
-      lane.emergency == (if is_fresh { was.emergency } else { none })
-        and every bar in lane.bars { was.bars.has(bar) }
-    }
-  }
-
-  // The monitor raises no false alarms.
-  claim if (old @monitor.mode) is :running and @jammed.is_empty() { @monitor.mode is :running }
-
-  // No tick undoes a trip, or lets a green show during one. That takes an order to reset.
-  claim if (old @monitor.mode).trip() is some(trip) { @monitor.mode.trip() == trip }
-  claim if @monitor.mode is :starting { (old @monitor.mode) is :starting }
-  claim if @monitor.mode is not :running {
-    every signal in @monitor.shown { signal.light is not :green }
-  }
-
-  // In normal running, the road is never all red while someone waits.
-  claim if (old @monitor.mode) is :running
-      and @jammed.is_empty()
-      and every signal in @monitor.shown { signal.light is :red } {
-    every lane in @controller.lanes { lane.waiting_since is none }
-  }
+  claim watches_bands(old self, self)
+  claim strands_no_main(old self, self)
+  claim lapses_while_tripped(old self, self)
+  claim raises_no_false_alarm(old self, self)
+  claim waits_for_reset(old self, self)
+  claim never_locks_up(old self, self)
 
   before = @monitor.shown
   @controller.tick(@feedback())
@@ -224,7 +163,7 @@ pub fn Cabinet.tick(edit self) {
   if @controller.timing is some(timing) { @watch.tick(timing, @monitor) }
 
   // Settling this before the loop keeps its proof short.
-  prove if (old @monitor.mode) is :running and @jammed.is_empty() { @monitor.mode is :running }
+  prove raises_no_false_alarm(old self, self)
 
   // The log is of what the road saw, which after a fault isn't what the controller meant.
   tick = @monitor.now
