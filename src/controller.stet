@@ -1,5 +1,8 @@
 // Decides who gets a green and for how long. Calls arrive between ticks, and lights change only at
 // a tick.
+part controller/lane
+part controller/responders
+
 import ./fairness { is_fair_change, was_green_after }
 import ./lists { find_least }
 import ./monitor { Mode }
@@ -15,40 +18,7 @@ import ./safety { are_separated, keeps_time }
 import ./signal { Signal, Tick, next_tick }
 import ./timing { Timing, TimingRefusal }
 
-pub type EndReason = gap_out | max_out | force_off | walk_done | emergency | flash
-
-pub data GreenEnd { tick: Tick, reason: EndReason }
-
-const max_responders = 8
 const max_split = 3000
-
-// The one request that a movement's responders share. It keeps its place in line when it's
-// renewed.
-pub data Emergency {
-  place: Int,
-  renewed: Tick,
-  responders: List<Responder>,  // those that have neither released it nor overstayed
-}
-
-// An ambulance or the like, which shares a request. The protocol calls it a VEHICLE, but in the
-// code that word is only for a kind of movement. Those with no name count as one.
-pub data Responder { name: Name?, joined: Tick }
-
-// A responder that overstayed, and the first tick at which it may ask again.
-pub data Bar { name: Name?, until: Int }
-
-pub type EmergencyRefusal = overstayed | too_many
-
-// All that the controller knows about one movement.
-pub data Lane {
-  signal: Signal = Signal { light: :red, since: 0 },
-  waiting_since: Tick? = none,
-  needed_until: Int = 0,  // the last tick for which its traffic needs a green
-  last_end: GreenEnd? = none,
-  emergency: Emergency? = none,
-  bars: List<Bar> = [],
-  split: Size? = none,  // the most ticks that its turn may take, once a rival is waiting
-}
 
 // What the controller is told about the road, as it was at the last tick.
 pub data Feedback {
@@ -100,26 +70,6 @@ pub type Controller {
 
   claim every method { is_fair_change(old self, self) }
 
-spec fn Lane.is_consistent(self, now: Tick) -> Bool {
-  @signal.light is not :flashing_red
-    and @signal.since <= now
-    and (if @last_end is some(end) { end.tick <= now })
-    and (if @emergency is some(request) {
-      every responder in request.responders { responder.joined <= now }
-    })
-    and if @waiting_since is some(called) {
-      @signal.light is not :green and called <= now and not was_green_after(self, called)
-    } else {
-      @is_green() or @needed_until <= now  // No traffic is left behind without a call.
-    }
-}
-
-pub spec fn Lane.is_green(self) -> Bool { @signal.light is :green }
-
-pub spec fn Lane.expects(self, responder: Name?) -> Bool {
-  @emergency is some(request) and any other in request.responders { other.name == responder }
-}
-
 pub fn Controller.new(plan: Plan) -> Controller {
   Controller { plan, lanes: List.filled(plan.size(), Lane {}) }
 }
@@ -134,51 +84,6 @@ pub fn Controller.call(edit self, at: Size) {
   edit lane = @lanes[at]
   if @plan.movements[at].kind is :vehicle(extension, _) { lane.need_until(@now + extension) }
   lane.join_line(@now)
-}
-
-// A second call doesn't lose the first's place.
-fn Lane.join_line(edit self, now: Tick) {
-  if @signal.light is not :green and @waiting_since is none { @waiting_since = now }
-}
-
-pub fn Controller.request_emergency(edit self, at: Size, responder: Name? = none)
-    fails EmergencyRefusal {
-  require at < @lanes.size
-
-  claim fails == is_denied(old self, at, responder)
-  claim if fails {
-    identical(self, old self)
-  } else {
-    takes_emergency(old self, self, at, responder)
-  }
-
-  if @lanes[at].bars.any(bar => bar.name == responder) { fail :overstayed }
-  newcomer = Responder { name: responder, joined: @now }
-  if edit @lanes[at].emergency is some(request) {
-    if not request.responders.any(other => other.name == responder) {
-      if request.responders.size >= max_responders { fail :too_many }
-      request.responders.push(newcomer)
-    }
-
-    request.renewed = @now
-  } else {
-    @emergency_count += 1
-    @lanes[at].emergency = Emergency {
-      place: @emergency_count,
-      renewed: @now,
-      responders: [newcomer],
-    }
-  }
-}
-
-pub fn Controller.release_emergency(edit self, at: Size, responder: Name? = none) {
-  require at < @lanes.size
-
-  claim takes_release(old self, self, at, responder)
-
-  edit request = @lanes[at].emergency else return
-  request.responders.retain(other => other.name != responder)
-  if request.responders.is_empty() { @lanes[at].emergency = none }
 }
 
 // Replaces any other timing. Each main calls, with no extension.
@@ -233,54 +138,6 @@ pub fn Controller.tick(edit self, feedback: Feedback = Feedback {}) {
   prove every at in 0..@lanes.size { starts_in_turn(old self, self, at, feedback) }
   prove every at in 0..@lanes.size { tracks_traffic(old self, self, at, feedback) }
 }
-
-fn Controller.expire_emergencies(edit self, feedback: Feedback) {
-  claim @timing == old @timing
-  claim every at, was in old @lanes {
-    lane = @lanes[at]
-    lane == Lane { ..was, emergency: lane.emergency, bars: lane.bars }
-      and lapses_on_time(old self, self, at, feedback)
-  }
-
-  for edit lane in @lanes {
-    lane.bars.retain(bar => bar.until > @now + 1)
-    match feedback.mode {
-      :starting => {}
-      :running => if lane.signal.light is :green { lane.limit_request(@plan, @now) }
-
-      // No green is coming, and by a late reset the responder would be long gone.
-      :stopping(_) | :flashing(_) => if lane.emergency is some(request)
-          and @now - request.renewed >= @plan.emergency_hold {
-        lane.emergency = none
-      }
-    }
-  }
-}
-
-// A release can be lost on the way, so a request lapses once it has had its share of green. A
-// sender can be stuck too, so a responder that stays up to the maximum is barred for a while.
-fn Lane.limit_request(edit self, plan: Plan, now: Tick) {
-  request = @emergency else return
-  if @ticks_held(request.renewed, now) >= plan.emergency_hold {
-    @emergency = none
-    return
-  }
-
-  overstayed =
-    request.responders.filter(responder => @ticks_held(responder.joined, now) >= plan.emergency_max)
-  responders =
-    request.responders.filter(responder => @ticks_held(responder.joined, now) < plan.emergency_max)
-  @bars += overstayed.map(responder => Bar {
-    name: responder.name,
-    until: now + 1 + plan.emergency_max,
-  })
-
-  @emergency = if responders.is_empty() { none } else { Emergency { ..request, responders } }
-}
-
-// How much of this green will have come after a request by the end of the tick `now`. The tick
-// during which it was sent was already partly over, and doesn't count.
-fn Lane.ticks_held(self, sent: Tick, now: Tick) -> Int { now + 1 - max(sent + 1, @signal.since) }
 
 fn Controller.run_timers(edit self, feedback: Feedback) {
   claim every at in 0..@lanes.size { ends_on_time(old self, self, at, feedback) }
@@ -367,24 +224,6 @@ fn Controller.has_kept_waiting(self, at: Size, now: Tick, ticks: Size) -> Bool {
   now - @lanes[at].signal.since >= ticks and @has_rival_waiting(at, since: now - ticks)
 }
 
-fn Lane.need_until(edit self, tick: Int) { @needed_until = max(@needed_until, tick) }
-
-fn Lane.start_green(edit self, movement: Movement, now: Tick) {
-  @signal = Signal { light: :green, since: now }
-  if @waiting_since is not none { @need_until(now + movement.min_green - 1) }
-  @waiting_since = none
-}
-
-fn Lane.end_green(edit self, reason: EndReason, now: Tick) {
-  @signal = Signal { light: :yellow, since: now }
-  @last_end = GreenEnd { tick: now, reason }
-
-  // Traffic that's caught by the yellow has already called, and won't call again.
-  // Before a flash, the monitor may have refused to show the green's last tick too.
-  first_lost_tick = if reason is :flash { now - 1 } else { now }
-  if first_lost_tick <= @needed_until { @waiting_since = now }
-}
-
 fn Controller.start_greens(edit self, feedback: Feedback) {
   claim only_starts(old self, self) and is_fair_change(old self, self)
   claim every at in 0..@lanes.size { starts_in_turn(old self, self, at, feedback) }
@@ -458,21 +297,6 @@ fn Controller.may_start(self, at: Size, feedback: Feedback) -> Bool {
   not @owes_turn(at) and not @would_cut_in(at, since, feedback)
 }
 
-// Whether a rival has asked for emergency passage, and this movement didn't ask first.
-fn Controller.must_yield(self, at: Size) -> Bool {
-  require at < @lanes.size
-
-  claim result == is_outranked(self, at)
-
-  @any_rival(at, rival => @lanes[rival].outranks(@lanes[at]))
-}
-
-fn Lane.outranks(self, other: Lane) -> Bool {
-  request = @emergency else return false
-  other_request = other.emergency else return true
-  request.place < other_request.place
-}
-
 // Whether a rival has waited through some of this movement's last green, and is still waiting.
 fn Controller.owes_turn(self, at: Size) -> Bool {
   require at < @lanes.size
@@ -516,9 +340,6 @@ fn Controller.has_rival_waiting(self, at: Size, since: Int) -> Bool {
 
   @any_rival(at, rival => @lanes[rival].has_waited(since))
 }
-
-// Whether it has been waiting since that tick, or longer.
-fn Lane.has_waited(self, since: Int) -> Bool { @waiting_since is some(called) and called <= since }
 
 fn Controller.any_rival(self, at: Size, matches: fn(Size) -> Bool) -> Bool {
   require at < @lanes.size
