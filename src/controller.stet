@@ -2,6 +2,8 @@
 // a tick.
 part controller/lane
 part controller/responders
+part controller/taking_orders
+part controller/ending_greens
 
 import ./fairness { is_fair_change, was_green_after }
 import ./lists { find_least }
@@ -17,8 +19,6 @@ import ./rules {
 import ./safety { are_separated, keeps_time }
 import ./signal { Signal, Tick, next_tick }
 import ./timing { Timing, TimingRefusal }
-
-const max_split = 3000
 
 // What the controller is told about the road, as it was at the last tick.
 pub data Feedback {
@@ -74,49 +74,6 @@ pub fn Controller.new(plan: Plan) -> Controller {
   Controller { plan, lanes: List.filled(plan.size(), Lane {}) }
 }
 
-// A detector has pulsed, or a button has been pressed.
-pub fn Controller.call(edit self, at: Size) {
-  require at < @lanes.size
-
-  claim @lanes[at].is_green() or @lanes[at].waiting_since is not none
-  claim takes_call(old self, self, at)
-
-  edit lane = @lanes[at]
-  if @plan.movements[at].kind is :vehicle(extension, _) { lane.need_until(@now + extension) }
-  lane.join_line(@now)
-}
-
-// Replaces any other timing. Each main calls, with no extension.
-pub fn Controller.coordinate(edit self, timing: Timing) fails TimingRefusal {
-  require timing.mains.all(main => main < @lanes.size)
-
-  claim fails == not is_good_timing(old @plan, timing)
-  claim if fails { identical(self, old self) } else { takes_timing(old self, self, timing) }
-
-  if not timing.suits(@plan) { fail :bad_timing }
-  @timing = timing
-  for at, edit lane in @lanes {
-    if timing.mains.has(at) { lane.join_line(@now) }
-  }
-}
-
-pub fn Controller.drop_timing(edit self) {
-  claim takes_timing(old self, self, none)
-
-  @timing = none
-}
-
-// Replaces any other split. 0 drops it.
-pub fn Controller.set_split(edit self, at: Size, ticks: Size) fails TimingRefusal {
-  require at < @lanes.size
-
-  claim fails == (ticks > 3000)
-  claim if fails { identical(self, old self) } else { takes_split(old self, self, at, ticks) }
-
-  if ticks > max_split { fail :bad_timing }
-  @lanes[at].split = if ticks == 0 { none } else { ticks }
-}
-
 fn Controller.is_main(self, at: Size) -> Bool { @timing is some(timing) and timing.mains.has(at) }
 
 // While it's halted, it ends every green and starts none, but still remembers calls. It keeps
@@ -137,91 +94,6 @@ pub fn Controller.tick(edit self, feedback: Feedback = Feedback {}) {
   prove every at in 0..@lanes.size { ends_on_time(old self, self, at, feedback) }
   prove every at in 0..@lanes.size { starts_in_turn(old self, self, at, feedback) }
   prove every at in 0..@lanes.size { tracks_traffic(old self, self, at, feedback) }
-}
-
-fn Controller.run_timers(edit self, feedback: Feedback) {
-  claim every at in 0..@lanes.size { ends_on_time(old self, self, at, feedback) }
-  claim every at in 0..@lanes.size { tracks_traffic(old self, self, at, feedback) }
-
-  now = next_tick(@now)
-  @lanes = List.filled_by(@lanes.size, at => @lane_at_tick(at, now, feedback))
-  @now = now
-}
-
-// Returns a lane as it will be at the tick `now`, before any green starts.
-fn Controller.lane_at_tick(self, at: Size, now: Tick, feedback: Feedback) -> Lane {
-  require at < @lanes.size
-
-  var lane = @lanes[at]
-  movement = @plan.movements[at]
-  age = now - lane.signal.since
-  match lane.signal.light {
-    :green if feedback.is_halted() => lane.end_green(:flash, now)
-    :green => if @reason_to_end(at, now, feedback) is some(reason) { lane.end_green(reason, now) }
-    :yellow => if age >= movement.yellow { lane.signal = Signal { light: :clearance, since: now } }
-    :clearance => if age >= movement.clearance { lane.signal = Signal { light: :red, since: now } }
-    :red | :flashing_red => {}
-  }
-
-  if @is_main(at) { lane.join_line(now) }
-  lane
-}
-
-// A vehicle's green rests until a rival wants the road. Its maximum is timed from that rival's
-// call, and so is its split. In step, a main's goes on to the end of a band instead, and its
-// rival's ends in time for one.
-fn Controller.reason_to_end(self, at: Size, now: Tick, feedback: Feedback) -> EndReason? {
-  require at < @lanes.size
-
-  lane = @lanes[at]
-  movement = @plan.movements[at]
-  age = now - lane.signal.since
-  if @must_yield(at) { return :emergency }
-  if lane.emergency is not none or age < movement.min_green { return none }
-  :vehicle(_, max_green) = movement.kind else return :walk_done
-  if not @has_rival_waiting(at, since: now) { return none }
-  if feedback.is_in_step and @timing is some(timing) and timing.mains.has(at) {
-    // One that outlasted the band doesn't stay on alone, or the other mains would miss the next.
-    past_band = timing.phase(now) - timing.band
-    is_left_behind =
-      past_band > 0 and not feedback.are_mains_green and @has_kept_waiting(at, now, past_band + 1)
-
-    // If the timing keeps changing, its band may never end.
-    is_due = past_band == 0 or is_left_behind or @has_kept_waiting(at, now, 2 * timing.cycle)
-    return if is_due { :force_off } else { none }
-  }
-
-  if now > lane.needed_until { return :gap_out }
-  if @has_kept_waiting(at, now, max_green) { return :max_out }
-  if @has_used_split(at, now) { return :force_off }
-  if feedback.is_in_step and @must_clear_for_band(at, now) { return :force_off }
-  none
-}
-
-// Whether one more tick of green would run its clearance past its split.
-fn Controller.has_used_split(self, at: Size, now: Tick) -> Bool {
-  require at < @lanes.size
-
-  movement = @plan.movements[at]
-  @lanes[at].split is some(split)
-    and @has_kept_waiting(at, now, max(split - movement.yellow - movement.clearance, 0))
-}
-
-// Whether one more tick of green would run its clearance into a rival main's band.
-fn Controller.must_clear_for_band(self, at: Size, now: Tick) -> Bool {
-  require at < @lanes.size
-
-  movement = @plan.movements[at]
-  @timing is some(timing)
-    and timing.time_left(now) <= movement.yellow + movement.clearance
-    and @any_rival(at, rival => @is_main(rival))
-}
-
-// Whether a rival has waited through that many ticks of this green.
-fn Controller.has_kept_waiting(self, at: Size, now: Tick, ticks: Size) -> Bool {
-  require at < @lanes.size
-
-  now - @lanes[at].signal.since >= ticks and @has_rival_waiting(at, since: now - ticks)
 }
 
 fn Controller.start_greens(edit self, feedback: Feedback) {
