@@ -29,9 +29,9 @@ fn Controller.lane_at_tick(self, at: Size, now: Tick, feedback: Feedback) -> Lan
   lane
 }
 
-// A vehicle's green rests until a rival wants the road. Its maximum is timed from that rival's
-// call, and so is its split. In step, a main's goes on to the end of a band instead, and its
-// rival's ends in time for one.
+// Returns none if the green goes on. Where several reasons are true, the first here is given. A
+// vehicle movement's green rests until a rival wants the road, and its maximum and its split are
+// timed from that rival's call.
 fn Controller.reason_to_end(self, at: Size, now: Tick, feedback: Feedback) -> EndReason? {
   require at < @lanes.size
 
@@ -42,15 +42,10 @@ fn Controller.reason_to_end(self, at: Size, now: Tick, feedback: Feedback) -> En
   if lane.emergency is not none or age < movement.min_green { return none }
   :vehicle(_, max_green) = movement.kind else return :walk_done
   if not @has_rival_waiting(at, since: now) { return none }
-  if feedback.is_in_step and @timing is some(timing) and timing.mains.has(at) {
-    // One that outlasted the band doesn't stay on alone, or the other mains would miss the next.
-    past_band = timing.phase(now) - timing.band
-    is_left_behind =
-      past_band > 0 and not feedback.are_mains_green and @has_kept_waiting(at, now, past_band + 1)
 
-    // If the timing keeps changing, its band may never end.
-    is_due = past_band == 0 or is_left_behind or @has_kept_waiting(at, now, 2 * timing.cycle)
-    return if is_due { :force_off } else { none }
+  // In step, a main neither gaps out nor maxes out, and it ignores its split.
+  if feedback.is_in_step and @timing is some(timing) and timing.mains.has(at) {
+    return if @must_force_main_off(at, now, timing, feedback) { :force_off } else { none }
   }
 
   if now > lane.needed_until { return :gap_out }
@@ -58,6 +53,30 @@ fn Controller.reason_to_end(self, at: Size, now: Tick, feedback: Feedback) -> En
   if @has_used_split(at, now) { return :force_off }
   if feedback.is_in_step and @must_clear_for_band(at, now) { return :force_off }
   none
+}
+
+// A main in step that has had its minimum gives way to a waiting rival in three ways.
+fn Controller.must_force_main_off(
+  self,
+  at: Size,
+  now: Tick,
+  timing: Timing,
+  feedback: Feedback,
+) -> Bool {
+  require at < @lanes.size and 0 < timing.band < timing.cycle
+
+  // Its band has just ended.
+  past_band = timing.phase(now) - timing.band
+  if past_band == 0 { return true }
+
+  // It outlasted the band, and another main has gone. If it stayed on alone, the others would miss
+  // the next band.
+  if past_band > 0 and not feedback.are_mains_green and @has_kept_waiting(at, now, past_band + 1) {
+    return true
+  }
+
+  // It has reached the limit of two cycles. If the timing keeps changing, its band may never end.
+  @has_kept_waiting(at, now, 2 * timing.cycle)
 }
 
 // Whether one more tick of green would run its clearance past its split.
