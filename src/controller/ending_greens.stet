@@ -63,7 +63,8 @@ fn Controller.must_force_main_off(
   timing: Timing,
   feedback: Feedback,
 ) -> Bool {
-  require at < @lanes.size and 0 < timing.band < timing.cycle
+  require at < @lanes.size
+  proved require @timing == timing
 
   // Its band has just ended.
   past_band = timing.phase(now) - timing.band
