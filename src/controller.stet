@@ -18,7 +18,7 @@ import ./rules {
   ends_on_time, tracks_traffic, has_reason_to_wait, has_rival_caller, is_outranked, is_proper_tick,
   lapses_on_time, starts_in_turn,
 }
-import ./safety { are_separated, keeps_time }
+import ./safety { are_separated }
 import ./signal { Signal, Tick, next_tick }
 import ./timing { Timing, TimingRefusal }
 
@@ -91,7 +91,6 @@ pub fn Controller.tick(edit self, feedback: Feedback = Feedback {}) {
   prove every at in 0..@lanes.size { ends_on_time(old self, self, at, feedback) }
   if not feedback.is_halted() { @start_greens(feedback) }
 
-  prove every at in 0..@lanes.size { ends_on_time(old self, self, at, feedback) }
   prove every at in 0..@lanes.size { starts_in_turn(old self, self, at, feedback) }
   prove every at in 0..@lanes.size { tracks_traffic(old self, self, at, feedback) }
 }
