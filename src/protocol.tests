@@ -1,6 +1,24 @@
 // How requests are read and replies are written.
 import ./junction { Junction }
-import ./samples { crossroads, crossroads_json }
+import ./samples { crossroads, crossroads_json, example_json }
+
+test "the example in README.md gets the replies that it shows" {
+  var junction = Junction(example_json.utf8_lossy())
+  junction.run_to(160)
+  junction.give("pulse north")
+  junction.give("press cross_main", ticks: 110)
+  expect junction.ask("lights").lines()[1..] == [
+    "tick 270 running",
+    "north red",
+    "south red",
+    "north_left red",
+    "east red",
+    "west red",
+    "cross_main green",
+    "cross_side red",
+  ]
+  expect junction.ask("ends") == "ok 1\nlatest 1\n1 north gap_out tick 211 length 50\n"
+}
 
 test "a request's number fits in 64 bits, and comes back with no leading zeros" {
   var cabinet = Cabinet(crossroads())
