@@ -1,4 +1,4 @@
-// Judges the controller's lights by the rules in NOTES.md, whatever the monitor does with them. It
+// Judges the controller's lights by README.md and NOTES.md, whatever the monitor does with them. It
 // knows only the plan's file, the orders and the lights, and shares no logic with the controller.
 import ./controller { EndReason }
 import ./plan { PlanFile }
