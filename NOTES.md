@@ -35,7 +35,7 @@ These are the ones that neither SPEC.md nor README.md gives.
 - `max_green` and the limit of twice CYCLE are timed like a split, from the start of the green or from
   a rival's call, whichever is later. A split and that limit go by their present values, and include
   the ticks before they were set, or in which they were set aside. So a green that's already past one
-  ends at the next tick, if it has had its minimum.
+  when it comes into force ends at the next tick, if it has had its minimum.
 - A car's extension runs from its pulse, at any light. So the car that called for a green can hold it
   past its minimum.
 - A walk has a fixed length. A press during the walk is answered by that walk.

@@ -80,8 +80,8 @@ Any other datagram gets no reply. If a reply is lost, send the request again. Li
 a tick.
 
 A request's number only matches it to its reply, and each copy is carried out. So a late `release`
-withdraws the same vehicle's newer request, and a late copy of a bare `reset` may end a newer flash.
-Use `reset TICK` instead.
+withdraws the same vehicle's newer request. A late copy of a bare `reset` may end a newer flash, so use
+`reset TICK`.
 
 | Command | What it does |
 |-|-|
